@@ -1,0 +1,126 @@
+// One person's duties on a steady timeline, and the rest that's left between them.
+//
+// Every time here is a count of real minutes. Nothing in this module knows of the ship's clock.
+part proofs/timeline
+
+// Minutes since 1970-01-01 00:00 UTC.
+pub type Instant = Int
+
+// Holds the minute that begins at `start`, and not the one that begins at `end`. It may be empty,
+// as a callout that took under a minute is.
+pub data Span { start: Instant, end: Instant } where start <= end
+
+pub fn Span.minutes(self) -> Int { @end - @start }
+
+pub spec fn covers(spans: [Span], minute: Int) -> Bool {
+  any span in spans { span.start <= minute < span.end }
+}
+
+// Unlike `covers`, this includes a span's end, so it also sees the empty ones.
+pub spec fn touches(spans: [Span], time: Int) -> Bool {
+  any span in spans { span.start <= time <= span.end }
+}
+
+// The minutes in `from..to` that no span covers, counted one at a time.
+pub spec fn free_minutes(spans: [Span], from: Int, to: Int) -> Int {
+  decreases to - from
+
+  if to <= from {
+    0
+  } else {
+    free_minutes(spans, from, to - 1) + Int(not covers(spans, to - 1))
+  }
+}
+
+pub spec fn are_apart(spans: [Span]) -> Bool {
+  every j in 0..spans.size {
+    every i in 0..j { spans[i].end < spans[j].start }
+  }
+}
+
+// A stretch is an unbroken run of duty. They're in order, with some rest between each two.
+pub type Timeline { pub readonly stretches: List<Span> }
+  claim are_apart(@stretches)
+
+// Joins the spans that overlap or meet. They may come in any order.
+pub fn Timeline.of(spans: [Span]) -> Timeline {
+  // A minute is on duty just if some duty covers it, however many do.
+  claim every minute: Int { covers(result.stretches, minute) == covers(spans, minute) }
+
+  // No duty is dropped, even an empty one.
+  claim every time: Int { touches(result.stretches, time) == touches(spans, time) }
+
+  in_order = spans.sorted_by(span => span.start)
+  var stretches = List<Span>()
+  for at, span in in_order {
+    invariant are_apart(stretches)
+    invariant every stretch in stretches {
+      every later in at..in_order.size { stretch.start <= in_order[later].start }
+    }
+
+    invariant every minute: Int { covers(stretches, minute) == covers(in_order[..at], minute) }
+    invariant every time: Int { touches(stretches, time) == touches(in_order[..at], time) }
+
+    proof one_more_span(in_order, at)
+    join_or_push(edit stretches, span)
+  }
+
+  proof order_is_ignored(in_order, spans)
+  Timeline { stretches }
+}
+
+fn join_or_push(edit stretches: List<Span>, span: Span) {
+  proved require are_apart(stretches), every stretch in stretches { stretch.start <= span.start }
+  claim are_apart(stretches), every stretch in stretches { stretch.start <= span.start }
+  claim every minute: Int {
+    covers(stretches, minute) == (covers(old stretches, minute) or span.start <= minute < span.end)
+  }
+
+  claim every time: Int {
+    touches(stretches, time) == (touches(old stretches, time) or span.start <= time <= span.end)
+  }
+
+  if stretches.last() is some(last) and span.start <= last.end {
+    stretches[stretches.size - 1] = Span { start: last.start, end: max(last.end, span.end) }
+  } else {
+    stretches.push(span)
+  }
+}
+
+// Returns the rest periods in a window, in order, each cut off at the window's edges.
+pub fn Timeline.rest_in(self, window: Span) -> List<Span> {
+  // They add up to the minutes that are off duty.
+  claim result.sum(rest => rest.end - rest.start)
+    == free_minutes(@stretches, window.start, window.end)
+  claim every rest in result { window.start <= rest.start < rest.end <= window.end }
+
+  // No rest period runs through a duty, even an empty one.
+  claim every rest in result {
+    every stretch in @stretches { stretch.end <= rest.start or rest.end <= stretch.start }
+  }
+
+  var periods = List<Span>(), from = window.start
+  for at in @stretches.partition_point(stretch => stretch.end <= window.start)..@stretches.size {
+    invariant window.start <= from <= window.end
+    invariant every done in 0..at { from == window.end or @stretches[done].end <= from }
+    invariant at == @stretches.size or from <= @stretches[at].end
+    invariant periods.sum(rest => rest.end - rest.start)
+      == free_minutes(@stretches, window.start, from)
+
+    stretch = @stretches[at]
+    if stretch.start >= window.end { break }
+    if from < stretch.start { periods.push(Span { start: from, end: stretch.start }) }
+    proof all_free(@stretches, window.start, from, max(from, stretch.start))
+    proof none_free(
+      @stretches,
+      window.start,
+      max(from, stretch.start),
+      min(stretch.end, window.end),
+    )
+    from = min(stretch.end, window.end)
+  }
+
+  proof all_free(@stretches, window.start, from, window.end)
+  if from < window.end { periods.push(Span { start: from, end: window.end }) }
+  periods
+}
