@@ -1,0 +1,58 @@
+// An operator's limit, and how much of a window's rest counts toward it.
+import ./timeline { Instant, Span, Timeline, free_minutes }
+
+// These are real minutes, so a day is 24 hours long whatever is done to the ship's clock.
+pub table Window | minutes: Int {
+  day            | 24 * 60
+  week           | 7 * 24 * 60
+}
+
+pub type Periods = Int where it >= 1
+
+// Every window has to hold `rest` minutes of rest. With `periods`, only that many of its rest
+// periods count, the longest first. So one period asks for unbroken rest.
+pub data Limit { window: Window, rest: Int, periods: Periods? = none }
+  where 1 <= rest <= window.minutes
+
+// All the minutes off duty in the window that ends at `end`.
+pub spec fn total_rest(limit: Limit, stretches: [Span], end: Int) -> Int {
+  free_minutes(stretches, end - limit.window.minutes, end)
+}
+
+pub fn Limit.window_ending(self, end: Instant) -> Span {
+  Span { start: end - @window.minutes, end }
+}
+
+pub fn Limit.counted_rest(self, timeline: Timeline, end: Instant) -> Int {
+  claim if @periods is none { result == total_rest(self, timeline.stretches, end) }
+
+  var periods = timeline.rest_in(@window_ending(end))
+  if @periods is some(most) {
+    periods.sort_by(rest => rest.start - rest.end)
+    periods.truncate(min(most, periods.size))
+  }
+
+  periods.sum(rest => rest.end - rest.start)
+}
+
+pub fn Limit.is_met(self, timeline: Timeline, end: Instant) -> Bool {
+  claim if @periods is none {
+    result == (total_rest(self, timeline.stretches, end) >= @rest)
+  }
+
+  @counted_rest(timeline, end) >= @rest
+}
+
+test "only the longest periods count" {
+  // This leaves rests of 100, 500 and 300 minutes.
+  timeline = Timeline.of([
+    Span { start: 100, end: 200 },
+    Span { start: 700, end: 700 },
+    Span { start: 1000, end: 1440 },
+  ])
+
+  (periods, expected): (Periods?, Int) = each((1, 500), (2, 800), (3, 900), (4, 900), (none, 900))
+  limit = Limit { window: :day, rest: 800, periods }
+  expect limit.counted_rest(timeline, 1440) == expected
+  expect limit.is_met(timeline, 1440) == (periods != 1)
+}

@@ -1,0 +1,82 @@
+// A slow, plain reading of the rules, which looks at every minute and calls none of the real code.
+import ./limits { Limit }
+import ./timeline { Span }
+
+const day = 24 * 60
+
+type Hour = Int where 0 <= it <= 71
+type Minutes = Int where 0 <= it <= 59
+type Length = instant | brief | watch | long
+
+// A generated duty. They begin within three days, so that they often overlap.
+pub data DrawnDuty { hour: Hour, minute: Minutes, length: Length }
+
+pub fn DrawnDuty.span(self) -> Span {
+  start = @hour * 60 + @minute
+  minutes = match @length {
+    :instant => 0
+    :brief => 60 - @minute
+    :watch => 6 * 60
+    :long => 13 * 60
+  }
+
+  Span { start, end: start + minutes }
+}
+
+table Strictness | percent: Int {
+  lax            | 25
+  usual          | 42
+  harsh          | 85
+  total          | 100
+}
+
+type FewPeriods = Int where 1 <= it <= 3
+
+pub data DrawnLimit { window: limits.Window, strictness: Strictness, periods: FewPeriods? }
+
+pub fn DrawnLimit.limit(self) -> Limit {
+  rest = @window.minutes * @strictness.percent / 100
+  Limit { window: @window, rest, periods: if @periods is some(n) { n } else { none } }
+}
+
+// Every drawn duty, and every window that holds one, is well inside this span.
+const horizon = Span { start: -8 * day, end: 12 * day }
+
+pub fn rest_periods(duties: [Span]) -> List<Span> {
+  var periods = List<Span>()
+  for minute in horizon.start..horizon.end {
+    if duties.any(duty => duty.start <= minute < duty.end) { continue }
+    if periods.is_empty() or duties.any(duty => duty.end == minute) {
+      periods.push(Span { start: minute, end: minute + 1 })
+    } else {
+      periods[periods.size - 1].end += 1
+    }
+  }
+
+  periods
+}
+
+pub fn counted_rest(periods: [Span], limit: Limit, end: Int) -> Int {
+  start = end - match limit.window {
+    :day => day
+    :week => 7 * day
+  }
+
+  lengths = periods.map(rest => max(min(rest.end, end) - max(rest.start, start), 0))
+  lengths.sorted().last_items(min(limit.periods else lengths.size, lengths.size)).sum()
+}
+
+pub fn shortfalls(duties: [Span], limit: Limit) -> List<Span> {
+  periods = rest_periods(duties)
+  var found = List<Span>(), was_short = false
+  for end in 0..horizon.end {
+    is_on_duty = duties.any(duty => duty.start <= end <= duty.end)
+    is_excused = limit.periods is not none and not is_on_duty and not was_short
+    is_short = not is_excused and counted_rest(periods, limit, end) < limit.rest
+    if is_short and not was_short { found.push(Span { start: end, end }) }
+    if is_short { found[found.size - 1].end += 1 }
+    was_short = is_short
+  }
+
+  found
+}

@@ -1,0 +1,115 @@
+// Finds every window that falls short of a limit, without trying each minute in turn.
+//
+// A window is named by the instant at which it ends. The search relies on how its counted rest
+// changes as it slides one minute later: that can't rise on duty, and rises by at most 1 off duty.
+part proofs/shortfalls
+
+import ./limits { Limit, total_rest }
+import ./timeline { Instant, Span, Timeline, are_apart, covers, free_minutes, touches }
+
+pub spec fn is_short(limit: Limit, stretches: [Span], end: Int) -> Bool {
+  total_rest(limit, stretches, end) < limit.rest
+}
+
+// Returns the shortfalls in order. Each starts with a short window that ends on duty, and lasts
+// until the next window that meets the limit.
+//
+// Total rest can't fall while someone is resting. The longest periods can, but only because the
+// window's own edges cut them, so that doesn't start a shortfall (NOTES.md, question 1).
+pub fn find(timeline: Timeline, limit: Limit) -> List<Span> {
+  // Under a limit on total rest, they hold every short window, and no other.
+  claim if limit.periods is none {
+    every end: Int {
+      covers(result, end) == is_short(limit, timeline.stretches, end)
+    }
+  }
+
+  // Under any limit, there's a duty to name for each.
+  claim every shortfall in result { touches(timeline.stretches, shortfall.start) }
+
+  var found = List<Span>()
+  first = timeline.stretches.first() else return found
+  var checked_to = first.start
+  proof nobody_starts_short(limit, timeline.stretches)
+  for at, stretch in timeline.stretches {
+    invariant every done in 0..at { timeline.stretches[done].end <= checked_to }
+    invariant every shortfall in found { touches(timeline.stretches, shortfall.start) }
+    invariant if limit.periods is none { is_exact_to(limit, timeline.stretches, found, checked_to) }
+
+    if stretch.end <= checked_to { continue }
+
+    // Of the windows that end in a stretch, the last has the least rest.
+    if limit.is_met(timeline, stretch.end) {
+      proof if limit.periods is none {
+        passes_stretch(limit, timeline.stretches, found, checked_to, at)
+      }
+
+      checked_to = stretch.end
+      continue
+    }
+
+    unchecked = Span { start: max(stretch.start, checked_to), end: stretch.end }
+    shortfall = Span {
+      start: first_short(timeline, limit, unchecked),
+      end: first_met(timeline, limit, stretch.end),
+    }
+
+    proof if limit.periods is none {
+      adds_shortfall(limit, timeline.stretches, found, checked_to, at, shortfall)
+    }
+
+    found.push(shortfall)
+    checked_to = shortfall.end
+  }
+
+  proof if limit.periods is none {
+    nobody_ends_short(limit, timeline.stretches, found, checked_to)
+  }
+
+  found
+}
+
+// Searches a span that's all on duty, and whose last window is short, for its first short window.
+fn first_short(timeline: Timeline, limit: Limit, on_duty: Span) -> Instant {
+  claim on_duty.start <= result <= on_duty.end
+  claim if limit.periods is none and is_short(limit, timeline.stretches, on_duty.end) {
+    is_short(limit, timeline.stretches, result)
+      and (result == on_duty.start or not is_short(limit, timeline.stretches, result - 1))
+  }
+
+  var low = on_duty.start, high = on_duty.end
+  while low < high {
+    middle = low + (high - low) / 2
+    if limit.is_met(timeline, middle) { low = middle + 1 } else { high = middle }
+  }
+
+  low
+}
+
+// Returns the first window, ending at `from` or later, that meets the limit.
+pub fn first_met(timeline: Timeline, limit: Limit, from: Instant) -> Instant {
+  claim result >= from
+  claim if limit.periods is none {
+    not is_short(limit, timeline.stretches, result)
+      and every end in from..result { is_short(limit, timeline.stretches, end) }
+  }
+
+  var at = from
+  loop {
+    invariant at >= from
+    invariant if limit.periods is none {
+      every end in from..at { is_short(limit, timeline.stretches, end) }
+    }
+
+    missing = limit.rest - limit.counted_rest(timeline, at)
+    if missing <= 0 { return at }
+    prove every end in at..at + missing {
+      total_rest(limit, timeline.stretches, end)
+        <= total_rest(limit, timeline.stretches, at) + end - at
+    } by {
+      slides(limit, timeline.stretches, at, end)
+    }
+
+    at += missing  // Missing minutes can't be made up any faster than they pass.
+  }
+}
