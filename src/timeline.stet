@@ -124,3 +124,18 @@ pub fn Timeline.rest_in(self, window: Span) -> List<Span> {
   if from < window.end { periods.push(Span { start: from, end: window.end }) }
   periods
 }
+
+// Returns the stretches that overlap or meet a span.
+pub fn Timeline.stretches_touching(self, span: Span) -> [Span] {
+  from_start = @stretches[@stretches.partition_point(stretch => stretch.end < span.start)..]
+  from_start[..from_start.partition_point(stretch => stretch.start <= span.end)]
+}
+
+// Returns the first minute, at `from` or later, that's in no stretch.
+pub fn Timeline.first_free(self, from: Instant) -> Instant {
+  claim result >= from, not covers(@stretches, result)
+  claim every minute in from..result { covers(@stretches, minute) }
+
+  next = @stretches.partition_point(stretch => stretch.end < from)
+  if @stretches.get(next) is some(stretch) and stretch.start <= from { stretch.end } else { from }
+}

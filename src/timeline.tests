@@ -36,3 +36,10 @@ test "rest matches a walk through each minute" (
 
   expect Timeline.of(spans).rest_in(span(from, from + length)) == expected
 }
+
+test "looking up stretches by time" {
+  timeline = Timeline.of([span(10, 20), span(25, 25), span(30, 40)])
+  expect timeline.stretches_touching(span(20, 30)) == timeline.stretches
+  expect timeline.stretches_touching(span(21, 29)) == [span(25, 25)]
+  expect [9, 10, 20, 25, 39].map(from => timeline.first_free(from)) == [9, 20, 20, 25, 40]
+}

@@ -1,0 +1,73 @@
+import ./model { DrawnDuty, DrawnLimit }
+
+const ten_hours = Limit { window: :day, rest: 10 * 60 }
+
+// Numbers the duties' lines from 0.
+fn record_of(spans: [Span], limits: [Limit]) -> Record {
+  var duties = List<Duty>()
+  for line, span in spans {
+    duties.push(Duty { kind: :shift, span, note: "", log: "deck", line })
+  }
+
+  Record.of("Ana", duties, limits)
+}
+
+fn hours(start: Int, end: Int) -> Span { Span { start: start * 60, end: end * 60 } }
+
+test "the duty that's named is the one that went past the limit" {
+  // The first reaches the limit exactly, and the last only overlaps the second.
+  record = record_of([hours(0, 14), hours(14, 16), hours(14, 15)], [ten_hours])
+  expect record.shortfalls.map(shortfall => shortfall.tipped_by.line) == [1]
+}
+
+test "a later duty puts off the time as logged, and not the time if stood down" {
+  [shortfall] = record_of([hours(8, 23), hours(32, 36)], [ten_hours]).shortfalls
+    else panic("there's one shortfall")
+  expect shortfall.worst == hours(-1, 23)
+  expect shortfall.rested_if_stood_down == 33 * 60
+  expect shortfall.rested_as_logged == 37 * 60
+}
+
+test "nobody is rested until every limit is met" {
+  record = record_of([hours(0, 15)], [ten_hours, Limit { window: :week, rest: 160 * 60 }])
+  expect record.shortfalls.map(shortfall => shortfall.rested_as_logged / 60) == [175, 175]
+  expect record.shortfalls.map(shortfall => shortfall.rested_if_stood_down / 60) == [175, 175]
+}
+
+fn first_outside(spans: [Span], from: Int) -> Int {
+  var time = from
+  while spans.any(span => span.start <= time < span.end) { time += 1 }
+  time
+}
+
+test "a record agrees with the model" (duties: List<DrawnDuty>, a: DrawnLimit, b: DrawnLimit) {
+  spans = duties.map(duty => duty.span())
+  both = [a.limit(), b.limit()]
+  record = record_of(spans, both)
+  expected = both.flat_map(limit => model.shortfalls(spans, limit).map(ends => (limit, ends)))
+  expect record.shortfalls.map(shortfall => (shortfall.limit, shortfall.ends))
+    == expected.sorted_by(((_, ends)) => ends.start)
+
+  rest = model.rest_periods(spans)
+  for shortfall in record.shortfalls {
+    tipped = shortfall.ends.start
+    under_way = spans.filter(span => span.start <= tipped <= span.end)
+    expect under_way.min_by(span => span.start) == shortfall.tipped_by.span
+
+    least = model.counted_rest(rest, shortfall.limit, shortfall.worst.end)
+    expect tipped <= shortfall.worst.end < shortfall.ends.end
+    for end in tipped..shortfall.ends.end {
+      if shortfall.limit.periods is none or spans.any(span => span.start <= end <= span.end) {
+        expect model.counted_rest(rest, shortfall.limit, end) >= least
+      }
+    }
+
+    expect shortfall.rested_as_logged == first_outside(expected.map(((_, ends)) => ends), tipped)
+
+    stood_down = first_outside(spans, tipped)
+    worked = spans.filter(span => span.start <= stood_down)
+    still_short = both.flat_map(limit => model.shortfalls(worked, limit))
+    expect shortfall.rested_if_stood_down == first_outside(still_short, tipped)
+    expect stood_down < shortfall.rested_if_stood_down <= shortfall.rested_as_logged
+  }
+}
