@@ -1,8 +1,12 @@
 // Reads the three kinds of input: the clock log, the limits and the departments' duty logs.
+import time { Offset }
+import unicode
 import ./limits { Limit, Periods, Window }
 import ./notation { LoggedTime }
+import ./records { Duty, Kind }
 import ./sheets { BadRow, Row, Sheet }
 import ./ship_clock { ShipClock }
+import ./timeline { Instant, Span }
 
 fn logged_time(row: Row, column: Str) -> LoggedTime {
   notation.parse_time(row.cell(column))
@@ -58,3 +62,58 @@ fn read_limit(row: Row) -> Limit {
 }
 
 fn parse_periods(text: Str) -> Periods? { Periods.of(try text.to_int()) }
+
+// `name` is as it was first logged.
+pub data Member { name: Text, duties: List<Duty> = [] }
+
+// Everyone in the logs, by `crew_key`.
+pub type Crew = Map<Text, Member>
+
+// Departments type a name differently, and a person who's split in two would seem well rested.
+pub fn crew_key(name: Str) -> Text { unicode.name_key(single_spaced(name)) }
+
+fn single_spaced(name: Str) -> Text { name.replace("\u{a0}", " ").words().list().join(" ") }
+
+// Adds one department's log to the crew's duties.
+pub fn read_duties(sheet: Sheet, clock: ShipClock, edit crew: Crew) {
+  sheet.each_row(["crew", "kind", "start", "end"], row => {
+    name = row.cell("crew")
+    if name.is_empty() { fail BadRow { message: "crew is empty" } }
+    duty = read_duty(row, clock, sheet.name)
+    crew
+      .get_or_insert_by(crew_key(name), () => Member { name: single_spaced(name) }).duties
+      .push(duty)
+  })
+}
+
+fn read_duty(row: Row, clock: ShipClock, log: Str) -> Duty {
+  kind = Kind.from_name(row.cell("kind").lower_ascii())
+    else fail row.bad_cell("kind", "isn't shift, drill or callout")
+  start = placed_time(row, "start", clock)
+  end = placed_time(row, "end", clock)
+  if end < start { fail row.bad_cell("end", "is before the start") }
+
+  // A shift from 08:00 to 08:00 is likelier to be a day's work with the wrong date than no work.
+  if end == start and kind is not :callout {
+    fail row.bad_cell("end", "is the same time as the start, which only a callout's may be")
+  }
+
+  Duty { kind, span: Span { start, end }, note: row.cell("note"), log, line: row.line }
+}
+
+fn placed_time(row: Row, column: Str, clock: ShipClock) -> Instant {
+  logged = logged_time(row, column)
+  clock.place(logged.reading, logged.offset) catch unplaced {
+    fail row.bad_cell(column, match unplaced {
+      :too_early => "is before the clock log begins"
+      :skipped => "never happened, as the clock was put forward over it"
+      :repeated(offsets) =>
+        "happened more than once, as the clock was put back: add {any_of(offsets)}"
+      :wrong_offset(offsets) => "has the wrong offset: the ship's was {any_of(offsets)}"
+    })
+  }
+}
+
+fn any_of(offsets: [Offset]) -> Text {
+  offsets.map(offset => notation.offset_text(offset)).join(" or ")
+}

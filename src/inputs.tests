@@ -46,3 +46,69 @@ test "bad limits are refused" {
   ]
   expect problems_of(() => { _ = read_limits(sheet(lines[..1])) }) == ["f: there are no limits"]
 }
+
+// The clock goes forward on the 2nd, and back on the 3rd.
+fn crew_from(logs: [Sheet]) -> Crew {
+  clock = read_clock(sheet([
+    "at,utc_offset",
+    "2027-03-01 00:00,+01:00",
+    "2027-03-02 02:00,+02:00",
+    "2027-03-03 02:00,+01:00",
+  ]))
+
+  var crew = Crew()
+  for log in logs { read_duties(log, clock, edit crew) }
+  crew
+}
+
+test "a duty lasts its real minutes, whatever the clock does" {
+  crew = crew_from([
+    sheet([
+      "crew,kind,start,end",
+      "Ana,shift,2027-03-01 22:00,2027-03-02 06:00",
+      "Ana,Shift,2027-03-02 22:00,2027-03-03 06:00",
+      "Ana,drill,2027-03-03 01:50 +02:00,2027-03-03 01:10 +01:00",
+      "Ana,callout,2027-03-04 03:00,2027-03-04 03:00",
+    ]),
+  ])
+
+  expect crew.values()[0].duties.map(duty => duty.span.minutes()) == [7 * 60, 9 * 60, 20, 0]
+}
+
+test "departments may type a name differently" {
+  times = "shift,2027-03-01 08:00,2027-03-01 09:00"
+  crew = crew_from([
+    sheet(["crew,kind,start,end", "José  Cruz,{times}", "Jo,{times}"]),
+    sheet(["crew,kind,start,end", " JOSE\u{301}\u{a0}CRUZ,{times}"]),
+  ])
+
+  expect crew.values().map(member => (member.name, member.duties.size))
+    == [("José Cruz", 2), ("Jo", 1)]
+}
+
+test "a duty that can't be placed is refused, and never guessed at" {
+  log = sheet([
+    "crew,kind,start,end",
+    " ,shift,2027-03-01 08:00,2027-03-01 09:00",
+    "Ana,nap,2027-03-01 08:00,2027-03-01 09:00",
+    "Ana,shift,08:00,2027-03-01 09:00",
+    "Ana,shift,2027-02-28 23:59,2027-03-01 09:00",
+    "Ana,shift,2027-03-02 02:30,2027-03-02 09:00",
+    "Ana,shift,2027-03-03 00:00,2027-03-03 01:30",
+    "Ana,shift,2027-03-01 08:00 +02:00,2027-03-01 09:00",
+    "Ana,shift,2027-03-01 22:00,2027-03-01 06:00",
+    "Ana,shift,2027-03-01 08:00,2027-03-01 08:00",
+  ])
+
+  expect problems_of(() => { _ = crew_from([log]) }) == [
+    "f:2: crew is empty",
+    `f:3: kind "nap" isn't shift, drill or callout`,
+    `f:4: start "08:00" isn't a time such as 2027-03-01 08:00, in the years 1 to 9998`,
+    `f:5: start "2027-02-28 23:59" is before the clock log begins`,
+    `f:6: start "2027-03-02 02:30" never happened, as the clock was put forward over it`,
+    `f:7: end "2027-03-03 01:30" happened more than once, as the clock was put back: add +02:00 or +01:00`,
+    `f:8: start "2027-03-01 08:00 +02:00" has the wrong offset: the ship's was +01:00`,
+    `f:9: end "2027-03-01 06:00" is before the start`,
+    `f:10: end "2027-03-01 08:00" is the same time as the start, which only a callout's may be`,
+  ]
+}
