@@ -12,9 +12,9 @@ pub data Shortfall {
   limit: Limit,
   ends: Span,  // when its short windows end
   tipped_by: Duty,
-  worst: Span,  // the window with the least rest, or the first of those
-  // These two are when every limit is met again. The first supposes that there's no more duty after
-  // the stretch that `tipped_by` is in.
+  worst: Span,        // the window with the least rest, or the first of those
+  off_duty: Instant,  // the end of the stretch that `tipped_by` is in
+  // These two are when every limit is met again. The first supposes no duty after `off_duty`.
   rested_if_stood_down: Instant,
   rested_as_logged: Instant,
 }
@@ -35,6 +35,7 @@ pub fn Record.of(take name: Text, take duties: List<Duty>, limits: [Limit]) -> R
     ends: breach.ends,
     tipped_by: duty_under_way(duties, timeline, breach.ends.start),
     worst: worst_window(timeline, breach),
+    off_duty: timeline.first_free(breach.ends.start),
     rested_if_stood_down: rested_if_stood_down(timeline, limits, breach.ends.start),
     rested_as_logged: short_of_any.first_free(breach.ends.start),
   })

@@ -65,6 +65,7 @@ test "a record agrees with the model" (duties: List<DrawnDuty>, a: DrawnLimit, b
     expect shortfall.rested_as_logged == first_outside(expected.map(((_, ends)) => ends), tipped)
 
     stood_down = first_outside(spans, tipped)
+    expect shortfall.off_duty == stood_down
     worked = spans.filter(span => span.start <= stood_down)
     still_short = both.flat_map(limit => model.shortfalls(worked, limit))
     expect shortfall.rested_if_stood_down == first_outside(still_short, tipped)

@@ -1,0 +1,70 @@
+// Writes records for people to read, in ship's time.
+import printf
+import ./limits { Limit }
+import ./notation { length_text, time_text }
+import ./records { Duty, Record, Shortfall }
+import ./ship_clock { ShipClock }
+import ./timeline { Span }
+
+pub fn record_text(record: Record, clock: ShipClock) -> Text {
+  duties = record.duties.size.with_noun("duty", "duties")
+  var text = "{printf.replace_control_chars(record.name)}: {duties}, "
+  text += "{shortfall_count(record.shortfalls.size)}\n"
+  for shortfall in record.shortfalls { text += shortfall_text(record, shortfall, clock) }
+  text
+}
+
+pub fn summary_text(crew: Int, short: Int) -> Text {
+  "{short.with_commas()} of {crew.with_commas()} crew fell short. Time that isn't logged counts as rest.\n"
+}
+
+fn shortfall_count(count: Int) -> Text {
+  if count == 0 { "no shortfalls" } else { count.with_noun("shortfall", "shortfalls") }
+}
+
+fn shortfall_text(record: Record, shortfall: Shortfall, clock: ShipClock) -> Text {
+  var text = "  Short of {limit_text(shortfall.limit)}\n"
+  text += "    Fell short    {time_text(clock, shortfall.ends.start)}\n"
+  text += "    Tipped by     {duty_text(shortfall.tipped_by)}\n"
+  text += "                  {span_text(shortfall.tipped_by.span, clock)}\n"
+  text += "    Worst window  {span_text(shortfall.worst, clock)}\n"
+  text += "                  {worst_rest_text(record, shortfall)}\n"
+  text += "    Rested at     {time_text(clock, shortfall.rested_if_stood_down)}, "
+  text += "if off duty from {time_text(clock, shortfall.off_duty)}\n"
+  if shortfall.rested_as_logged != shortfall.rested_if_stood_down {
+    text += "                  {time_text(clock, shortfall.rested_as_logged)}, "
+    text += "with the later duties that are logged\n"
+  }
+
+  text
+}
+
+fn limit_text(limit: Limit) -> Text {
+  (rest, window) = (length_text(limit.rest), limit.window.name)
+  match limit.periods {
+    none => "{rest} of rest in any {window}"
+    some(1) => "{rest} of unbroken rest in any {window}"
+    some(most) => "{rest} of rest in any {window}, in at most {most} periods"
+  }
+}
+
+fn worst_rest_text(record: Record, shortfall: Shortfall) -> Text {
+  counted = shortfall.limit.counted_rest(record.timeline, shortfall.worst.end)
+  missing = length_text(shortfall.limit.rest - counted)
+  periods = record.timeline.rest_in(shortfall.worst)
+  if shortfall.limit.periods is some(most) and periods.size > most {
+    lengths = periods.map(rest => length_text(rest.minutes())).join(" + ")
+    return "{missing} short: of {lengths} of rest, {length_text(counted)} counts"
+  }
+
+  "{missing} short: {length_text(counted)} of rest"
+}
+
+fn duty_text(duty: Duty) -> Text {
+  note = if duty.note.is_empty() { "" } else { " \"{duty.note}\"" }
+  printf.replace_control_chars("{duty.kind.name}{note} ({duty.log}:{duty.line})")
+}
+
+fn span_text(span: Span, clock: ShipClock) -> Text {
+  "{time_text(clock, span.start)} to {time_text(clock, span.end)}"
+}
