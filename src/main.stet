@@ -15,11 +15,13 @@ data Options {
   logs: Logs,        // the departments' duties, as CSV: crew,kind,start,end and maybe note
   clock: cli.File,   // the ship's clock changes, as CSV: at,utc_offset
   limits: cli.File,  // the rest that's required, as CSV: window,rest,periods
+  crew: List<Text>,  // check only this person, and may be repeated
+  timeline: Bool,    // also list each person's duties and the rest between them
 }
 
 type Logs = List<cli.File> where it.size > 0
 
-Options is cli.Cli { logs as "LOG" }
+Options is cli.Cli { logs as "LOG", crew as "--crew NAME" }
 
 table Outcome | exit_code: u8 {
   all_rested  | 0
@@ -48,17 +50,30 @@ fn read_voyage(options: Options) -> Voyage {
 
   if not problems.is_empty() { fail Refused { problems } }
   if crew.is_empty() { fail Refused { problems: ["the logs have no duties"] } }
+  if not options.crew.is_empty() { keep_only(edit crew, options.crew) }
   Voyage { clock, limits: required, crew }
 }
 
-fn print_records(voyage: Voyage) -> Outcome {
+fn keep_only(edit crew: Crew, names: [Text]) {
+  unknown = names.filter(name => not crew.has(inputs.crew_key(name)))
+  if not unknown.is_empty() {
+    fail Refused { problems: unknown.map(name => "no log has a duty for \"{name}\"") }
+  }
+
+  wanted = Set.of(names.map(name => inputs.crew_key(name)))
+  crew.retain((key, _) => wanted.has(key))
+}
+
+fn print_records(voyage: Voyage, with_timeline: Bool) -> Outcome {
   var short = 0
   io.with_stdout(print => {
     for key in voyage.crew.keys().sorted() {
       member = voyage.crew[key]
       record = Record.of(member.name, member.duties, voyage.limits)
       if not record.shortfalls.is_empty() { short += 1 }
-      print("{report.record_text(record, voyage.clock)}\n")
+      print(report.record_text(record, voyage.clock))
+      if with_timeline { print(report.timeline_text(record, voyage.clock)) }
+      print("\n")
     }
 
     print(report.summary_text(voyage.crew.size, short))
@@ -75,7 +90,7 @@ fn run(options: Options) -> Outcome {
     return :refused
   }
 
-  print_records(voyage) catch e {
+  print_records(voyage, options.timeline) catch e {
     complain("the report is incomplete: {e.unquoted()}")
     :output_lost
   }

@@ -94,3 +94,44 @@ test "a reader that goes away ends the tool with 141" with scenarios {
     expect process.wait_for_exit(1m) == 141
   })
 }
+
+test "one person's rebuilt timeline" with scenarios {
+  with_example(() => {
+    write_file(
+      "bo.csv",
+      """
+        crew,kind,start,end
+        Bo,shift,2027-03-02 08:00,2027-03-02 12:00
+        Bo,callout,2027-03-02 06:00,2027-03-02 06:00
+        Bo,drill,2027-03-01 19:30,2027-03-01 20:30
+        Bo,shift,2027-03-01 16:00,2027-03-01 20:00
+        """,
+    )
+
+    expect run_command("{options} {all_logs} bo.csv --crew BO --timeline") == CommandResult {
+      stdout: """
+        Bo: 4 duties, no shortfalls
+          Timeline
+            2027-03-01 16:00 +01:00 to 2027-03-01 20:00 +01:00  4h       shift (bo.csv:5)
+            2027-03-01 19:30 +01:00 to 2027-03-01 20:30 +01:00  1h       drill (bo.csv:4)
+            2027-03-01 20:30 +01:00 to 2027-03-02 06:00 +02:00  8h 30m   rest
+            2027-03-02 06:00 +02:00 to 2027-03-02 06:00 +02:00  0m       callout (bo.csv:3)
+            2027-03-02 06:00 +02:00 to 2027-03-02 08:00 +02:00  2h       rest
+            2027-03-02 08:00 +02:00 to 2027-03-02 12:00 +02:00  4h       shift (bo.csv:2)
+
+        0 of 1 crew fell short. Time that isn't logged counts as rest.
+
+        """,
+    }
+  })
+}
+
+test "a name that's in no log is refused, and not called rested" with scenarios {
+  with_example(() => {
+    expect run_command("{options} {all_logs} --crew Ana --crew Bo") == refusal("""
+      restcheck: no log has a duty for "Ana"
+      restcheck: no log has a duty for "Bo"
+
+      """)
+  })
+}

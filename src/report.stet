@@ -14,6 +14,22 @@ pub fn record_text(record: Record, clock: ShipClock) -> Text {
   text
 }
 
+// Lists the duties, and the rest from the first to the last, each with its real length.
+pub fn timeline_text(record: Record, clock: ShipClock) -> Text {
+  var entries = record.duties.map(duty => (duty.span, duty_text(duty)))
+  if record.timeline.extent() is some(logged) {
+    for rest in record.timeline.rest_in(logged) { entries.push((rest, "rest")) }
+  }
+
+  entries.sort_by(((span, _)) => span.start)
+  var text = "  Timeline\n"
+  for (span, what) in entries {
+    text += "    {span_text(span, clock)}  {length_text(span.minutes()).pad_end(7)}  {what}\n"
+  }
+
+  text
+}
+
 pub fn summary_text(crew: Int, short: Int) -> Text {
   "{short.with_commas()} of {crew.with_commas()} crew fell short. Time that isn't logged counts as rest.\n"
 }

@@ -139,3 +139,8 @@ pub fn Timeline.first_free(self, from: Instant) -> Instant {
   next = @stretches.partition_point(stretch => stretch.end < from)
   if @stretches.get(next) is some(stretch) and stretch.start <= from { stretch.end } else { from }
 }
+
+// From the start of the first stretch to the end of the last.
+pub fn Timeline.extent(self) -> Span? {
+  Span { start: (try @stretches.first()).start, end: (try @stretches.last()).end }
+}
