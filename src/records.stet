@@ -1,7 +1,9 @@
 // One person's record: their shortfalls, the duty behind each, and when they're rested again.
+part proofs/records
+
 import ./limits { Limit }
-import ./shortfalls
-import ./timeline { Instant, Span, Timeline }
+import ./shortfalls { is_short }
+import ./timeline { Instant, Span, Timeline, covers, free_minutes }
 
 pub type Kind = shift | drill | callout
 
@@ -25,34 +27,143 @@ pub data Record { name: Text, duties: List<Duty>, timeline: Timeline, shortfalls
 // A shortfall, before it's explained.
 data Breach { limit: Limit, ends: Span }
 
-pub fn Record.of(take name: Text, take duties: List<Duty>, limits: [Limit]) -> Record {
-  duties.sort_by(duty => duty.span.start)
+pub fn Shortfall.holds(self, time: Instant) -> Bool { @ends.start <= time < @ends.end }
+
+pub fn Record.of(name: Str, duties: [Duty], limits: [Limit]) -> Record {
+  spec logged = duties.map(duty => duty.span)
+
+  // Under a limit on total rest, a window is in a shortfall just if the logged duties leave it
+  // short.
+  claim every limit in limits {
+    if limit.periods is none {
+      every end: Int {
+        is_short(limit, logged, end) == any shortfall in result.shortfalls {
+          shortfall.limit == limit and shortfall.holds(end)
+        }
+      }
+    }
+  }
+
+  // The duty that's named is one of theirs, and was under way when they fell short.
+  claim every shortfall in result.shortfalls {
+    duties.has(shortfall.tipped_by)
+      and shortfall.tipped_by.span.start <= shortfall.ends.start <= shortfall.tipped_by.span.end
+  }
+
+  // Nobody is called rested while any limit on total rest is unmet.
+  claim every shortfall in result.shortfalls {
+    every limit in limits {
+      if limit.periods is none { not is_short(limit, logged, shortfall.rested_as_logged) }
+    }
+  }
+
+  // Nor is that put off by a minute in which they had no shortfall.
+  claim every shortfall in result.shortfalls {
+    shortfall.rested_as_logged >= shortfall.ends.end
+      and every time in shortfall.ends.start..shortfall.rested_as_logged {
+        any other in result.shortfalls { other.holds(time) }
+      }
+  }
+
   timeline = Timeline.of(duties.map(duty => duty.span))
-  breaches = find_breaches(timeline, limits).sorted_by(breach => breach.ends.start)
+  in_order = duties.sorted_by(duty => duty.span.start)
+  breaches = find_breaches(timeline, limits)
+  proof same_cover_same_shortfalls(timeline.stretches, logged)
+  explained = explain(breaches, in_order, timeline, limits)
+  proof same_times_are_held(breaches, explained)
+  Record { name, duties: in_order, timeline, shortfalls: explained }
+}
+
+spec fn is_breached(breaches: [Breach], limit: Limit, end: Int) -> Bool {
+  any breach in breaches {
+    breach.limit == limit and breach.ends.start <= end < breach.ends.end
+  }
+}
+
+fn find_breaches(timeline: Timeline, limits: [Limit]) -> List<Breach> {
+  claim every limit in limits {
+    if limit.periods is none {
+      every end: Int {
+        is_breached(result, limit, end) == is_short(limit, timeline.stretches, end)
+      }
+    }
+  }
+
+  var found = List<Breach>()
+  for at, limit in limits {
+    invariant every other: Limit {
+      if other.periods is none {
+        every end: Int {
+          is_breached(found, other, end)
+            == (limits[..at].has(other) and is_short(other, timeline.stretches, end))
+        }
+      }
+    }
+
+    add_breaches(edit found, limit, shortfalls.find(timeline, limit))
+  }
+
+  spec unsorted = found
+  found.sort_by(breach => breach.ends.start)
+  proof order_is_ignored(found, unsorted)
+  found
+}
+
+fn add_breaches(edit found: List<Breach>, limit: Limit, spans: [Span]) {
+  claim every other: Limit {
+    every end: Int {
+      is_breached(found, other, end)
+        == (is_breached(old found, other, end) or (other == limit and covers(spans, end)))
+    }
+  }
+
+  found.append(spans.map(ends => Breach { limit, ends }))
+}
+
+fn explain(
+  breaches: [Breach],
+  in_order: [Duty],
+  timeline: Timeline,
+  limits: [Limit],
+) -> List<Shortfall> {
+  claim result.size == breaches.size
+  claim every at, shortfall in result {
+    shortfall.limit == breaches[at].limit and shortfall.ends == breaches[at].ends
+  }
+
+  claim every shortfall in result {
+    in_order.has(shortfall.tipped_by)
+      and shortfall.tipped_by.span.start <= shortfall.ends.start <= shortfall.tipped_by.span.end
+  }
+
+  claim every shortfall in result {
+    shortfall.rested_as_logged >= shortfall.ends.start
+      and not covers(breaches.map(breach => breach.ends), shortfall.rested_as_logged)
+      and every time in shortfall.ends.start..shortfall.rested_as_logged {
+        covers(breaches.map(breach => breach.ends), time)
+      }
+  }
+
   short_of_any = Timeline.of(breaches.map(breach => breach.ends))
-  explained = breaches.map(breach => Shortfall {
+  breaches.map(breach => Shortfall {
     limit: breach.limit,
     ends: breach.ends,
-    tipped_by: duty_under_way(duties, timeline, breach.ends.start),
+    tipped_by: duty_under_way(in_order, timeline, breach.ends.start),
     worst: worst_window(timeline, breach),
     off_duty: timeline.first_free(breach.ends.start),
     rested_if_stood_down: rested_if_stood_down(timeline, limits, breach.ends.start),
     rested_as_logged: short_of_any.first_free(breach.ends.start),
   })
-
-  Record { name, duties, timeline, shortfalls: explained }
-}
-
-fn find_breaches(timeline: Timeline, limits: [Limit]) -> List<Breach> {
-  limits.flat_map(limit => shortfalls.find(timeline, limit).map(ends => Breach { limit, ends }))
 }
 
 // Of several duties under way, this is the one that began first, which the others only overlapped.
 fn duty_under_way(in_order: [Duty], timeline: Timeline, time: Instant) -> Duty {
+  claim in_order.has(result), result.span.start <= time <= result.span.end
+
   stretch = timeline.stretches_touching(Span { start: time, end: time }).first()
     else panic("a shortfall begins on duty")
   first = in_order.partition_point(duty => duty.span.start < stretch.start)
-  in_order[first..].first_where(duty => duty.span.end >= time)
+  in_order[first..].first_where(duty => duty.span.start <= time <= duty.span.end)
     else panic("a stretch is made of duties")
 }
 
