@@ -45,6 +45,14 @@ pub fn ShipClock.new(start: Reading, offset: Offset) -> ShipClock {
 
 // Adds the next change. `at` is what the clock showed just before it was changed.
 pub fn ShipClock.change(edit self, at: Reading, offset: Offset) {
+  // The new offset begins at an instant when the old clock showed `at`.
+  claim if succeeds {
+    @settings.size == (old @settings).size + 1
+      and (old @settings).is_prefix_of(@settings)
+      and @settings[@settings.size - 1].offset == offset
+      and @settings[@settings.size - 1].from + @settings[@settings.size - 2].offset == at.minutes
+  }
+
   previous = @settings[@settings.size - 1]
   from = at.minutes - previous.offset
   if from <= previous.from { fail OutOfOrder {} }
