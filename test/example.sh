@@ -1,0 +1,28 @@
+#!/bin/sh
+# Runs the built program on the example voyage, and checks each exit code.
+set -eu
+
+cp "$(dirname "$0")"/../example/* .
+
+expect_exit() {
+  expected=$1
+  shift
+  code=0
+  "$PROGRAM" --clock clock.csv --limits limits.csv "$@" 2> err || code=$?
+  [ "$code" = "$expected" ] || { echo "$*: exit code $code, not $expected: $(cat err)" >&2; exit 1; }
+}
+
+expect_exit 1 hotel.csv technical.csv safety.csv > out
+diff report.txt out
+
+expect_exit 0 hotel.csv safety.csv --crew 'chidi okafor' > out
+grep -q '^0 of 1 crew fell short' out
+
+expect_exit 2 hotel.csv missing.csv > out
+[ ! -s out ]
+grep -q 'missing.csv: no such file' err
+
+if [ -e /dev/full ]; then
+  expect_exit 3 hotel.csv > /dev/full
+  grep -q 'the report is incomplete' err
+fi

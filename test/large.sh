@@ -1,0 +1,26 @@
+#!/bin/sh
+# A large ship's year: 2,500 crew and 1.7 million duties, with a clock change every other night.
+set -eu
+
+awk 'BEGIN {
+  print "at,utc_offset\n2027-01-01 00:00,+00:00" > "clock.csv"
+  print "crew,kind,start,end" > "duties.csv"
+  for (month = 1; month <= 12; month++) for (day = 1; day <= 28; day++) {
+    date = sprintf("2027-%02d-%02d", month, day)
+    if (day % 2 == 0) printf "%s 02:00,+0%d:00\n", date, day / 2 % 2 > "clock.csv"
+    for (crew = 0; crew < 2500; crew++) {
+      print "Crew " crew ",shift," date " 08:00," date " 13:00" > "duties.csv"
+      print "Crew " crew ",shift," date " 15:00," date " 22:00" > "duties.csv"
+      # This leaves one in ten with 5h 30m and 4h 30m of sleep, once a month.
+      if (day == 15 && crew % 10 == 0) print "Crew " crew ",callout," date " 03:30," date " 03:30" > "duties.csv"
+    }
+  }
+}'
+printf 'window,rest,periods\nday,10h,2\nday,6h,1\nweek,77h,\n' > limits.csv
+
+code=0
+"$PROGRAM" --clock clock.csv --limits limits.csv duties.csv > out || code=$?
+[ "$code" = 1 ]
+grep -q '^250 of 2,500 crew fell short' out
+[ "$(grep -c 'Short of 6h of unbroken rest' out)" = 3000 ]
+[ "$(grep -c 'Short of 77h' out)" = 0 ]
