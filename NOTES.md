@@ -23,3 +23,22 @@
 5. I'm never reported short when I had the rest.
 6. The duty that's named is one that I was on when I fell short.
 7. I'm never called rested too early, or later than I really was.
+
+## Other rules
+- A shortfall is an unbroken run of short windows under one limit, so a long one is listed once.
+- Rest that equals the limit is enough. Only the part of a rest period inside a window counts.
+- Every kind of duty breaks rest alike, and any gap of a minute or more is a rest period.
+- If several duties are under way when someone falls short, the one that began first is named, and
+  among those the first logged.
+- Being stood down means having no duty after the unbroken run that holds the tipping duty.
+- A callout may end in the minute that it starts, and still breaks rest. A shift or a drill may not.
+- At a clock change, the old and the new reading both name that instant. So when 02:00 goes back to
+  01:00, both 01:00 and 02:00 need an offset. The report shows that instant by the new clock.
+- A time's offset has to be the ship's at that time. A duty before the clock log's first row is
+  refused, and the last row's offset holds from then on.
+- Times are whole minutes in the years 1 to 9998. A `T` may replace the space, and 24:00 ends a day.
+- Names that differ only in case, spacing or how an accent is encoded are one person, shown as first
+  logged. Two people with one name have to be told apart in the logs, as by a crew number.
+- One bad row refuses the whole run, since a missing duty would pass for rest. Every bad duty row is
+  listed, up to any damage to a file's CSV. Logs with no duties at all are refused, and so is a
+  `--crew` name that's in none of them.
