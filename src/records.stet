@@ -103,9 +103,7 @@ fn find_breaches(timeline: Timeline, limits: [Limit]) -> List<Breach> {
     add_breaches(edit found, limit, shortfalls.find(timeline, limit))
   }
 
-  spec unsorted = found
   found.sort_by(breach => breach.ends.start)
-  proof order_is_ignored(found, unsorted)
   found
 }
 

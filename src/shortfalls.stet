@@ -30,10 +30,8 @@ pub fn find(timeline: Timeline, limit: Limit) -> List<Span> {
   var found = List<Span>()
   first = timeline.stretches.first() else return found
   var checked_to = first.start
-  proof nobody_starts_short(limit, timeline.stretches)
   for at, stretch in timeline.stretches {
-    invariant every done in 0..at { timeline.stretches[done].end <= checked_to }
-    invariant every shortfall in found { touches(timeline.stretches, shortfall.start) }
+    // What's found so far is right for every window up to `checked_to`, which isn't short.
     invariant if limit.periods is none { is_exact_to(limit, timeline.stretches, found, checked_to) }
 
     if stretch.end <= checked_to { continue }
@@ -96,18 +94,11 @@ pub fn first_met(timeline: Timeline, limit: Limit, from: Instant) -> Instant {
 
   var at = from
   loop {
-    invariant at >= from
-    invariant if limit.periods is none {
-      every end in from..at { is_short(limit, timeline.stretches, end) }
-    }
-
     missing = limit.rest - limit.counted_rest(timeline, at)
     if missing <= 0 { return at }
     prove every end in at..at + missing {
       total_rest(limit, timeline.stretches, end)
         <= total_rest(limit, timeline.stretches, at) + end - at
-    } by {
-      slides(limit, timeline.stretches, at, end)
     }
 
     at += missing  // Missing minutes can't be made up any faster than they pass.

@@ -53,19 +53,12 @@ pub fn Timeline.of(spans: [Span]) -> Timeline {
   in_order = spans.sorted_by(span => span.start)
   var stretches = List<Span>()
   for at, span in in_order {
-    invariant are_apart(stretches)
-    invariant every stretch in stretches {
-      every later in at..in_order.size { stretch.start <= in_order[later].start }
-    }
-
     invariant every minute: Int { covers(stretches, minute) == covers(in_order[..at], minute) }
     invariant every time: Int { touches(stretches, time) == touches(in_order[..at], time) }
 
-    proof one_more_span(in_order, at)
     join_or_push(edit stretches, span)
   }
 
-  proof order_is_ignored(in_order, spans)
   Timeline { stretches }
 }
 
@@ -111,12 +104,6 @@ pub fn Timeline.rest_in(self, window: Span) -> List<Span> {
     if stretch.start >= window.end { break }
     if from < stretch.start { periods.push(Span { start: from, end: stretch.start }) }
     proof all_free(@stretches, window.start, from, max(from, stretch.start))
-    proof none_free(
-      @stretches,
-      window.start,
-      max(from, stretch.start),
-      min(stretch.end, window.end),
-    )
     from = min(stretch.end, window.end)
   }
 

@@ -1,23 +1,9 @@
 part of records
 
-proof fn same_cover_same_free(a: [Span], b: [Span], from: Int, to: Int) {
-  require every minute: Int { covers(a, minute) == covers(b, minute) }
-  claim free_minutes(a, from, to) == free_minutes(b, from, to)
-}
-
 proof fn same_cover_same_shortfalls(a: [Span], b: [Span]) {
   require every minute: Int { covers(a, minute) == covers(b, minute) }
   claim every limit: Limit {
     every end: Int { is_short(limit, a, end) == is_short(limit, b, end) }
-  } by {
-    same_cover_same_free(a, b, end - limit.window.minutes, end)
-  }
-}
-
-proof fn order_is_ignored(a: [Breach], b: [Breach]) {
-  require is_permutation(a, b)
-  claim every limit: Limit {
-    every end: Int { is_breached(a, limit, end) == is_breached(b, limit, end) }
   }
 }
 

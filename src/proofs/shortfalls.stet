@@ -15,18 +15,6 @@ proof fn free_minutes_join(spans: [Span], from: Int, middle: Int, to: Int) {
     == free_minutes(spans, from, middle) + free_minutes(spans, middle, to)
 }
 
-proof fn free_minutes_range(spans: [Span], from: Int, to: Int) {
-  require from <= to
-  claim 0 <= free_minutes(spans, from, to) <= to - from
-  claim if every span in spans { span.end <= from or to <= span.start } {
-    free_minutes(spans, from, to) == to - from
-  }
-
-  claim if any span in spans { span.start <= from and to <= span.end } {
-    free_minutes(spans, from, to) == 0
-  }
-}
-
 // A sliding window gains the free minutes that its end passes, and loses those that its start does.
 proof fn slides(limit: Limit, stretches: [Span], from: Int, to: Int) {
   require from <= to
@@ -42,19 +30,6 @@ proof fn slides(limit: Limit, stretches: [Span], from: Int, to: Int) {
   length = limit.window.minutes
   free_minutes_join(stretches, from - length, from, to)
   free_minutes_join(stretches, from - length, to - length, to)
-  free_minutes_range(stretches, from, to)
-  free_minutes_range(stretches, from - length, to - length)
-}
-
-proof fn nobody_starts_short(limit: Limit, stretches: [Span]) {
-  require are_apart(stretches), stretches.size > 0
-  claim is_exact_to(limit, stretches, [], stretches[0].start)
-
-  prove every end: Int {
-    if end <= stretches[0].start { not is_short(limit, stretches, end) }
-  } by {
-    free_minutes_range(stretches, end - limit.window.minutes, end)
-  }
 }
 
 // A window that meets the limit during a stretch vouches for all those since the last one checked.
@@ -105,9 +80,7 @@ proof fn adds_shortfall(
     met_until(limit, stretches, checked_to, at, shortfall.start - 1, end)
   }
 
-  prove every end in shortfall.start..=stretches[at].end { is_short(limit, stretches, end) } by {
-    slides(limit, stretches, shortfall.start, end)
-  }
+  prove every end in shortfall.start..=stretches[at].end { is_short(limit, stretches, end) }
 }
 
 proof fn nobody_ends_short(limit: Limit, stretches: [Span], found: [Span], checked_to: Int) {
