@@ -58,7 +58,7 @@ Time that no log mentions counts as rest, so to check a month, include the week 
 
 ## What's proved
 - A ship's time that's accepted is placed at the one instant when the clock showed it, or with an
-  offset, at the instant when it showed it with that offset. Rest is measured between those instants.
+  offset, at the instant when it showed it with that offset.
 - Overlapping duties count once: a window's rest is just its minutes that no duty covers.
 - No rest period runs through a callout or any other duty, even one of no length.
 - For a limit on total rest, a record's shortfalls hold every short window, wherever it starts, and
@@ -73,5 +73,6 @@ These are compared with a slow model that tries every minute, on generated dutie
 - shortfalls under limits with `periods`, and so their part in the rested times
 - the worst window, the rested time if stood down, and which of several duties is named
 
-Reading the files, accepting an unambiguous time with no offset, matching names and writing the
-report are tested too. So is a year for 2,500 crew, which takes a few seconds.
+That a duty keeps its real times from the log to the timeline is tested on generated clock changes.
+Reading the files, matching names and writing the report are tested by example. So is a year for
+2,500 crew, which takes a few seconds.

@@ -73,6 +73,8 @@ pub fn ShipClock.place(self, reading: Reading, offset: Offset?) -> Instant {
   // The answer is an instant at which the clock really showed that reading.
   claim if succeeds { is_in_force(@settings, reading.minutes - result, result) }
 
+  claim if succeeds and offset is some(given) { result == reading.minutes - given }
+
   // With its offset, every real reading is accepted, and gives the instant when it was taken.
   claim if offset is some(real) and is_in_force(@settings, real, reading.minutes - real) {
     succeeds and result == reading.minutes - real
