@@ -5,7 +5,8 @@
    night has only 5h + 5h in the day from 03:00 to 03:00. Read literally, "6h unbroken in any day"
    would fail them, and nearly every lawful roster. So a shortfall can only *begin* on duty: a
    window that ends during a rest is excused if one that ended earlier in that same rest met the
-   limit. This only affects limits with a number of periods. A limit on total rest excuses nothing.
+   limit. That only ever excuses a window whose two edges both cut a rest period, under a limit with
+   a number of periods. A limit on total rest excuses nothing.
 2. **Is time that no log mentions rest?** It's taken to be, before the first duty and after the last
    too. So a reported shortfall is real, but one that needs a duty from outside the logs is missed.
    To check a month, include the week before it.

@@ -62,3 +62,19 @@ test "the search agrees with trying every window" (duties: List<DrawnDuty>, draw
   spans = duties.map(duty => duty.span())
   expect find(Timeline.of(spans), drawn.limit()) == model.shortfalls(spans, drawn.limit())
 }
+
+test "a short window is only let off if both of its edges cut a rest period" (
+  duties: List<DrawnDuty>,
+  drawn: DrawnLimit,
+) {
+  (spans, limit) = (duties.map(duty => duty.span()), drawn.limit())
+  found = find(Timeline.of(spans), limit)
+  periods = model.rest_periods(spans)
+  for end in 0..11 * day {
+    if model.counted_rest(periods, limit, end) >= limit.rest { continue }
+    if found.any(shortfall => shortfall.start <= end < shortfall.end) { continue }
+    for edge in [end - limit.window.minutes, end] {
+      expect periods.any(rest => rest.start < edge < rest.end)
+    }
+  }
+}
