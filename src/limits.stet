@@ -1,5 +1,5 @@
 // An operator's limit, and how much of a window's rest counts toward it.
-import ./timeline { Instant, Span, Timeline, free_minutes }
+import ./timeline { Instant, Span, Timeline, best_rest, free_minutes }
 
 // These are real minutes, so a day is 24 hours long whatever is done to the ship's clock.
 pub table Window | minutes: Int {
@@ -14,9 +14,13 @@ pub type Periods = Int where it >= 1
 pub data Limit { window: Window, rest: Int, periods: Periods? = none }
   where 1 <= rest <= window.minutes
 
-// All the minutes off duty in the window that ends at `end`.
-pub spec fn total_rest(limit: Limit, stretches: [Span], end: Int) -> Int {
-  free_minutes(stretches, end - limit.window.minutes, end)
+// The minutes that count toward a limit in the window that ends at `end`.
+pub spec fn window_rest(limit: Limit, spans: [Span], end: Int) -> Int {
+  start = end - limit.window.minutes
+  match limit.periods {
+    none => free_minutes(spans, start, end)
+    some(most) => best_rest(spans, start, end, most)
+  }
 }
 
 pub fn Limit.window_ending(self, end: Instant) -> Span {
@@ -24,7 +28,7 @@ pub fn Limit.window_ending(self, end: Instant) -> Span {
 }
 
 pub fn Limit.counted_rest(self, timeline: Timeline, end: Instant) -> Int {
-  claim if @periods is none { result == total_rest(self, timeline.stretches, end) }
+  claim if @periods is none { result == window_rest(self, timeline.stretches, end) }
 
   var periods = timeline.rest_in(@window_ending(end))
   if @periods is some(most) {
@@ -37,7 +41,7 @@ pub fn Limit.counted_rest(self, timeline: Timeline, end: Instant) -> Int {
 
 pub fn Limit.is_met(self, timeline: Timeline, end: Instant) -> Bool {
   claim if @periods is none {
-    result == (total_rest(self, timeline.stretches, end) >= @rest)
+    result == (window_rest(self, timeline.stretches, end) >= @rest)
   }
 
   @counted_rest(timeline, end) >= @rest

@@ -80,3 +80,11 @@ pub fn shortfalls(duties: [Span], limit: Limit) -> List<Span> {
 
   found
 }
+
+// The first minute, at `from` or later, at which every limit is met.
+pub fn first_rested(duties: [Span], required: [Limit], from: Int) -> Int {
+  periods = rest_periods(duties)
+  var time = from
+  while required.any(limit => counted_rest(periods, limit, time) < limit.rest) { time += 1 }
+  time
+}

@@ -29,6 +29,23 @@ data Breach { limit: Limit, ends: Span }
 
 pub fn Shortfall.holds(self, time: Instant) -> Bool { @ends.start <= time < @ends.end }
 
+spec fn is_rested(limits: [Limit], spans: [Span], time: Int) -> Bool {
+  every limit in limits { not is_short(limit, spans, time) }
+}
+
+// Every limit is met at `time`, and at no earlier minute since `from`.
+spec fn is_first_rested(limits: [Limit], spans: [Span], from: Int, time: Int) -> Bool {
+  from <= time
+    and is_rested(limits, spans, time)
+    and every earlier in from..time { not is_rested(limits, spans, earlier) }
+}
+
+spec fn is_first_free(spans: [Span], from: Int, time: Int) -> Bool {
+  from <= time and not covers(spans, time) and every minute in from..time { covers(spans, minute) }
+}
+
+spec fn begun_by(spans: [Span], time: Int) -> [Span] { spans.filter(span => span.start <= time) }
+
 pub fn Record.of(name: Str, duties: [Duty], limits: [Limit]) -> Record {
   spec logged = duties.map(duty => duty.span)
 
@@ -50,19 +67,21 @@ pub fn Record.of(name: Str, duties: [Duty], limits: [Limit]) -> Record {
       and shortfall.tipped_by.span.start <= shortfall.ends.start <= shortfall.tipped_by.span.end
   }
 
-  // Nobody is called rested while any limit on total rest is unmet.
-  claim every shortfall in result.shortfalls {
-    every limit in limits {
-      if limit.periods is none { not is_short(limit, logged, shortfall.rested_as_logged) }
-    }
-  }
-
-  // Nor is that put off by a minute in which they had no shortfall.
+  // Nobody is called rested while a limit is unmet, or later than they first met them all.
   claim every shortfall in result.shortfalls {
     shortfall.rested_as_logged >= shortfall.ends.end
-      and every time in shortfall.ends.start..shortfall.rested_as_logged {
-        any other in result.shortfalls { other.holds(time) }
-      }
+      and is_first_rested(limits, logged, shortfall.ends.start, shortfall.rested_as_logged)
+  }
+
+  // Standing down comes at their first free minute, and leaves out the duties that begin later.
+  claim every shortfall in result.shortfalls {
+    is_first_free(logged, shortfall.ends.start, shortfall.off_duty)
+      and is_first_rested(
+        limits,
+        begun_by(logged, shortfall.off_duty),
+        shortfall.ends.start,
+        shortfall.rested_if_stood_down,
+      )
   }
 
   timeline = Timeline.of(duties.map(duty => duty.span))

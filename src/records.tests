@@ -40,6 +40,17 @@ fn first_outside(spans: [Span], from: Int) -> Int {
   time
 }
 
+fn expect_rested_times(shortfall: Shortfall, spans: [Span], required: [Limit]) {
+  tipped = shortfall.ends.start
+  expect shortfall.rested_as_logged == model.first_rested(spans, required, tipped)
+
+  stood_down = first_outside(spans, tipped)
+  expect shortfall.off_duty == stood_down
+  worked = spans.filter(span => span.start <= stood_down)
+  expect shortfall.rested_if_stood_down == model.first_rested(worked, required, tipped)
+  expect stood_down < shortfall.rested_if_stood_down <= shortfall.rested_as_logged
+}
+
 test "a record agrees with the model" (duties: List<DrawnDuty>, a: DrawnLimit, b: DrawnLimit) {
   spans = duties.map(duty => duty.span())
   both = [a.limit(), b.limit()]
@@ -62,13 +73,27 @@ test "a record agrees with the model" (duties: List<DrawnDuty>, a: DrawnLimit, b
       }
     }
 
-    expect shortfall.rested_as_logged == first_outside(expected.map(((_, ends)) => ends), tipped)
+    expect_rested_times(shortfall, spans, both)
+  }
+}
 
-    stood_down = first_outside(spans, tipped)
-    expect shortfall.off_duty == stood_down
-    worked = spans.filter(span => span.start <= stood_down)
-    still_short = both.flat_map(limit => model.shortfalls(worked, limit))
-    expect shortfall.rested_if_stood_down == first_outside(still_short, tipped)
-    expect stood_down < shortfall.rested_if_stood_down <= shortfall.rested_as_logged
+type ShiftStart = Int where 0 <= it <= 11
+type ShiftHours = Int where 12 <= it <= 14
+
+// Scattered duties seldom come close to the usual limits. Eight days of long shifts do.
+test "a roster's rested times agree with the model" (shifts: [(ShiftStart, ShiftHours); 8]) {
+  var spans = List<Span>()
+  for day, (start, length) in shifts {
+    spans.push(hours(24 * day + start, 24 * day + start + length))
+  }
+
+  required = [
+    Limit { window: :day, rest: 10 * 60, periods: 2 },
+    Limit { window: :day, rest: 6 * 60, periods: 1 },
+    Limit { window: :week, rest: 77 * 60 },
+  ]
+
+  for shortfall in record_of(spans, required).shortfalls {
+    expect_rested_times(shortfall, spans, required)
   }
 }

@@ -4,11 +4,11 @@
 // changes as it slides one minute later: that can't rise on duty, and rises by at most 1 off duty.
 part proofs/shortfalls
 
-import ./limits { Limit, total_rest }
+import ./limits { Limit, window_rest }
 import ./timeline { Instant, Span, Timeline, are_apart, covers, free_minutes, touches }
 
 pub spec fn is_short(limit: Limit, stretches: [Span], end: Int) -> Bool {
-  total_rest(limit, stretches, end) < limit.rest
+  window_rest(limit, stretches, end) < limit.rest
 }
 
 // Returns the shortfalls in order. Each starts with a short window that ends on duty, and lasts
@@ -97,8 +97,8 @@ pub fn first_met(timeline: Timeline, limit: Limit, from: Instant) -> Instant {
     missing = limit.rest - limit.counted_rest(timeline, at)
     if missing <= 0 { return at }
     prove every end in at..at + missing {
-      total_rest(limit, timeline.stretches, end)
-        <= total_rest(limit, timeline.stretches, at) + end - at
+      window_rest(limit, timeline.stretches, end)
+        <= window_rest(limit, timeline.stretches, at) + end - at
     }
 
     at += missing  // Missing minutes can't be made up any faster than they pass.

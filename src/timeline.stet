@@ -32,6 +32,29 @@ pub spec fn free_minutes(spans: [Span], from: Int, to: Int) -> Int {
   }
 }
 
+// How long the rest that lasts until `to` has gone unbroken, looking back no further than `from`.
+pub spec fn unbroken_minutes(spans: [Span], from: Int, to: Int) -> Int {
+  claim 0 <= result <= max(to - from, 0)
+  decreases to - from
+
+  if to <= from or covers(spans, to - 1) { return 0 }
+  if touches(spans, to - 1) { 1 } else { unbroken_minutes(spans, from, to - 1) + 1 }
+}
+
+// The most rest in `from..to` that so many rest periods hold, trying every choice of them.
+pub spec fn best_rest(spans: [Span], from: Int, to: Int, periods: Int) -> Int {
+  claim result >= 0
+  decreases to - from
+
+  if to <= from or periods <= 0 { return 0 }
+  last = unbroken_minutes(spans, from, to)
+  if last == 0 { return best_rest(spans, from, to - 1, periods) }
+  max(
+    best_rest(spans, from, to - last, periods),
+    best_rest(spans, from, to - last, periods - 1) + last,
+  )
+}
+
 pub spec fn are_apart(spans: [Span]) -> Bool {
   every j in 0..spans.size {
     every i in 0..j { spans[i].end < spans[j].start }

@@ -18,13 +18,13 @@ proof fn free_minutes_join(spans: [Span], from: Int, middle: Int, to: Int) {
 // A sliding window gains the free minutes that its end passes, and loses those that its start does.
 proof fn slides(limit: Limit, stretches: [Span], from: Int, to: Int) {
   require from <= to
-  claim total_rest(limit, stretches, to) <= total_rest(limit, stretches, from) + to - from
+  claim window_rest(limit, stretches, to) <= window_rest(limit, stretches, from) + to - from
   claim if every stretch in stretches { stretch.end <= from or to <= stretch.start } {
-    total_rest(limit, stretches, to) >= total_rest(limit, stretches, from)
+    window_rest(limit, stretches, to) >= window_rest(limit, stretches, from)
   }
 
   claim if any stretch in stretches { stretch.start <= from and to <= stretch.end } {
-    total_rest(limit, stretches, to) <= total_rest(limit, stretches, from)
+    window_rest(limit, stretches, to) <= window_rest(limit, stretches, from)
   }
 
   length = limit.window.minutes
