@@ -10,10 +10,7 @@
 2. **Is time that no log mentions rest?** It's taken to be, before the first duty and after the last
    too. So a reported shortfall is real, but one that needs a duty from outside the logs is missed.
    To check a month, include the week before it.
-3. **What is "properly rested"?** It's taken to mean out of shortfall on every limit at once. The
-   spec doesn't say whether later duties count, so a record gives the time if the person is stood
-   down, and also the time as logged if that's different.
-4. **Which duty "tipped them over"?** It's taken to be the one under way when the first short window
+3. **Which duty "tipped them over"?** It's taken to be the one under way when the first short window
    ends, even if an earlier callout is what used up the slack.
 
 ## Rules that must always hold
@@ -23,7 +20,8 @@
 4. My shortfall is found wherever its window starts, including across midnight.
 5. I'm never reported short when I had the rest.
 6. The duty that's named is one that I was on when I fell short.
-7. I'm never called rested too early, or later than I really was.
+7. At any time that I'm called rested, every limit is met, including those with a number of periods.
+8. There's no earlier minute, since I fell short, at which they were all met.
 
 ## Other rules
 - A shortfall is an unbroken run of short windows under one limit, so a long one is listed once.
@@ -31,7 +29,11 @@
 - Every kind of duty breaks rest alike, and any gap of a minute or more is a rest period.
 - If several duties are under way when someone falls short, the one that began first is named, and
   among those the first logged.
-- Being stood down means having no duty after the unbroken run that holds the tipping duty.
+- A rested time is the first minute, after falling short, at which the day and the week that end
+  then meet every limit at once. No window is excused for this, and it doesn't matter whether a
+  later window meets the limits.
+- The stood-down time leaves out every duty after the unbroken run that holds the tipping duty. The
+  time as logged counts them all, and is printed only if it differs.
 - A callout may end in the minute that it starts, and still breaks rest. A shift or a drill may not.
 - At a clock change, the old and the new reading both name that instant. So when 02:00 goes back to
   01:00, both 01:00 and 02:00 need an offset. The report shows that instant by the new clock.

@@ -1,8 +1,8 @@
 // One person's record: their shortfalls, the duty behind each, and when they're rested again.
 part proofs/records
 
-import ./limits { Limit }
-import ./shortfalls { is_short }
+import ./limits { Limit, Window }
+import ./shortfalls { is_first_rested, is_short }
 import ./timeline { Instant, Span, Timeline, covers, free_minutes }
 
 pub type Kind = shift | drill | callout
@@ -28,17 +28,6 @@ pub data Record { name: Text, duties: List<Duty>, timeline: Timeline, shortfalls
 data Breach { limit: Limit, ends: Span }
 
 pub fn Shortfall.holds(self, time: Instant) -> Bool { @ends.start <= time < @ends.end }
-
-spec fn is_rested(limits: [Limit], spans: [Span], time: Int) -> Bool {
-  every limit in limits { not is_short(limit, spans, time) }
-}
-
-// Every limit is met at `time`, and at no earlier minute since `from`.
-spec fn is_first_rested(limits: [Limit], spans: [Span], from: Int, time: Int) -> Bool {
-  from <= time
-    and is_rested(limits, spans, time)
-    and every earlier in from..time { not is_rested(limits, spans, earlier) }
-}
 
 spec fn is_first_free(spans: [Span], from: Int, time: Int) -> Bool {
   from <= time and not covers(spans, time) and every minute in from..time { covers(spans, minute) }
@@ -89,7 +78,6 @@ pub fn Record.of(name: Str, duties: [Duty], limits: [Limit]) -> Record {
   breaches = find_breaches(timeline, limits)
   proof same_cover_same_shortfalls(timeline.stretches, logged)
   explained = explain(breaches, in_order, timeline, limits)
-  proof same_times_are_held(breaches, explained)
   Record { name, duties: in_order, timeline, shortfalls: explained }
 }
 
@@ -154,23 +142,25 @@ fn explain(
   }
 
   claim every shortfall in result {
-    shortfall.rested_as_logged >= shortfall.ends.start
-      and not covers(breaches.map(breach => breach.ends), shortfall.rested_as_logged)
-      and every time in shortfall.ends.start..shortfall.rested_as_logged {
-        covers(breaches.map(breach => breach.ends), time)
-      }
+    is_first_rested(limits, timeline.stretches, shortfall.ends.start, shortfall.rested_as_logged)
   }
 
-  short_of_any = Timeline.of(breaches.map(breach => breach.ends))
-  breaches.map(breach => Shortfall {
-    limit: breach.limit,
-    ends: breach.ends,
-    tipped_by: duty_under_way(in_order, timeline, breach.ends.start),
-    worst: worst_window(timeline, breach),
-    off_duty: timeline.first_free(breach.ends.start),
-    rested_if_stood_down: rested_if_stood_down(timeline, limits, breach.ends.start),
-    rested_as_logged: short_of_any.first_free(breach.ends.start),
-  })
+  var explained = List<Shortfall>(), rested = Int.min_value()
+  for breach in breaches {
+    // Carrying on from the last rested time keeps a long run of shortfalls to one search.
+    rested = shortfalls.first_met(timeline, limits, max(rested, breach.ends.end))
+    explained.push(Shortfall {
+      limit: breach.limit,
+      ends: breach.ends,
+      tipped_by: duty_under_way(in_order, timeline, breach.ends.start),
+      worst: worst_window(timeline, breach),
+      off_duty: timeline.first_free(breach.ends.start),
+      rested_if_stood_down: rested_if_stood_down(timeline, limits, breach.ends.start),
+      rested_as_logged: rested,
+    })
+  }
+
+  explained
 }
 
 // Of several duties under way, this is the one that began first, which the others only overlapped.
@@ -195,11 +185,8 @@ fn worst_window(timeline: Timeline, breach: Breach) -> Span {
 
 fn rested_if_stood_down(timeline: Timeline, limits: [Limit], on_duty_at: Instant) -> Instant {
   stood_down = timeline.first_free(on_duty_at)
-  var rested = stood_down
-  for limit in limits {
-    so_far = Timeline.of(timeline.stretches_touching(limit.window_ending(stood_down)))
-    rested = max(rested, shortfalls.first_met(so_far, limit, stood_down))
-  }
 
-  rested
+  // No window looks further back than a week.
+  last_week = Span { start: stood_down - Window.week.minutes, end: stood_down }
+  shortfalls.first_met(Timeline.of(timeline.stretches_touching(last_week)), limits, stood_down)
 }

@@ -11,6 +11,17 @@ pub spec fn is_short(limit: Limit, stretches: [Span], end: Int) -> Bool {
   window_rest(limit, stretches, end) < limit.rest
 }
 
+pub spec fn is_rested(limits: [Limit], spans: [Span], time: Int) -> Bool {
+  every limit in limits { not is_short(limit, spans, time) }
+}
+
+// Every limit is met at `time`, and at no earlier minute since `from`.
+pub spec fn is_first_rested(limits: [Limit], spans: [Span], from: Int, time: Int) -> Bool {
+  from <= time
+    and is_rested(limits, spans, time)
+    and every earlier in from..time { not is_rested(limits, spans, earlier) }
+}
+
 // Returns the shortfalls in order. Each starts with a short window that ends on duty, and lasts
 // until the next window that meets the limit.
 //
@@ -49,7 +60,7 @@ pub fn find(timeline: Timeline, limit: Limit) -> List<Span> {
     unchecked = Span { start: max(stretch.start, checked_to), end: stretch.end }
     shortfall = Span {
       start: first_short(timeline, limit, unchecked),
-      end: first_met(timeline, limit, stretch.end),
+      end: first_met(timeline, [limit], stretch.end),
     }
 
     proof if limit.periods is none {
@@ -84,23 +95,23 @@ fn first_short(timeline: Timeline, limit: Limit, on_duty: Span) -> Instant {
   low
 }
 
-// Returns the first window, ending at `from` or later, that meets the limit.
-pub fn first_met(timeline: Timeline, limit: Limit, from: Instant) -> Instant {
-  claim result >= from
-  claim if limit.periods is none {
-    not is_short(limit, timeline.stretches, result)
-      and every end in from..result { is_short(limit, timeline.stretches, end) }
-  }
+// Returns the first minute, at `from` or later, at which every limit is met. No window is excused.
+//
+// The limits have to be searched together, since one with periods can be met and then lapse again
+// during a rest.
+pub fn first_met(timeline: Timeline, limits: [Limit], from: Instant) -> Instant {
+  claim is_first_rested(limits, timeline.stretches, from, result)
 
   var at = from
   loop {
-    missing = limit.rest - limit.counted_rest(timeline, at)
-    if missing <= 0 { return at }
-    prove every end in at..at + missing {
-      window_rest(limit, timeline.stretches, end)
-        <= window_rest(limit, timeline.stretches, at) + end - at
+    var missing = 0
+    for limit in limits {
+      missing = max(missing, limit.rest - limit.counted_rest(timeline, at))
     }
 
-    at += missing  // Missing minutes can't be made up any faster than they pass.
+    if missing == 0 { return at }
+
+    // Missing minutes are only made up off duty, and no faster than they pass.
+    at = timeline.first_free(at) + missing
   }
 }
