@@ -1,5 +1,7 @@
 // An operator's limit, and how much of a window's rest counts toward it.
-import ./timeline { Instant, Span, Timeline, best_rest, free_minutes }
+part proofs/limits
+
+import ./timeline { Instant, Span, Timeline, best_of, best_rest, free_minutes }
 
 // These are real minutes, so a day is 24 hours long whatever is done to the ship's clock.
 pub table Window | minutes: Int {
@@ -28,11 +30,14 @@ pub fn Limit.window_ending(self, end: Instant) -> Span {
 }
 
 pub fn Limit.counted_rest(self, timeline: Timeline, end: Instant) -> Int {
-  claim if @periods is none { result == window_rest(self, timeline.stretches, end) }
+  claim result == window_rest(self, timeline.stretches, end)
 
   var periods = timeline.rest_in(@window_ending(end))
   if @periods is some(most) {
+    spec in_order = periods
     periods.sort_by(rest => rest.start - rest.end)
+    proof order_is_ignored(periods, in_order, most)
+    proof longest_are_best(periods, most)
     periods.truncate(min(most, periods.size))
   }
 
@@ -40,9 +45,7 @@ pub fn Limit.counted_rest(self, timeline: Timeline, end: Instant) -> Int {
 }
 
 pub fn Limit.is_met(self, timeline: Timeline, end: Instant) -> Bool {
-  claim if @periods is none {
-    result == (window_rest(self, timeline.stretches, end) >= @rest)
-  }
+  claim result == (window_rest(self, timeline.stretches, end) >= @rest)
 
   @counted_rest(timeline, end) >= @rest
 }

@@ -55,6 +55,14 @@ pub spec fn best_rest(spans: [Span], from: Int, to: Int, periods: Int) -> Int {
   )
 }
 
+// The same, choosing from a list of rest periods.
+pub spec fn best_of(rests: [Span], periods: Int) -> Int {
+  last = rests.last() else return 0
+  if periods <= 0 { return 0 }
+  others = rests[..rests.size - 1]
+  max(best_of(others, periods), best_of(others, periods - 1) + last.end - last.start)
+}
+
 pub spec fn are_apart(spans: [Span]) -> Bool {
   every j in 0..spans.size {
     every i in 0..j { spans[i].end < spans[j].start }
@@ -110,6 +118,11 @@ pub fn Timeline.rest_in(self, window: Span) -> List<Span> {
     == free_minutes(@stretches, window.start, window.end)
   claim every rest in result { window.start <= rest.start < rest.end <= window.end }
 
+  // None is split or joined, so any number of them hold just what they should.
+  claim every most: Int {
+    best_of(result, most) == best_rest(@stretches, window.start, window.end, most)
+  }
+
   // No rest period runs through a duty, even an empty one.
   claim every rest in result {
     every stretch in @stretches { stretch.end <= rest.start or rest.end <= stretch.start }
@@ -122,16 +135,32 @@ pub fn Timeline.rest_in(self, window: Span) -> List<Span> {
     invariant at == @stretches.size or from <= @stretches[at].end
     invariant periods.sum(rest => rest.end - rest.start)
       == free_minutes(@stretches, window.start, from)
+    invariant are_rests_to(@stretches, periods, window.start, from)
+    invariant from == window.start or from == window.end or touches(@stretches, from)
 
     stretch = @stretches[at]
     if stretch.start >= window.end { break }
-    if from < stretch.start { periods.push(Span { start: from, end: stretch.start }) }
+    if from < stretch.start {
+      proof adds_rest(@stretches, periods, window.start, Span { start: from, end: stretch.start })
+      periods.push(Span { start: from, end: stretch.start })
+    }
+
+    proof passes_duty(
+      @stretches,
+      window.start,
+      max(from, stretch.start),
+      min(stretch.end, window.end),
+    )
     proof all_free(@stretches, window.start, from, max(from, stretch.start))
     from = min(stretch.end, window.end)
   }
 
   proof all_free(@stretches, window.start, from, window.end)
-  if from < window.end { periods.push(Span { start: from, end: window.end }) }
+  if from < window.end {
+    proof adds_rest(@stretches, periods, window.start, Span { start: from, end: window.end })
+    periods.push(Span { start: from, end: window.end })
+  }
+
   periods
 }
 
