@@ -5,10 +5,16 @@
 part proofs/shortfalls
 
 import ./limits { Limit, window_rest }
-import ./timeline { Instant, Span, Timeline, are_apart, covers, free_minutes, touches }
+import ./timeline {
+  Instant, Span, Timeline, are_apart, best_rest, covers, free_minutes, touches, unbroken_minutes,
+}
 
 pub spec fn is_short(limit: Limit, stretches: [Span], end: Int) -> Bool {
   window_rest(limit, stretches, end) < limit.rest
+}
+
+pub spec fn is_short_throughout(limit: Limit, spans: [Span], ends: Span) -> Bool {
+  ends.start < ends.end and every end in ends.start..ends.end { is_short(limit, spans, end) }
 }
 
 pub spec fn is_rested(limits: [Limit], spans: [Span], time: Int) -> Bool {
@@ -35,6 +41,9 @@ pub fn find(timeline: Timeline, limit: Limit) -> List<Span> {
     }
   }
 
+  // Under any limit, every window that they hold is short.
+  claim every shortfall in result { is_short_throughout(limit, timeline.stretches, shortfall) }
+
   // Under any limit, there's a duty to name for each.
   claim every shortfall in result { touches(timeline.stretches, shortfall.start) }
 
@@ -44,6 +53,8 @@ pub fn find(timeline: Timeline, limit: Limit) -> List<Span> {
   for at, stretch in timeline.stretches {
     // What's found so far is right for every window up to `checked_to`, which isn't short.
     invariant if limit.periods is none { is_exact_to(limit, timeline.stretches, found, checked_to) }
+
+    invariant every shortfall in found { is_short_throughout(limit, timeline.stretches, shortfall) }
 
     if stretch.end <= checked_to { continue }
 
@@ -63,6 +74,8 @@ pub fn find(timeline: Timeline, limit: Limit) -> List<Span> {
       end: first_met(timeline, [limit], stretch.end),
     }
 
+    proof short_on_duty(limit, timeline.stretches, shortfall.start, stretch.end)
+    prove is_short_throughout(limit, timeline.stretches, shortfall)
     proof if limit.periods is none {
       adds_shortfall(limit, timeline.stretches, found, checked_to, at, shortfall)
     }
@@ -81,7 +94,7 @@ pub fn find(timeline: Timeline, limit: Limit) -> List<Span> {
 // Searches a span that's all on duty, and whose last window is short, for its first short window.
 fn first_short(timeline: Timeline, limit: Limit, on_duty: Span) -> Instant {
   claim on_duty.start <= result <= on_duty.end
-  claim if limit.periods is none and is_short(limit, timeline.stretches, on_duty.end) {
+  claim if is_short(limit, timeline.stretches, on_duty.end) {
     is_short(limit, timeline.stretches, result)
       and (result == on_duty.start or not is_short(limit, timeline.stretches, result - 1))
   }
@@ -104,14 +117,29 @@ pub fn first_met(timeline: Timeline, limits: [Limit], from: Instant) -> Instant 
 
   var at = from
   loop {
-    var missing = 0
-    for limit in limits {
-      missing = max(missing, limit.rest - limit.counted_rest(timeline, at))
-    }
+    invariant every earlier in from..at { not is_rested(limits, timeline.stretches, earlier) }
 
+    missing = most_missing(timeline, limits, at)
     if missing == 0 { return at }
 
     // Missing minutes are only made up off duty, and no faster than they pass.
-    at = timeline.first_free(at) + missing
+    free = timeline.first_free(at)
+    proof stays_unrested(limits, timeline.stretches, at, free, missing)
+    at = free + missing
   }
+}
+
+// The most minutes that any limit is short by, or 0 if they're all met.
+fn most_missing(timeline: Timeline, limits: [Limit], end: Instant) -> Int {
+  claim result >= 0, (result == 0) == is_rested(limits, timeline.stretches, end)
+  claim result == 0 or any limit in limits {
+    result == limit.rest - window_rest(limit, timeline.stretches, end)
+  }
+
+  var most = 0
+  for limit in limits {
+    most = max(most, limit.rest - limit.counted_rest(timeline, end))
+  }
+
+  most
 }
