@@ -1,9 +1,11 @@
 // One person's record: their shortfalls, the duty behind each, and when they're rested again.
 part proofs/records
 
-import ./limits { Limit, Window }
-import ./shortfalls { is_first_rested, is_short }
-import ./timeline { Instant, Span, Timeline, covers, free_minutes }
+import ./limits { Limit, Window, window_rest }
+import ./shortfalls { is_first_rested, is_rested, is_short, is_short_throughout, short_on_duty }
+import ./timeline {
+  Instant, Span, Timeline, best_rest, covers, free_minutes, touches, unbroken_minutes,
+}
 
 pub type Kind = shift | drill | callout
 
@@ -56,6 +58,11 @@ pub fn Record.of(name: Str, duties: [Duty], limits: [Limit]) -> Record {
       and shortfall.tipped_by.span.start <= shortfall.ends.start <= shortfall.tipped_by.span.end
   }
 
+  // Under any limit, a shortfall holds only short windows.
+  claim every shortfall in result.shortfalls {
+    is_short_throughout(shortfall.limit, logged, shortfall.ends)
+  }
+
   // Nobody is called rested while a limit is unmet, or later than they first met them all.
   claim every shortfall in result.shortfalls {
     shortfall.rested_as_logged >= shortfall.ends.end
@@ -76,8 +83,12 @@ pub fn Record.of(name: Str, duties: [Duty], limits: [Limit]) -> Record {
   timeline = Timeline.of(duties.map(duty => duty.span))
   in_order = duties.sorted_by(duty => duty.span.start)
   breaches = find_breaches(timeline, limits)
-  proof same_cover_same_shortfalls(timeline.stretches, logged)
+  proof same_duty_same_shortfalls(timeline.stretches, logged)
   explained = explain(breaches, in_order, timeline, limits)
+  prove every shortfall in explained { has_rested_times(shortfall, limits, logged) } by {
+    same_duty_same_rested_times(shortfall, limits, timeline.stretches, logged)
+  }
+
   Record { name, duties: in_order, timeline, shortfalls: explained }
 }
 
@@ -88,6 +99,7 @@ spec fn is_breached(breaches: [Breach], limit: Limit, end: Int) -> Bool {
 }
 
 fn find_breaches(timeline: Timeline, limits: [Limit]) -> List<Breach> {
+  claim are_real(result, limits, timeline.stretches), are_in_order(result)
   claim every limit in limits {
     if limit.periods is none {
       every end: Int {
@@ -98,6 +110,7 @@ fn find_breaches(timeline: Timeline, limits: [Limit]) -> List<Breach> {
 
   var found = List<Breach>()
   for at, limit in limits {
+    invariant are_real(found, limits, timeline.stretches)
     invariant every other: Limit {
       if other.periods is none {
         every end: Int {
@@ -131,6 +144,7 @@ fn explain(
   timeline: Timeline,
   limits: [Limit],
 ) -> List<Shortfall> {
+  proved require are_real(breaches, limits, timeline.stretches), are_in_order(breaches)
   claim result.size == breaches.size
   claim every at, shortfall in result {
     shortfall.limit == breaches[at].limit and shortfall.ends == breaches[at].ends
@@ -141,12 +155,33 @@ fn explain(
       and shortfall.tipped_by.span.start <= shortfall.ends.start <= shortfall.tipped_by.span.end
   }
 
-  claim every shortfall in result {
-    is_first_rested(limits, timeline.stretches, shortfall.ends.start, shortfall.rested_as_logged)
-  }
+  claim every shortfall in result { has_rested_times(shortfall, limits, timeline.stretches) }
 
   var explained = List<Shortfall>(), rested = Int.min_value()
-  for breach in breaches {
+  for at, breach in breaches {
+    invariant explained.size == at
+    invariant every done, shortfall in explained {
+      shortfall.limit == breaches[done].limit and shortfall.ends == breaches[done].ends
+    }
+
+    invariant every shortfall in explained {
+      has_rested_times(shortfall, limits, timeline.stretches)
+    }
+
+    invariant if at == 0 {
+      rested == Int.min_value()
+    } else {
+      is_first_rested(limits, timeline.stretches, breaches[at - 1].ends.start, rested)
+    }
+
+    prove every time in breach.ends.start..breach.ends.end {
+      not is_rested(limits, timeline.stretches, time)
+    }
+
+    prove every time in breach.ends.start..rested {
+      not is_rested(limits, timeline.stretches, time)
+    }
+
     // Carrying on from the last rested time keeps a long run of shortfalls to one search.
     rested = shortfalls.first_met(timeline, limits, max(rested, breach.ends.end))
     explained.push(Shortfall {
@@ -183,10 +218,27 @@ fn worst_window(timeline: Timeline, breach: Breach) -> Span {
   breach.limit.window_ending(stretch.end)
 }
 
-fn rested_if_stood_down(timeline: Timeline, limits: [Limit], on_duty_at: Instant) -> Instant {
-  stood_down = timeline.first_free(on_duty_at)
+fn rested_if_stood_down(timeline: Timeline, limits: [Limit], fell_short: Instant) -> Instant {
+  proved require not is_rested(limits, timeline.stretches, fell_short)
+  claim is_first_rested(
+    limits,
+    begun_by(timeline.stretches, timeline.first_free(fell_short)),
+    fell_short,
+    result,
+  )
+
+  stood_down = timeline.first_free(fell_short)
 
   // No window looks further back than a week.
   last_week = Span { start: stood_down - Window.week.minutes, end: stood_down }
-  shortfalls.first_met(Timeline.of(timeline.stretches_touching(last_week)), limits, stood_down)
+  so_far = Timeline.of(timeline.stretches_touching(last_week))
+  proof unrested_until_free(limits, timeline.stretches, fell_short, stood_down)
+  proof last_week_is_enough(
+    limits,
+    timeline.stretches,
+    timeline.stretches_touching(last_week),
+    so_far.stretches,
+    stood_down,
+  )
+  shortfalls.first_met(so_far, limits, stood_down)
 }

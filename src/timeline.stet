@@ -166,6 +166,11 @@ pub fn Timeline.rest_in(self, window: Span) -> List<Span> {
 
 // Returns the stretches that overlap or meet a span.
 pub fn Timeline.stretches_touching(self, span: Span) -> [Span] {
+  claim every stretch in result { @stretches.has(stretch) and stretch.start <= span.end }
+  claim every stretch in @stretches {
+    if span.start <= stretch.end and stretch.start <= span.end { result.has(stretch) }
+  }
+
   from_start = @stretches[@stretches.partition_point(stretch => stretch.end < span.start)..]
   from_start[..from_start.partition_point(stretch => stretch.start <= span.end)]
 }

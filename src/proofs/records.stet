@@ -1,8 +1,132 @@
 part of records
 
-proof fn same_cover_same_shortfalls(a: [Span], b: [Span]) {
-  require every minute: Int { covers(a, minute) == covers(b, minute) }
-  claim every limit: Limit {
-    every end: Int { is_short(limit, a, end) == is_short(limit, b, end) }
+spec fn are_real(breaches: [Breach], limits: [Limit], spans: [Span]) -> Bool {
+  every breach in breaches {
+    limits.has(breach.limit) and is_short_throughout(breach.limit, spans, breach.ends)
+  }
+}
+
+spec fn are_in_order(breaches: [Breach]) -> Bool {
+  every at in 1..breaches.size { breaches[at - 1].ends.start <= breaches[at].ends.start }
+}
+
+spec fn has_rested_times(shortfall: Shortfall, limits: [Limit], spans: [Span]) -> Bool {
+  shortfall.rested_as_logged >= shortfall.ends.end
+    and is_first_rested(limits, spans, shortfall.ends.start, shortfall.rested_as_logged)
+    and is_first_free(spans, shortfall.ends.start, shortfall.off_duty)
+    and is_first_rested(
+      limits,
+      begun_by(spans, shortfall.off_duty),
+      shortfall.ends.start,
+      shortfall.rested_if_stood_down,
+    )
+}
+
+// Two lists of spans have the same duty in `from..to`, and break rest at the same times.
+spec fn agree(a: [Span], b: [Span], from: Int, to: Int) -> Bool {
+  every time in from..to {
+    covers(a, time) == covers(b, time) and touches(a, time) == touches(b, time)
+  }
+}
+
+proof fn same_free_minutes(a: [Span], b: [Span], from: Int, to: Int) {
+  require agree(a, b, from, to)
+  claim free_minutes(a, from, to) == free_minutes(b, from, to)
+  claim unbroken_minutes(a, from, to) == unbroken_minutes(b, from, to)
+  decreases to - from
+
+  if from < to { same_free_minutes(a, b, from, to - 1) }
+}
+
+proof fn same_best_rest(a: [Span], b: [Span], from: Int, to: Int, most: Int) {
+  require agree(a, b, from, to)
+  claim best_rest(a, from, to, most) == best_rest(b, from, to, most)
+  decreases to - from
+
+  if from < to {
+    same_free_minutes(a, b, from, to)
+    before = to - max(unbroken_minutes(a, from, to), 1)
+    same_best_rest(a, b, from, before, most)
+    same_best_rest(a, b, from, before, most - 1)
+  }
+}
+
+// A window depends only on the duty inside it.
+proof fn same_window(a: [Span], b: [Span], end: Int) {
+  require agree(a, b, end - Window.week.minutes, end)
+  claim every limit: Limit { is_short(limit, a, end) == is_short(limit, b, end) } by {
+    same_free_minutes(a, b, end - limit.window.minutes, end)
+    same_best_rest(a, b, end - limit.window.minutes, end, limit.periods else 0)
+  }
+}
+
+spec fn is_same_duty(a: [Span], b: [Span]) -> Bool {
+  (every time: Int { covers(a, time) == covers(b, time) })
+    and every time: Int { touches(a, time) == touches(b, time) }
+}
+
+proof fn same_duty_same_shortfalls(a: [Span], b: [Span]) {
+  require is_same_duty(a, b)
+  claim every end: Int {
+    every limit: Limit { is_short(limit, a, end) == is_short(limit, b, end) }
+  } by {
+    same_window(a, b, end)
+  }
+}
+
+// Leaving out the spans that begin after a free minute leaves just the duty up to then.
+proof fn stops_at(spans: [Span], free: Int) {
+  require not covers(spans, free)
+  claim every time: Int {
+    covers(begun_by(spans, free), time) == (time < free and covers(spans, time))
+  }
+
+  claim every time: Int {
+    touches(begun_by(spans, free), time) == (time <= free and touches(spans, time))
+  }
+}
+
+proof fn same_duty_same_rested_times(shortfall: Shortfall, limits: [Limit], a: [Span], b: [Span]) {
+  require is_same_duty(a, b), has_rested_times(shortfall, limits, a)
+  claim has_rested_times(shortfall, limits, b)
+
+  same_duty_same_shortfalls(a, b)
+  stops_at(a, shortfall.off_duty)
+  stops_at(b, shortfall.off_duty)
+  same_duty_same_shortfalls(begun_by(a, shortfall.off_duty), begun_by(b, shortfall.off_duty))
+}
+
+proof fn unrested_until_free(limits: [Limit], spans: [Span], from: Int, free: Int) {
+  require not is_rested(limits, spans, from), is_first_free(spans, from, free)
+  claim every end in from..free { not is_rested(limits, begun_by(spans, free), end) }
+
+  stops_at(spans, free)
+  if limits.first_where(limit => is_short(limit, spans, from)) is some(limit) {
+    short_on_duty(limit, spans, from, free)
+    prove every end in from..free { is_short(limit, begun_by(spans, free), end) } by {
+      same_window(spans, begun_by(spans, free), end)
+    }
+  }
+}
+
+proof fn last_week_is_enough(
+  limits: [Limit],
+  spans: [Span],
+  recent: [Span],
+  joined: [Span],
+  free: Int,
+) {
+  require is_same_duty(joined, recent)
+  require every span in recent { spans.has(span) and span.start <= free }
+  require every span in spans {
+    if free - Window.week.minutes <= span.end and span.start <= free { recent.has(span) }
+  }
+
+  claim every end: Int {
+    if end >= free {
+      is_rested(limits, joined, end) == is_rested(limits, begun_by(spans, free), end)
+    }
+  } by {
+    if end >= free { same_window(joined, begun_by(spans, free), end) }
   }
 }
