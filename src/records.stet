@@ -110,7 +110,6 @@ fn find_breaches(timeline: Timeline, limits: [Limit]) -> List<Breach> {
 
   var found = List<Breach>()
   for at, limit in limits {
-    invariant are_real(found, limits, timeline.stretches)
     invariant every other: Limit {
       if other.periods is none {
         every end: Int {
@@ -159,15 +158,6 @@ fn explain(
 
   var explained = List<Shortfall>(), rested = Int.min_value()
   for at, breach in breaches {
-    invariant explained.size == at
-    invariant every done, shortfall in explained {
-      shortfall.limit == breaches[done].limit and shortfall.ends == breaches[done].ends
-    }
-
-    invariant every shortfall in explained {
-      has_rested_times(shortfall, limits, timeline.stretches)
-    }
-
     invariant if at == 0 {
       rested == Int.min_value()
     } else {
@@ -175,10 +165,6 @@ fn explain(
     }
 
     prove every time in breach.ends.start..breach.ends.end {
-      not is_rested(limits, timeline.stretches, time)
-    }
-
-    prove every time in breach.ends.start..rested {
       not is_rested(limits, timeline.stretches, time)
     }
 

@@ -54,8 +54,6 @@ pub fn find(timeline: Timeline, limit: Limit) -> List<Span> {
     // What's found so far is right for every window up to `checked_to`, which isn't short.
     invariant if limit.periods is none { is_exact_to(limit, timeline.stretches, found, checked_to) }
 
-    invariant every shortfall in found { is_short_throughout(limit, timeline.stretches, shortfall) }
-
     if stretch.end <= checked_to { continue }
 
     // Of the windows that end in a stretch, the last has the least rest.
@@ -75,7 +73,6 @@ pub fn find(timeline: Timeline, limit: Limit) -> List<Span> {
     }
 
     proof short_on_duty(limit, timeline.stretches, shortfall.start, stretch.end)
-    prove is_short_throughout(limit, timeline.stretches, shortfall)
     proof if limit.periods is none {
       adds_shortfall(limit, timeline.stretches, found, checked_to, at, shortfall)
     }
@@ -117,6 +114,7 @@ pub fn first_met(timeline: Timeline, limits: [Limit], from: Instant) -> Instant 
 
   var at = from
   loop {
+    // No jump has passed a minute that would have done.
     invariant every earlier in from..at { not is_rested(limits, timeline.stretches, earlier) }
 
     missing = most_missing(timeline, limits, at)

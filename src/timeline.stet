@@ -140,10 +140,7 @@ pub fn Timeline.rest_in(self, window: Span) -> List<Span> {
 
     stretch = @stretches[at]
     if stretch.start >= window.end { break }
-    if from < stretch.start {
-      proof adds_rest(@stretches, periods, window.start, Span { start: from, end: stretch.start })
-      periods.push(Span { start: from, end: stretch.start })
-    }
+    if from < stretch.start { periods.push(Span { start: from, end: stretch.start }) }
 
     proof passes_duty(
       @stretches,

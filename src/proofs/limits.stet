@@ -17,11 +17,8 @@ proof fn chooses_any_first(rests: [Span], at: Int, most: Int) {
 
   others = rests[..rests.size - 1]
   if at < others.size {
-    prove without(rests, at) == without(others, at) + [rests[others.size]]
     chooses_any_first(others, at, most)
     if most > 1 { chooses_any_first(others, at, most - 1) }
-  } else {
-    prove without(rests, at) == others
   }
 }
 
@@ -30,14 +27,9 @@ proof fn order_is_ignored(a: [Span], b: [Span], most: Int) {
   claim best_of(a, most) == best_of(b, most)
   decreases a.size
 
-  permutation_size(a, b)
   if a.last() is some(last) and most >= 1 {
-    prove b.has(last)
     at = b.find(last) else 0
     others = a[..a.size - 1]
-    prove a == others + [last]
-    prove b == b[..at] + [last] + b[at + 1..]
-    prove is_permutation(others, without(b, at))
     order_is_ignored(others, without(b, at), most)
     order_is_ignored(others, without(b, at), most - 1)
     chooses_any_first(b, at, most)

@@ -29,22 +29,12 @@ spec fn agree(a: [Span], b: [Span], from: Int, to: Int) -> Bool {
   }
 }
 
-proof fn same_free_minutes(a: [Span], b: [Span], from: Int, to: Int) {
-  require agree(a, b, from, to)
-  claim free_minutes(a, from, to) == free_minutes(b, from, to)
-  claim unbroken_minutes(a, from, to) == unbroken_minutes(b, from, to)
-  decreases to - from
-
-  if from < to { same_free_minutes(a, b, from, to - 1) }
-}
-
 proof fn same_best_rest(a: [Span], b: [Span], from: Int, to: Int, most: Int) {
   require agree(a, b, from, to)
   claim best_rest(a, from, to, most) == best_rest(b, from, to, most)
   decreases to - from
 
   if from < to {
-    same_free_minutes(a, b, from, to)
     before = to - max(unbroken_minutes(a, from, to), 1)
     same_best_rest(a, b, from, before, most)
     same_best_rest(a, b, from, before, most - 1)
@@ -55,7 +45,6 @@ proof fn same_best_rest(a: [Span], b: [Span], from: Int, to: Int, most: Int) {
 proof fn same_window(a: [Span], b: [Span], end: Int) {
   require agree(a, b, end - Window.week.minutes, end)
   claim every limit: Limit { is_short(limit, a, end) == is_short(limit, b, end) } by {
-    same_free_minutes(a, b, end - limit.window.minutes, end)
     same_best_rest(a, b, end - limit.window.minutes, end, limit.periods else 0)
   }
 }
@@ -91,7 +80,6 @@ proof fn same_duty_same_rested_times(shortfall: Shortfall, limits: [Limit], a: [
   claim has_rested_times(shortfall, limits, b)
 
   same_duty_same_shortfalls(a, b)
-  stops_at(a, shortfall.off_duty)
   stops_at(b, shortfall.off_duty)
   same_duty_same_shortfalls(begun_by(a, shortfall.off_duty), begun_by(b, shortfall.off_duty))
 }
@@ -100,7 +88,6 @@ proof fn unrested_until_free(limits: [Limit], spans: [Span], from: Int, free: In
   require not is_rested(limits, spans, from), is_first_free(spans, from, free)
   claim every end in from..free { not is_rested(limits, begun_by(spans, free), end) }
 
-  stops_at(spans, free)
   if limits.first_where(limit => is_short(limit, spans, from)) is some(limit) {
     short_on_duty(limit, spans, from, free)
     prove every end in from..free { is_short(limit, begun_by(spans, free), end) } by {

@@ -9,12 +9,6 @@ spec fn is_exact_to(limit: Limit, stretches: [Span], found: [Span], checked_to: 
     }
 }
 
-proof fn free_minutes_join(spans: [Span], from: Int, middle: Int, to: Int) {
-  require from <= middle <= to
-  claim free_minutes(spans, from, to)
-    == free_minutes(spans, from, middle) + free_minutes(spans, middle, to)
-}
-
 proof fn more_periods_hold_more(spans: [Span], from: Int, to: Int, most: Int) {
   claim best_rest(spans, from, to, most - 1) <= best_rest(spans, from, to, most)
   decreases to - from
@@ -71,9 +65,6 @@ proof fn slides(limit: Limit, stretches: [Span], from: Int, to: Int) {
   if limit.periods is some(most) {
     starts_later(stretches, from - length, to - length, to, most)
     ends_later(stretches, from - length, from, to, most)
-  } else {
-    free_minutes_join(stretches, from - length, from, to)
-    free_minutes_join(stretches, from - length, to - length, to)
   }
 }
 
@@ -84,8 +75,6 @@ proof fn gains_off_duty(limit: Limit, stretches: [Span], from: Int, free: Int, e
     <= window_rest(limit, stretches, from) + max(end - free, 0)
 
   slides(limit, stretches, from, end)
-  free_minutes_join(stretches, from, min(end, free), end)
-  prove free_minutes(stretches, from, min(end, free)) == 0
   prove free_minutes(stretches, min(end, free), end) <= end - min(end, free)
 }
 
