@@ -1,17 +1,7 @@
 # Notes
 
 ## Open questions for the owner
-1. **May a window's own edges split a night's sleep?** Someone who sleeps from 22:00 to 08:00 every
-   night has only 5h + 5h in the day from 03:00 to 03:00. Read literally, "6h unbroken in any day"
-   would fail them, and nearly every lawful roster. So a shortfall can only *begin* on duty: a
-   window that ends during a rest is excused if one that ended earlier in that same rest met the
-   limit. That only ever excuses a window whose two edges both cut a rest period, under a limit with
-   a number of periods. A limit on total rest excuses nothing.
-2. **Is time that no log mentions rest?** It's taken to be, before the first duty and after the last
-   too. So a reported shortfall is real, but one that needs a duty from outside the logs is missed.
-   To check a month, include the week before it.
-3. **Which duty "tipped them over"?** It's taken to be the one under way when the first short window
-   ends, even if an earlier callout is what used up the slack.
+None.
 
 ## Rules that must always hold
 1. Changing the ship's clock never gives me a minute of rest, and never takes one away.
@@ -25,10 +15,18 @@
 
 ## Other rules
 - A shortfall is an unbroken run of short windows under one limit, so a long one is listed once.
+- A window whose edges both cut a rest is excused, but only from beginning a shortfall. So under a
+  limit with periods, a shortfall begins only on duty, or as a duty starts or ends. Sleeping from
+  22:00 to 08:00 every night is no shortfall, though the day from 03:00 to 03:00 holds only 5h + 5h.
+  A limit on total rest excuses nothing.
+- Time that no log mentions is rest, before the first duty and after the last too.
 - Rest that equals the limit is enough. Only the part of a rest period inside a window counts.
 - Every kind of duty breaks rest alike, and any gap of a minute or more is a rest period.
-- If several duties are under way when someone falls short, the one that began first is named, and
-  among those the first logged.
+- The tipping duty is the one under way when the first short window ends, even if an earlier callout
+  used up the slack. If there are several, it's the one that began first, and among those the first
+  logged.
+- Among a shortfall's windows that end as a run of duty ends, the worst window is the first with the
+  least counted rest.
 - A rested time is the first minute, after falling short, at which the day and the week that end
   then meet every limit at once. No window is excused for this, and it doesn't matter whether a
   later window meets the limits.

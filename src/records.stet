@@ -16,7 +16,7 @@ pub data Shortfall {
   limit: Limit,
   ends: Span,  // when its short windows end
   tipped_by: Duty,
-  worst: Span,        // the window with the least rest, or the first of those
+  worst: Span,        // of the windows that end with a stretch, the first with the least rest
   off_duty: Instant,  // the end of the stretch that `tipped_by` is in
   // These two are when every limit is met again. The first supposes no duty after `off_duty`.
   rested_if_stood_down: Instant,

@@ -28,6 +28,16 @@ test "a later duty puts off the time as logged, and not the time if stood down" 
   expect shortfall.rested_as_logged == 37 * 60
 }
 
+test "the worst window ends with a run of duty, and is the first of those that tie" {
+  // Every window that ends from hour 24 to hour 30 has no rest.
+  expect record_of([hours(0, 30)], [ten_hours]).shortfalls.map(shortfall => shortfall.worst)
+    == [hours(6, 30)]
+
+  // Both days have 9 hours of rest.
+  record = record_of([hours(8, 23), hours(32, 47)], [ten_hours])
+  expect record.shortfalls.map(shortfall => shortfall.worst) == [hours(-1, 23)]
+}
+
 test "nobody is rested until every limit is met" {
   record = record_of([hours(0, 15)], [ten_hours, Limit { window: :week, rest: 160 * 60 }])
   expect record.shortfalls.map(shortfall => shortfall.rested_as_logged / 60) == [175, 175]
@@ -72,6 +82,12 @@ test "a record agrees with the model" (duties: List<DrawnDuty>, a: DrawnLimit, b
         expect model.counted_rest(rest, shortfall.limit, end) >= least
       }
     }
+
+    run_ends = spans.map(span => first_outside(spans, span.end)).sorted()
+    worst_end = run_ends
+      .filter(end => shortfall.holds(end))
+      .first_where(end => model.counted_rest(rest, shortfall.limit, end) == least)
+    expect worst_end == shortfall.worst.end
 
     expect_rested_times(shortfall, spans, both)
   }

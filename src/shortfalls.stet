@@ -32,7 +32,7 @@ pub spec fn is_first_rested(limits: [Limit], spans: [Span], from: Int, time: Int
 // until the next window that meets the limit.
 //
 // Total rest can't fall while someone is resting. The longest periods can, but only because the
-// window's own edges cut them, so that doesn't start a shortfall (NOTES.md, question 1).
+// window's own edges cut them, so that doesn't start a shortfall (see NOTES.md).
 pub fn find(timeline: Timeline, limit: Limit) -> List<Span> {
   // Under a limit on total rest, they hold every short window, and no other.
   claim if limit.periods is none {
