@@ -21,6 +21,9 @@ That prints [example/report.txt](example/report.txt), in which one record is:
         Rested at     2027-03-04 07:10 +01:00, if off duty from 2027-03-04 01:10 +01:00
                       2027-03-04 18:00 +01:00, with the later duties that are logged
 
+A rested time is the first minute after falling short at which the day and the week that end then
+meet every limit at once. It speaks for that minute alone, so more duty may start a new shortfall.
+
 Add `--crew "Ben Larsen"` for one person, and `--timeline` to list each duty and rest period. It
 exits with 0 if nobody fell short, 1 if someone did, 2 if the input is refused, and 3 if the report
 can't be written.
@@ -54,7 +57,7 @@ offset, and is refused without it, as is one that the clock skipped.
     Ben Larsen,callout,2027-03-04 01:40 +02:00,2027-03-04 01:10 +01:00,Bilge alarm
 
 Time that no log mentions counts as rest, so to check a month, include the week before it.
-[NOTES.md](NOTES.md) has the finer rules, and the choices that the spec left open.
+[NOTES.md](NOTES.md) has the finer rules.
 
 ## What's proved
 - A ship's time that's accepted is placed at the one instant when the clock showed it, or with an
@@ -62,16 +65,17 @@ Time that no log mentions counts as rest, so to check a month, include the week 
 - Overlapping duties count once: a window's rest is just its minutes that no duty covers.
 - No rest period runs through a callout or any other duty, even one of no length.
 - For a limit on total rest, a record's shortfalls hold every short window, wherever it starts, and
-  no other window.
+  no other window. Under a limit with `periods`, every window in a shortfall is short.
 - The duty that's named is the person's own, and was under way when the shortfall began. (The code
   looks for such a duty, and would stop if it found none. That it always finds one is tested.)
-- At the rested time with the logged duties, every limit on total rest is met, and the person was in
-  some shortfall at each minute from falling short until then.
+- At both rested times every limit is met, including those with `periods`, and at no earlier minute
+  since falling short were they all met. The time as logged counts every duty. The stood-down time
+  leaves out those that begin after the person is first off duty.
 
 ## What's only tested
 These are compared with a slow model that tries every minute, on generated duties:
-- shortfalls under limits with `periods`, and so their part in the rested times
-- the worst window, the rested time if stood down, and which of several duties is named
+- that a limit with `periods` misses no shortfall, and which windows it excuses
+- the worst window, and which of several duties is named
 
 That a duty keeps its real times from the log to the timeline is tested on generated clock changes.
 Reading the files, matching names and writing the report are tested by example. So is a year for
