@@ -70,9 +70,14 @@ pub data Member { name: Text, duties: List<Duty> = [] }
 pub type Crew = Map<Text, Member>
 
 // Departments type a name differently, and a person who's split in two would seem well rested.
-pub fn crew_key(name: Str) -> Text { unicode.name_key(single_spaced(name)) }
+pub fn crew_key(name: Str) -> Text {
+  key = unicode.name_key(single_spaced(name))
 
-fn single_spaced(name: Str) -> Text { name.replace("\u{a0}", " ").words().list().join(" ") }
+  // Turkish pairs I with ı and İ with i, which `name_key` doesn't.
+  if key.is_ascii() { key } else { key.replace("ı", "i").replace("i\u{307}", "i") }
+}
+
+fn single_spaced(name: Str) -> Text { unicode.words(name).join(" ") }
 
 // Adds one department's log to the crew's duties.
 pub fn read_duties(sheet: Sheet, clock: ShipClock, edit crew: Crew) {

@@ -88,6 +88,27 @@ test "departments may type a name differently" {
     == [("José Cruz", 2), ("Jo", 1)]
 }
 
+// The sizes of the records that two rows make.
+fn duty_counts(name: Str, other: Str) -> List<Int> {
+  times = "shift,2027-03-01 08:00,2027-03-01 09:00"
+  crew = crew_from([sheet(["crew,kind,start,end", "{name},{times}", "{other},{times}"])])
+  crew.values().map(member => member.duties.size)
+}
+
+test "no kind of space splits a person in two" {
+  space = each("\t", "\u{a0}", "\u{2003}", "\u{2009}", "\u{202f}", "\u{3000}", " \u{3000} ")
+  expect duty_counts("Sato Ken", "{space}Sato{space}Ken{space}") == [2]
+}
+
+test "no language's capitals split a person in two" {
+  (name, capitals) = each(("Yılmaz", "YILMAZ"), ("Demir", "DEMİR"), ("Strauß", "STRAUSS"))
+  expect duty_counts(name, capitals) == [2]
+}
+
+test "other names are other people" {
+  expect duty_counts("Ana Cruz", each("Ana Cruz 2", "Aña Cruz", "Cruz Ana", "Ana")) == [1, 1]
+}
+
 test "a duty that can't be placed is refused, and never guessed at" {
   log = sheet([
     "crew,kind,start,end",
