@@ -2,9 +2,11 @@
 part proofs/records
 
 import ./limits { Limit, Window, window_rest }
-import ./shortfalls { is_first_rested, is_rested, is_short, is_short_throughout, short_on_duty }
+import ./shortfalls {
+  is_excused, is_first_rested, is_rested, is_short, is_short_throughout, short_on_duty,
+}
 import ./timeline {
-  Instant, Span, Timeline, best_rest, covers, free_minutes, touches, unbroken_minutes,
+  Instant, Span, Timeline, are_apart, best_rest, covers, free_minutes, touches, unbroken_minutes,
 }
 
 pub type Kind = shift | drill | callout
@@ -35,6 +37,10 @@ spec fn is_first_free(spans: [Span], from: Int, time: Int) -> Bool {
   from <= time and not covers(spans, time) and every minute in from..time { covers(spans, minute) }
 }
 
+spec fn are_distinct(limits: [Limit]) -> Bool {
+  every j, limit in limits { not limits[..j].has(limit) }
+}
+
 spec fn begun_by(spans: [Span], time: Int) -> [Span] { spans.filter(span => span.start <= time) }
 
 pub fn Record.of(name: Str, duties: [Duty], limits: [Limit]) -> Record {
@@ -49,6 +55,30 @@ pub fn Record.of(name: Str, duties: [Duty], limits: [Limit]) -> Record {
           shortfall.limit == limit and shortfall.holds(end)
         }
       }
+    }
+  }
+
+  // Under any limit, a short window is in a shortfall unless both of its edges cut a rest.
+  claim every limit in limits {
+    every end: Int {
+      if is_short(limit, logged, end) and not is_excused(limit, logged, end) {
+        any shortfall in result.shortfalls { shortfall.limit == limit and shortfall.holds(end) }
+      }
+    }
+  }
+
+  // A shortfall is under one of the operator's limits, and lasts until that's met.
+  claim every shortfall in result.shortfalls {
+    limits.has(shortfall.limit) and not is_short(shortfall.limit, logged, shortfall.ends.end)
+  }
+
+  // They're in order, and a long one is listed once.
+  claim every j, later in result.shortfalls {
+    every earlier in result.shortfalls[..j] {
+      earlier.ends.start <= later.ends.start
+        and if are_distinct(limits) and earlier.limit == later.limit {
+          earlier.ends.end < later.ends.start
+        }
     }
   }
 
@@ -100,24 +130,14 @@ spec fn is_breached(breaches: [Breach], limit: Limit, end: Int) -> Bool {
 
 fn find_breaches(timeline: Timeline, limits: [Limit]) -> List<Breach> {
   claim are_real(result, limits, timeline.stretches), are_in_order(result)
-  claim every limit in limits {
-    if limit.periods is none {
-      every end: Int {
-        is_breached(result, limit, end) == is_short(limit, timeline.stretches, end)
-      }
-    }
-  }
+  claim every limit in limits { misses_none(result, limit, timeline.stretches) }
+  claim if are_distinct(limits) { are_separate(result) }
 
   var found = List<Breach>()
   for at, limit in limits {
-    invariant every other: Limit {
-      if other.periods is none {
-        every end: Int {
-          is_breached(found, other, end)
-            == (limits[..at].has(other) and is_short(other, timeline.stretches, end))
-        }
-      }
-    }
+    invariant are_real(found, limits[..at], timeline.stretches)
+    invariant every done in limits[..at] { misses_none(found, done, timeline.stretches) }
+    invariant if are_distinct(limits) { are_separate(found) }
 
     add_breaches(edit found, limit, shortfalls.find(timeline, limit))
   }
@@ -132,6 +152,12 @@ fn add_breaches(edit found: List<Breach>, limit: Limit, spans: [Span]) {
       is_breached(found, other, end)
         == (is_breached(old found, other, end) or (other == limit and covers(spans, end)))
     }
+  }
+
+  claim if are_separate(old found)
+      and are_apart(spans)
+      and every breach in old found { breach.limit != limit } {
+    are_separate(found)
   }
 
   found.append(spans.map(ends => Breach { limit, ends }))

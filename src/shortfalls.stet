@@ -17,6 +17,13 @@ pub spec fn is_short_throughout(limit: Limit, spans: [Span], ends: Span) -> Bool
   ends.start < ends.end and every end in ends.start..ends.end { is_short(limit, spans, end) }
 }
 
+// Under a limit with periods, a window whose edges both cut a rest needn't begin a shortfall.
+pub spec fn is_excused(limit: Limit, spans: [Span], end: Int) -> Bool {
+  limit.periods is not none
+    and not touches(spans, end)
+    and not touches(spans, end - limit.window.minutes)
+}
+
 pub spec fn is_rested(limits: [Limit], spans: [Span], time: Int) -> Bool {
   every limit in limits { not is_short(limit, spans, time) }
 }
@@ -41,6 +48,17 @@ pub fn find(timeline: Timeline, limit: Limit) -> List<Span> {
     }
   }
 
+  // Under any limit, they hold every short window that isn't excused.
+  claim every end: Int {
+    if is_short(limit, timeline.stretches, end) and not is_excused(limit, timeline.stretches, end) {
+      covers(result, end)
+    }
+  }
+
+  // Each lasts until the limit is met, so none is split in two or listed twice.
+  claim every shortfall in result { not is_short(limit, timeline.stretches, shortfall.end) }
+  claim are_apart(result)
+
   // Under any limit, every window that they hold is short.
   claim every shortfall in result { is_short_throughout(limit, timeline.stretches, shortfall) }
 
@@ -48,20 +66,24 @@ pub fn find(timeline: Timeline, limit: Limit) -> List<Span> {
   claim every shortfall in result { touches(timeline.stretches, shortfall.start) }
 
   var found = List<Span>()
-  first = timeline.stretches.first() else return found
+  first = timeline.stretches.first() else {
+    proof duty_is_enough(limit, timeline.stretches, found)
+    return found
+  }
+
   var checked_to = first.start
+  proof all_rest_is_enough(limit, timeline.stretches, checked_to)
   for at, stretch in timeline.stretches {
     // What's found so far is right for every window up to `checked_to`, which isn't short.
-    invariant if limit.periods is none { is_exact_to(limit, timeline.stretches, found, checked_to) }
+    invariant is_complete_to(limit, timeline.stretches, found, checked_to)
+    invariant every done in 0..at { timeline.stretches[done].end <= checked_to }
+    invariant are_apart(found)
 
     if stretch.end <= checked_to { continue }
 
     // Of the windows that end in a stretch, the last has the least rest.
     if limit.is_met(timeline, stretch.end) {
-      proof if limit.periods is none {
-        passes_stretch(limit, timeline.stretches, found, checked_to, at)
-      }
-
+      proof passes_stretch(limit, timeline.stretches, found, checked_to, at)
       checked_to = stretch.end
       continue
     }
@@ -73,18 +95,12 @@ pub fn find(timeline: Timeline, limit: Limit) -> List<Span> {
     }
 
     proof short_on_duty(limit, timeline.stretches, shortfall.start, stretch.end)
-    proof if limit.periods is none {
-      adds_shortfall(limit, timeline.stretches, found, checked_to, at, shortfall)
-    }
-
+    proof adds_shortfall(limit, timeline.stretches, found, checked_to, at, shortfall)
     found.push(shortfall)
     checked_to = shortfall.end
   }
 
-  proof if limit.periods is none {
-    nobody_ends_short(limit, timeline.stretches, found, checked_to)
-  }
-
+  proof duty_is_enough(limit, timeline.stretches, found)
   found
 }
 

@@ -2,12 +2,35 @@ part of records
 
 spec fn are_real(breaches: [Breach], limits: [Limit], spans: [Span]) -> Bool {
   every breach in breaches {
-    limits.has(breach.limit) and is_short_throughout(breach.limit, spans, breach.ends)
+    limits.has(breach.limit)
+      and touches(spans, breach.ends.start)
+      and is_short_throughout(breach.limit, spans, breach.ends)
+      and not is_short(breach.limit, spans, breach.ends.end)
+  }
+}
+
+spec fn misses_none(breaches: [Breach], limit: Limit, spans: [Span]) -> Bool {
+  every end: Int {
+    if is_short(limit, spans, end) and not is_excused(limit, spans, end) {
+      is_breached(breaches, limit, end)
+    }
   }
 }
 
 spec fn are_in_order(breaches: [Breach]) -> Bool {
-  every at in 1..breaches.size { breaches[at - 1].ends.start <= breaches[at].ends.start }
+  every j in 0..breaches.size {
+    every i in 0..j { breaches[i].ends.start <= breaches[j].ends.start }
+  }
+}
+
+spec fn is_separate(a: Breach, b: Breach) -> Bool {
+  a.limit != b.limit or a.ends.end < b.ends.start or b.ends.end < a.ends.start
+}
+
+spec fn are_separate(breaches: [Breach]) -> Bool {
+  every j in 0..breaches.size {
+    every i in 0..j { is_separate(breaches[i], breaches[j]) }
+  }
 }
 
 spec fn has_rested_times(shortfall: Shortfall, limits: [Limit], spans: [Span]) -> Bool {

@@ -1,11 +1,13 @@
 part of shortfalls
 
-// What `find` knows as it goes: `found` is right for every window that ends by `checked_to`.
-spec fn is_exact_to(limit: Limit, stretches: [Span], found: [Span], checked_to: Int) -> Bool {
+// What `find` knows as it goes: `found` holds every short window that ends on duty by `checked_to`.
+spec fn is_complete_to(limit: Limit, stretches: [Span], found: [Span], checked_to: Int) -> Bool {
   not is_short(limit, stretches, checked_to)
     and (every shortfall in found { shortfall.end <= checked_to })
     and every end: Int {
-      if end <= checked_to { covers(found, end) == is_short(limit, stretches, end) }
+      if end <= checked_to and touches(stretches, end) and is_short(limit, stretches, end) {
+        covers(found, end)
+      }
     }
 }
 
@@ -50,16 +52,11 @@ proof fn ends_later(spans: [Span], from: Int, to: Int, later: Int, most: Int) {
   }
 }
 
-// A sliding window gains no more than the free minutes that its end passes. Its total loses just
-// those that its start does.
+// A sliding window gains no more than the free minutes that its end passes.
 proof fn slides(limit: Limit, stretches: [Span], from: Int, to: Int) {
   require from <= to
   claim window_rest(limit, stretches, to)
     <= window_rest(limit, stretches, from) + free_minutes(stretches, from, to)
-  claim if limit.periods is none
-      and every stretch in stretches { stretch.end <= from or to <= stretch.start } {
-    window_rest(limit, stretches, to) >= window_rest(limit, stretches, from)
-  }
 
   length = limit.window.minutes
   if limit.periods is some(most) {
@@ -100,29 +97,22 @@ proof fn stays_unrested(limits: [Limit], stretches: [Span], from: Int, free: Int
   }
 }
 
-// A window that meets the limit during a stretch vouches for all those since the last one checked.
-proof fn met_until(limit: Limit, stretches: [Span], checked_to: Int, at: Int, met: Int, end: Int) {
-  require limit.periods is none, are_apart(stretches), 0 <= at < stretches.size
-  require every done in 0..at { stretches[done].end <= checked_to }
-  require checked_to <= end <= met <= stretches[at].end
-  require not is_short(limit, stretches, checked_to)
-  require met <= stretches[at].start or not is_short(limit, stretches, met)
-  claim not is_short(limit, stretches, end)
-
-  slides(limit, stretches, checked_to, end)
-  slides(limit, stretches, end, met)
+// A window that meets the limit during a stretch vouches for the earlier ones in that stretch.
+proof fn met_until(limit: Limit, stretches: [Span], at: Int, met: Int) {
+  require 0 <= at < stretches.size, met <= stretches[at].end, not is_short(limit, stretches, met)
+  claim every end in stretches[at].start..=met { not is_short(limit, stretches, end) } by {
+    gains_off_duty(limit, stretches, end, met, met)
+  }
 }
 
 proof fn passes_stretch(limit: Limit, stretches: [Span], found: [Span], checked_to: Int, at: Int) {
-  require limit.periods is none, are_apart(stretches), 0 <= at < stretches.size
+  require are_apart(stretches), 0 <= at < stretches.size
   require every done in 0..at { stretches[done].end <= checked_to }
-  require is_exact_to(limit, stretches, found, checked_to)
+  require is_complete_to(limit, stretches, found, checked_to)
   require checked_to < stretches[at].end, not is_short(limit, stretches, stretches[at].end)
-  claim is_exact_to(limit, stretches, found, stretches[at].end)
+  claim is_complete_to(limit, stretches, found, stretches[at].end)
 
-  prove every end in checked_to..=stretches[at].end { not is_short(limit, stretches, end) } by {
-    met_until(limit, stretches, checked_to, at, stretches[at].end, end)
-  }
+  met_until(limit, stretches, at, stretches[at].end)
 }
 
 proof fn adds_shortfall(
@@ -133,32 +123,151 @@ proof fn adds_shortfall(
   at: Int,
   shortfall: Span,
 ) {
-  require limit.periods is none, are_apart(stretches), 0 <= at < stretches.size
+  require are_apart(stretches), 0 <= at < stretches.size
   require every done in 0..at { stretches[done].end <= checked_to }
-  require is_exact_to(limit, stretches, found, checked_to)
+  require is_complete_to(limit, stretches, found, checked_to)
   require max(stretches[at].start, checked_to) <= shortfall.start <= stretches[at].end
-  require is_short(limit, stretches, shortfall.start)
   require shortfall.start == max(stretches[at].start, checked_to)
     or not is_short(limit, stretches, shortfall.start - 1)
   require stretches[at].end <= shortfall.end, not is_short(limit, stretches, shortfall.end)
-  require every end in stretches[at].end..shortfall.end { is_short(limit, stretches, end) }
-  claim is_exact_to(limit, stretches, found + [shortfall], shortfall.end)
+  claim is_complete_to(limit, stretches, found + [shortfall], shortfall.end)
 
-  prove every end in checked_to..shortfall.start { not is_short(limit, stretches, end) } by {
-    met_until(limit, stretches, checked_to, at, shortfall.start - 1, end)
+  if shortfall.start > max(stretches[at].start, checked_to) {
+    met_until(limit, stretches, at, shortfall.start - 1)
   }
-
-  short_on_duty(limit, stretches, shortfall.start, stretches[at].end)
 }
 
-proof fn nobody_ends_short(limit: Limit, stretches: [Span], found: [Span], checked_to: Int) {
-  require limit.periods is none, every stretch in stretches { stretch.end <= checked_to }
-  require is_exact_to(limit, stretches, found, checked_to)
-  claim every end: Int { covers(found, end) == is_short(limit, stretches, end) }
+proof fn unbroken_until(spans: [Span], from: Int, to: Int) {
+  spec began = to - unbroken_minutes(spans, from, to)
 
-  prove every end: Int {
-    if end > checked_to { not is_short(limit, stretches, end) }
+  require from <= to
+
+  claim began == from or touches(spans, began)
+  claim every minute in began..to { not covers(spans, minute) }
+
+  decreases to - from
+
+  if from < to { unbroken_until(spans, from, to - 1) }
+}
+
+proof fn is_all_rest(spans: [Span], from: Int, to: Int) {
+  require from <= to, every time in from + 1..to { not touches(spans, time) }
+  require from == to or not covers(spans, from)
+  claim unbroken_minutes(spans, from, to) == to - from, free_minutes(spans, from, to) == to - from
+  decreases to - from
+
+  if from < to { is_all_rest(spans, from, to - 1) }
+}
+
+proof fn all_rest_is_enough(limit: Limit, spans: [Span], end: Int) {
+  require every span in spans { end <= span.start }
+  claim not is_short(limit, spans, end)
+
+  is_all_rest(spans, end - limit.window.minutes, end)
+}
+
+proof fn duty_breaks_rest(spans: [Span], from: Int, duty: Int, to: Int) {
+  require duty < to, touches(spans, duty)
+  claim unbroken_minutes(spans, from, to) <= to - duty
+  decreases to - duty
+
+  if duty < to - 1 { duty_breaks_rest(spans, from, duty, to - 1) }
+}
+
+// What's added before a duty is a separate rest, so it uses up one of the periods.
+proof fn starts_before_duty(spans: [Span], earlier: Int, from: Int, to: Int, most: Int) {
+  require earlier <= from <= to, touches(spans, from), most >= 1
+  claim best_rest(spans, earlier, to, most)
+    <= max(best_rest(spans, from, to, most), best_rest(spans, from, to, most - 1) + from - earlier)
+  decreases to - from
+
+  if from < to {
+    duty_breaks_rest(spans, earlier, from, to)
+    unbroken_is_cut(spans, earlier, from, to)
+    before = to - max(unbroken_minutes(spans, from, to), 1)
+    starts_before_duty(spans, earlier, from, before, most)
+    if most > 1 { starts_before_duty(spans, earlier, from, before, most - 1) }
+  } else {
+    ends_later(spans, earlier, earlier, to, most)
+    prove free_minutes(spans, earlier, to) <= to - earlier
+  }
+}
+
+proof fn unbroken_ends_sooner(spans: [Span], from: Int, sooner: Int, to: Int) {
+  require to - unbroken_minutes(spans, from, to) < sooner <= to
+  claim unbroken_minutes(spans, from, sooner) == unbroken_minutes(spans, from, to) - (to - sooner)
+  decreases to - sooner
+
+  if sooner < to { unbroken_ends_sooner(spans, from, sooner, to - 1) }
+}
+
+// What's cut from the last rest is worth at least as much as a separate rest of that length.
+proof fn ends_sooner(spans: [Span], from: Int, sooner: Int, to: Int, most: Int) {
+  spec began = to - unbroken_minutes(spans, from, to)
+
+  require began <= sooner <= to, most >= 1
+
+  claim best_rest(spans, from, sooner, most) <= best_rest(spans, from, to, most)
+  claim best_rest(spans, from, sooner, most - 1) + to - sooner <= best_rest(spans, from, to, most)
+
+  more_periods_hold_more(spans, from, to, most)
+  more_periods_hold_more(spans, from, began, most - 1)
+  if began < sooner { unbroken_ends_sooner(spans, from, sooner, to) }
+}
+
+proof fn total_holds_up(spans: [Span], length: Int, from: Int, to: Int) {
+  require length > 0, from <= to, every minute in from..to { not covers(spans, minute) }
+  claim free_minutes(spans, from - length, from) <= free_minutes(spans, to - length, to)
+  decreases to - from
+
+  if from < to { total_holds_up(spans, length, from, to - 1) }
+}
+
+// A window that isn't excused has at least the rest of those that end earlier in its last rest.
+proof fn slides_back(limit: Limit, spans: [Span], sooner: Int, end: Int) {
+  spec start = end - limit.window.minutes
+
+  require not touches(spans, end), not is_excused(limit, spans, end)
+  require end - unbroken_minutes(spans, start, end) <= sooner <= end
+
+  claim window_rest(limit, spans, sooner) <= window_rest(limit, spans, end)
+
+  if limit.periods is some(most) {
+    starts_before_duty(spans, sooner - limit.window.minutes, start, sooner, most)
+    ends_sooner(spans, start, sooner, end, most)
+  } else {
+    unbroken_until(spans, start, end)
+    total_holds_up(spans, limit.window.minutes, sooner, end)
+  }
+}
+
+// So a short window that ends off duty, unless it's excused, has been short since the last duty.
+proof fn short_since_duty(limit: Limit, spans: [Span], end: Int) {
+  spec began = end - unbroken_minutes(spans, end - limit.window.minutes, end)
+
+  require is_short(limit, spans, end), not touches(spans, end), not is_excused(limit, spans, end)
+
+  claim touches(spans, began)
+  claim every sooner in began..=end { is_short(limit, spans, sooner) } by {
+    slides_back(limit, spans, sooner, end)
+  }
+
+  unbroken_until(spans, end - limit.window.minutes, end)
+}
+
+// That's why the search need only look at the windows that end on duty.
+proof fn duty_is_enough(limit: Limit, spans: [Span], found: [Span]) {
+  require every shortfall in found { not is_short(limit, spans, shortfall.end) }
+  require every end: Int {
+    if touches(spans, end) and is_short(limit, spans, end) { covers(found, end) }
+  }
+
+  claim every end: Int {
+    if is_short(limit, spans, end) and not is_excused(limit, spans, end) { covers(found, end) }
   } by {
-    slides(limit, stretches, checked_to, end)
+    if not touches(spans, end) {
+      short_since_duty(limit, spans, end)
+      prove covers(found, end - unbroken_minutes(spans, end - limit.window.minutes, end))
+    }
   }
 }
