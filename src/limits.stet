@@ -1,7 +1,10 @@
 // An operator's limit, and how much of a window's rest counts toward it.
 part proofs/limits
 
-import ./timeline { Instant, Span, Timeline, best_of, best_rest, free_minutes }
+import ./timeline {
+  Instant, Span, Timeline, best_of, best_rest, covers, free_minutes, touches, unbroken_minutes,
+  ends_sooner,
+}
 
 // These are real minutes, so a day is 24 hours long whatever is done to the ship's clock.
 pub table Window | minutes: Int {
@@ -23,6 +26,30 @@ pub spec fn window_rest(limit: Limit, spans: [Span], end: Int) -> Int {
     none => free_minutes(spans, start, end)
     some(most) => best_rest(spans, start, end, most)
   }
+}
+
+// Some of the rest that a person might point to. It's worded apart from `window_rest`, to check it.
+pub spec data Rest { start: Int, end: Int }
+pub spec data Rests { in_order: List<Rest> }
+
+// They lie in `from..to` without overlapping, and no duty falls inside one, however short it is.
+pub spec fn are_undisturbed(rests: [Rest], spans: [Span], from: Int, to: Int) -> Bool {
+  every j, rest in rests {
+    from <= rest.start < rest.end <= to
+      and (every i in 0..j { rests[i].end <= rest.start })
+      and every span in spans { span.end <= rest.start or rest.end <= span.start }
+  }
+}
+
+pub spec fn are_enough(rests: [Rest], limit: Limit, spans: [Span], end: Int) -> Bool {
+  are_undisturbed(rests, spans, end - limit.window.minutes, end)
+    and rests.size <= (limit.periods else rests.size)
+    and rests.sum(rest => rest.end - rest.start) >= limit.rest
+}
+
+pub spec fn had_the_rest(limit: Limit, spans: [Span], end: Int) -> Bool {
+  opaque
+  any rests: Rests { are_enough(rests.in_order, limit, spans, end) }
 }
 
 pub fn Limit.window_ending(self, end: Instant) -> Span {

@@ -1,7 +1,7 @@
 // One person's record: their shortfalls, the duty behind each, and when they're rested again.
 part proofs/records
 
-import ./limits { Limit, Window, window_rest }
+import ./limits { Limit, Window, had_the_rest, met_by_real_rest, window_rest }
 import ./shortfalls {
   is_excused, is_first_rested, is_rested, is_short, is_short_throughout, short_on_duty,
 }
@@ -67,6 +67,22 @@ pub fn Record.of(name: Str, duties: [Duty], limits: [Limit]) -> Record {
     }
   }
 
+  // I'm never passed on the strength of a rest that a callout broke.
+  claim every limit in limits {
+    every end: Int {
+      had_the_rest(limit, logged, end)
+        or is_excused(limit, logged, end)
+        or any shortfall in result.shortfalls { shortfall.limit == limit and shortfall.holds(end) }
+    }
+  }
+
+  // I'm never reported short when I had the rest.
+  claim every shortfall in result.shortfalls {
+    every end in shortfall.ends.start..shortfall.ends.end {
+      not had_the_rest(shortfall.limit, logged, end)
+    }
+  }
+
   // A shortfall is under one of the operator's limits, and lasts until that's met.
   claim every shortfall in result.shortfalls {
     limits.has(shortfall.limit) and not is_short(shortfall.limit, logged, shortfall.ends.end)
@@ -114,6 +130,7 @@ pub fn Record.of(name: Str, duties: [Duty], limits: [Limit]) -> Record {
   in_order = duties.sorted_by(duty => duty.span.start)
   breaches = find_breaches(timeline, limits)
   proof same_duty_same_shortfalls(timeline.stretches, logged)
+  proof short_means_no_real_rest(logged)
   explained = explain(breaches, in_order, timeline, limits)
   prove every shortfall in explained { has_rested_times(shortfall, limits, logged) } by {
     same_duty_same_rested_times(shortfall, limits, timeline.stretches, logged)

@@ -6,7 +6,8 @@ part proofs/shortfalls
 
 import ./limits { Limit, window_rest }
 import ./timeline {
-  Instant, Span, Timeline, are_apart, best_rest, covers, free_minutes, touches, unbroken_minutes,
+  Instant, Span, Timeline, are_apart, best_rest, covers, ends_sooner, free_minutes,
+  more_periods_hold_more, touches, unbroken_minutes,
 }
 
 pub spec fn is_short(limit: Limit, stretches: [Span], end: Int) -> Bool {

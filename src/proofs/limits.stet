@@ -52,3 +52,120 @@ proof fn longest_are_best(rests: [Span], most: Int) {
     longest_are_best(rests[..rests.size - 1], most - 1)
   }
 }
+
+// The rests that `best_rest` adds up.
+spec fn best_choice(spans: [Span], from: Int, to: Int, most: Int) -> [Rest] {
+  decreases to - from
+
+  if to <= from or most <= 0 { return [] }
+  last = unbroken_minutes(spans, from, to)
+  if last == 0 { return best_choice(spans, from, to - 1, most) }
+  if best_rest(spans, from, to, most) == best_rest(spans, from, to - last, most) {
+    best_choice(spans, from, to - last, most)
+  } else {
+    best_choice(spans, from, to - last, most - 1) + [Rest { start: to - last, end: to }]
+  }
+}
+
+proof fn unbroken_is_undisturbed(spans: [Span], from: Int, to: Int) {
+  spec last = unbroken_minutes(spans, from, to)
+  claim last == 0 or every span in spans { span.end <= to - last or to <= span.start }
+
+  decreases to - from
+
+  if from < to { unbroken_is_undisturbed(spans, from, to - 1) }
+}
+
+proof fn best_choice_is_real(spans: [Span], from: Int, to: Int, most: Int) {
+  spec chosen = best_choice(spans, from, to, most)
+
+  require most >= 0
+
+  claim are_undisturbed(chosen, spans, from, to), chosen.size <= most
+  claim chosen.sum(rest => rest.end - rest.start) == best_rest(spans, from, to, most)
+
+  decreases to - from
+
+  if from < to and most > 0 {
+    before = to - max(unbroken_minutes(spans, from, to), 1)
+    unbroken_is_undisturbed(spans, from, to)
+    best_choice_is_real(spans, from, before, most)
+    best_choice_is_real(spans, from, before, most - 1)
+  }
+}
+
+proof fn all_periods_are_total(spans: [Span], from: Int, to: Int, most: Int) {
+  require most >= to - from
+  claim best_rest(spans, from, to, most) == free_minutes(spans, from, to)
+  decreases to - from
+
+  if from < to {
+    before = to - max(unbroken_minutes(spans, from, to), 1)
+    unbroken_is_free(spans, from, to)
+    all_periods_are_total(spans, from, before, most)
+    all_periods_are_total(spans, from, before, most - 1)
+  }
+}
+
+proof fn unbroken_is_free(spans: [Span], from: Int, to: Int) {
+  spec last = unbroken_minutes(spans, from, to)
+  claim free_minutes(spans, from, to) == free_minutes(spans, from, to - last) + last
+
+  decreases to - from
+
+  if from < to { unbroken_is_free(spans, from, to - 1) }
+}
+
+proof fn undisturbed_is_unbroken(spans: [Span], from: Int, start: Int, end: Int) {
+  require from <= start < end, every span in spans { span.end <= start or end <= span.start }
+  claim unbroken_minutes(spans, from, end) >= end - start
+  decreases end - start
+
+  if start < end - 1 { undisturbed_is_unbroken(spans, from, start, end - 1) }
+}
+
+proof fn no_choice_is_better(rests: [Rest], spans: [Span], from: Int, to: Int, most: Int) {
+  require are_undisturbed(rests, spans, from, to), rests.size <= most
+  claim rests.sum(rest => rest.end - rest.start) <= best_rest(spans, from, to, most)
+  decreases to - from
+
+  if rests.last() is some(last) {
+    if last.end < to {
+      no_choice_is_better(rests, spans, from, to - 1, most)
+      if unbroken_minutes(spans, from, to) > 0 { ends_sooner(spans, from, to - 1, to, most) }
+    } else {
+      no_choice_is_better(rests[..rests.size - 1], spans, from, last.start, most - 1)
+      undisturbed_is_unbroken(spans, from, last.start, to)
+      ends_sooner(spans, from, last.start, to, most)
+    }
+  }
+}
+
+// A window meets a limit just if there are undisturbed rests in it that add up to enough.
+pub proof fn met_by_real_rest(limit: Limit, spans: [Span], end: Int) {
+  claim (window_rest(limit, spans, end) >= limit.rest) == had_the_rest(limit, spans, end)
+
+  start = end - limit.window.minutes
+  most = limit.periods else limit.window.minutes
+  best = Rests { in_order: best_choice(spans, start, end, most) }
+  best_choice_is_real(spans, start, end, most)
+  all_periods_are_total(spans, start, end, limit.window.minutes)
+  prove if window_rest(limit, spans, end) >= limit.rest {
+    are_enough(best.in_order, limit, spans, end)
+  }
+
+  prove every rests: Rests {
+    if are_enough(rests.in_order, limit, spans, end) {
+      window_rest(limit, spans, end) >= limit.rest
+    }
+  } by {
+    no_choice_is_better(
+      rests.in_order,
+      spans,
+      start,
+      end,
+      limit.periods else rests.in_order.size + most,
+    )
+    all_periods_are_total(spans, start, end, rests.in_order.size + limit.window.minutes)
+  }
+}

@@ -140,3 +140,13 @@ proof fn last_week_is_enough(
     if end >= free { same_window(joined, begun_by(spans, free), end) }
   }
 }
+
+proof fn short_means_no_real_rest(spans: [Span]) {
+  claim every limit: Limit {
+    every end: Int {
+      is_short(limit, spans, end) == not had_the_rest(limit, spans, end)
+    }
+  } by {
+    met_by_real_rest(limit, spans, end)
+  }
+}

@@ -11,17 +11,6 @@ spec fn is_complete_to(limit: Limit, stretches: [Span], found: [Span], checked_t
     }
 }
 
-proof fn more_periods_hold_more(spans: [Span], from: Int, to: Int, most: Int) {
-  claim best_rest(spans, from, to, most - 1) <= best_rest(spans, from, to, most)
-  decreases to - from
-
-  if from < to {
-    before = to - max(unbroken_minutes(spans, from, to), 1)
-    more_periods_hold_more(spans, from, before, most)
-    more_periods_hold_more(spans, from, before, most - 1)
-  }
-}
-
 proof fn unbroken_is_cut(spans: [Span], from: Int, later: Int, to: Int) {
   require from <= later <= to
   claim unbroken_minutes(spans, later, to) == min(unbroken_minutes(spans, from, to), to - later)
@@ -191,28 +180,6 @@ proof fn starts_before_duty(spans: [Span], earlier: Int, from: Int, to: Int, mos
     ends_later(spans, earlier, earlier, to, most)
     prove free_minutes(spans, earlier, to) <= to - earlier
   }
-}
-
-proof fn unbroken_ends_sooner(spans: [Span], from: Int, sooner: Int, to: Int) {
-  require to - unbroken_minutes(spans, from, to) < sooner <= to
-  claim unbroken_minutes(spans, from, sooner) == unbroken_minutes(spans, from, to) - (to - sooner)
-  decreases to - sooner
-
-  if sooner < to { unbroken_ends_sooner(spans, from, sooner, to - 1) }
-}
-
-// What's cut from the last rest is worth at least as much as a separate rest of that length.
-proof fn ends_sooner(spans: [Span], from: Int, sooner: Int, to: Int, most: Int) {
-  spec began = to - unbroken_minutes(spans, from, to)
-
-  require began <= sooner <= to, most >= 1
-
-  claim best_rest(spans, from, sooner, most) <= best_rest(spans, from, to, most)
-  claim best_rest(spans, from, sooner, most - 1) + to - sooner <= best_rest(spans, from, to, most)
-
-  more_periods_hold_more(spans, from, to, most)
-  more_periods_hold_more(spans, from, began, most - 1)
-  if began < sooner { unbroken_ends_sooner(spans, from, sooner, to) }
 }
 
 proof fn total_holds_up(spans: [Span], length: Int, from: Int, to: Int) {
