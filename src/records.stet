@@ -37,6 +37,16 @@ spec fn is_first_free(spans: [Span], from: Int, time: Int) -> Bool {
   from <= time and not covers(spans, time) and every minute in from..time { covers(spans, minute) }
 }
 
+spec fn is_under_way(duty: Duty, time: Int) -> Bool { duty.span.start <= time <= duty.span.end }
+
+spec fn is_first_under_way(named: Duty, duties: [Duty], time: Int) -> Bool {
+  (every duty in duties {
+    if is_under_way(duty, time) { named.span.start <= duty.span.start }
+  })
+    and duties.first_where(duty => is_under_way(duty, time) and duty.span.start == named.span.start)
+      == named
+}
+
 spec fn are_distinct(limits: [Limit]) -> Bool {
   every j, limit in limits { not limits[..j].has(limit) }
 }
@@ -104,6 +114,11 @@ pub fn Record.of(name: Str, duties: [Duty], limits: [Limit]) -> Record {
       and shortfall.tipped_by.span.start <= shortfall.ends.start <= shortfall.tipped_by.span.end
   }
 
+  // If several were, it's the one that began first, and among those the first logged.
+  claim every shortfall in result.shortfalls {
+    is_first_under_way(shortfall.tipped_by, duties, shortfall.ends.start)
+  }
+
   // Under any limit, a shortfall holds only short windows.
   claim every shortfall in result.shortfalls {
     is_short_throughout(shortfall.limit, logged, shortfall.ends)
@@ -134,6 +149,12 @@ pub fn Record.of(name: Str, duties: [Duty], limits: [Limit]) -> Record {
   explained = explain(breaches, in_order, timeline, limits)
   prove every shortfall in explained { has_rested_times(shortfall, limits, logged) } by {
     same_duty_same_rested_times(shortfall, limits, timeline.stretches, logged)
+  }
+
+  prove every shortfall in explained {
+    is_first_under_way(shortfall.tipped_by, duties, shortfall.ends.start)
+  } by {
+    first_sorted_is_first_logged(shortfall.tipped_by, in_order, duties, shortfall.ends.start)
   }
 
   Record { name, duties: in_order, timeline, shortfalls: explained }
@@ -187,6 +208,7 @@ fn explain(
   limits: [Limit],
 ) -> List<Shortfall> {
   proved require are_real(breaches, limits, timeline.stretches), are_in_order(breaches)
+  proved require is_made_of(timeline, in_order)
   claim result.size == breaches.size
   claim every at, shortfall in result {
     shortfall.limit == breaches[at].limit and shortfall.ends == breaches[at].ends
@@ -195,6 +217,10 @@ fn explain(
   claim every shortfall in result {
     in_order.has(shortfall.tipped_by)
       and shortfall.tipped_by.span.start <= shortfall.ends.start <= shortfall.tipped_by.span.end
+  }
+
+  claim every shortfall in result {
+    comes_first(shortfall.tipped_by, in_order, shortfall.ends.start)
   }
 
   claim every shortfall in result { has_rested_times(shortfall, limits, timeline.stretches) }
@@ -229,10 +255,14 @@ fn explain(
 
 // Of several duties under way, this is the one that began first, which the others only overlapped.
 fn duty_under_way(in_order: [Duty], timeline: Timeline, time: Instant) -> Duty {
+  proved require is_made_of(timeline, in_order), touches(timeline.stretches, time)
+  claim never panics
   claim in_order.has(result), result.span.start <= time <= result.span.end
+  claim comes_first(result, in_order, time)
 
   stretch = timeline.stretches_touching(Span { start: time, end: time }).first()
     else panic("a shortfall begins on duty")
+  proof begin_in_stretch(timeline, in_order, stretch, time)
   first = in_order.partition_point(duty => duty.span.start < stretch.start)
   in_order[first..].first_where(duty => duty.span.start <= time <= duty.span.end)
     else panic("a stretch is made of duties")

@@ -20,6 +20,12 @@ test "the duty that's named is the one that went past the limit" {
   expect record.shortfalls.map(shortfall => shortfall.tipped_by.line) == [1]
 }
 
+test "of the duties that began together, the first logged is named, whichever is longer" {
+  (first, second) = each((15, 16), (16, 15), (15, 15))
+  record = record_of([hours(0, 2), hours(1, 2), hours(0, first), hours(0, second)], [ten_hours])
+  expect record.shortfalls.map(shortfall => shortfall.tipped_by.line) == [2]
+}
+
 test "a later duty puts off the time as logged, and not the time if stood down" {
   [shortfall] = record_of([hours(8, 23), hours(32, 36)], [ten_hours]).shortfalls
     else panic("there's one shortfall")

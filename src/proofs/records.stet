@@ -150,3 +150,44 @@ proof fn short_means_no_real_rest(spans: [Span]) {
     met_by_real_rest(limit, spans, end)
   }
 }
+
+spec fn are_by_start(duties: [Duty]) -> Bool {
+  every j in 0..duties.size {
+    every i in 0..j { duties[i].span.start <= duties[j].span.start }
+  }
+}
+
+spec fn is_made_of(timeline: Timeline, in_order: [Duty]) -> Bool {
+  are_by_start(in_order)
+    and (every duty in in_order {
+      every minute in duty.span.start..duty.span.end { covers(timeline.stretches, minute) }
+    })
+    and every time: Int {
+      if touches(timeline.stretches, time) {
+        any duty in in_order { is_under_way(duty, time) }
+      }
+    }
+}
+
+spec fn comes_first(named: Duty, in_order: [Duty], time: Int) -> Bool {
+  any at in 0..in_order.size {
+    in_order[at] == named
+      and is_under_way(named, time)
+      and every earlier in 0..at { not is_under_way(in_order[earlier], time) }
+  }
+}
+
+proof fn begin_in_stretch(timeline: Timeline, in_order: [Duty], stretch: Span, time: Int) {
+  require is_made_of(timeline, in_order), timeline.stretches.has(stretch), stretch.start <= time
+  claim every duty in in_order {
+    if is_under_way(duty, time) { stretch.start <= duty.span.start }
+  }
+
+  prove not covers(timeline.stretches, stretch.start - 1)
+}
+
+proof fn first_sorted_is_first_logged(named: Duty, in_order: [Duty], duties: [Duty], time: Int) {
+  require are_by_start(in_order), comes_first(named, in_order, time)
+  require keeps_ties(in_order, duties, (a, b) => a.span.start < b.span.start)
+  claim is_first_under_way(named, duties, time)
+}
