@@ -3,7 +3,8 @@ part proofs/records
 
 import ./limits { Limit, Window, had_the_rest, met_by_real_rest, window_rest }
 import ./shortfalls {
-  is_excused, is_first_rested, is_rested, is_short, is_short_throughout, short_on_duty,
+  falls_on_duty, is_excused, is_first_rested, no_less_than_at_last_duty, is_rested, is_short,
+  is_short_throughout, short_on_duty,
 }
 import ./timeline {
   Instant, Span, Timeline, are_apart, best_rest, covers, free_minutes, touches, unbroken_minutes,
@@ -45,6 +46,24 @@ spec fn is_first_under_way(named: Duty, duties: [Duty], time: Int) -> Bool {
   })
     and duties.first_where(duty => is_under_way(duty, time) and duty.span.start == named.span.start)
       == named
+}
+
+spec fn ends_a_run(spans: [Span], time: Int) -> Bool {
+  touches(spans, time) and not covers(spans, time)
+}
+
+// Of the windows that end as a run of duty does, it's the first with the least rest.
+spec fn is_worst(worst: Span, limit: Limit, ends: Span, spans: [Span]) -> Bool {
+  least = window_rest(limit, spans, worst.end)
+  worst.end - worst.start == limit.window.minutes
+    and ends.start <= worst.end < ends.end
+    and ends_a_run(spans, worst.end)
+    and (every end in ends.start..worst.end {
+      if ends_a_run(spans, end) { window_rest(limit, spans, end) > least }
+    })
+    and every end in ends.start..ends.end {
+      if not is_excused(limit, spans, end) { window_rest(limit, spans, end) >= least }
+    }
 }
 
 spec fn are_distinct(limits: [Limit]) -> Bool {
@@ -119,6 +138,11 @@ pub fn Record.of(name: Str, duties: [Duty], limits: [Limit]) -> Record {
     is_first_under_way(shortfall.tipped_by, duties, shortfall.ends.start)
   }
 
+  // The worst window is one of the shortfall's, and only an excused one can have less rest.
+  claim every shortfall in result.shortfalls {
+    is_worst(shortfall.worst, shortfall.limit, shortfall.ends, logged)
+  }
+
   // Under any limit, a shortfall holds only short windows.
   claim every shortfall in result.shortfalls {
     is_short_throughout(shortfall.limit, logged, shortfall.ends)
@@ -155,6 +179,12 @@ pub fn Record.of(name: Str, duties: [Duty], limits: [Limit]) -> Record {
     is_first_under_way(shortfall.tipped_by, duties, shortfall.ends.start)
   } by {
     first_sorted_is_first_logged(shortfall.tipped_by, in_order, duties, shortfall.ends.start)
+  }
+
+  prove every shortfall in explained {
+    is_worst(shortfall.worst, shortfall.limit, shortfall.ends, logged)
+  } by {
+    same_duty_same_worst(shortfall, timeline.stretches, logged)
   }
 
   Record { name, duties: in_order, timeline, shortfalls: explained }
@@ -223,6 +253,10 @@ fn explain(
     comes_first(shortfall.tipped_by, in_order, shortfall.ends.start)
   }
 
+  claim every shortfall in result {
+    is_worst(shortfall.worst, shortfall.limit, shortfall.ends, timeline.stretches)
+  }
+
   claim every shortfall in result { has_rested_times(shortfall, limits, timeline.stretches) }
 
   var explained = List<Shortfall>(), rested = Int.min_value()
@@ -270,10 +304,20 @@ fn duty_under_way(in_order: [Duty], timeline: Timeline, time: Instant) -> Duty {
 
 // Rest only runs down on duty, so the worst window ends where a stretch does.
 fn worst_window(timeline: Timeline, breach: Breach) -> Span {
+  proved require is_real(breach, timeline.stretches)
+  claim never panics except [Limit.window_ending]
+  claim is_worst(result, breach.limit, breach.ends, timeline.stretches)
+
   short_ends = Span { start: breach.ends.start, end: breach.ends.end - 1 }
   stretch = timeline.stretches_touching(short_ends)
       .min_by(stretch => breach.limit.counted_rest(timeline, stretch.end))
     else panic("a shortfall begins on duty")
+  proof ends_in_breach(breach, timeline.stretches, stretch)
+  proof none_is_worse(
+    breach,
+    timeline.stretches,
+    window_rest(breach.limit, timeline.stretches, stretch.end),
+  )
   breach.limit.window_ending(stretch.end)
 }
 

@@ -163,7 +163,11 @@ pub fn Timeline.rest_in(self, window: Span) -> List<Span> {
 
 // Returns the stretches that overlap or meet a span.
 pub fn Timeline.stretches_touching(self, span: Span) -> [Span] {
-  claim every stretch in result { @stretches.has(stretch) and stretch.start <= span.end }
+  claim are_apart(result)
+  claim every stretch in result {
+    @stretches.has(stretch) and span.start <= stretch.end and stretch.start <= span.end
+  }
+
   claim every stretch in @stretches {
     if span.start <= stretch.end and stretch.start <= span.end { result.has(stretch) }
   }

@@ -1,12 +1,13 @@
 part of records
 
+spec fn is_real(breach: Breach, spans: [Span]) -> Bool {
+  touches(spans, breach.ends.start)
+    and is_short_throughout(breach.limit, spans, breach.ends)
+    and not is_short(breach.limit, spans, breach.ends.end)
+}
+
 spec fn are_real(breaches: [Breach], limits: [Limit], spans: [Span]) -> Bool {
-  every breach in breaches {
-    limits.has(breach.limit)
-      and touches(spans, breach.ends.start)
-      and is_short_throughout(breach.limit, spans, breach.ends)
-      and not is_short(breach.limit, spans, breach.ends.end)
-  }
+  every breach in breaches { limits.has(breach.limit) and is_real(breach, spans) }
 }
 
 spec fn misses_none(breaches: [Breach], limit: Limit, spans: [Span]) -> Bool {
@@ -67,7 +68,7 @@ proof fn same_best_rest(a: [Span], b: [Span], from: Int, to: Int, most: Int) {
 // A window depends only on the duty inside it.
 proof fn same_window(a: [Span], b: [Span], end: Int) {
   require agree(a, b, end - Window.week.minutes, end)
-  claim every limit: Limit { is_short(limit, a, end) == is_short(limit, b, end) } by {
+  claim every limit: Limit { window_rest(limit, a, end) == window_rest(limit, b, end) } by {
     same_best_rest(a, b, end - limit.window.minutes, end, limit.periods else 0)
   }
 }
@@ -190,4 +191,56 @@ proof fn first_sorted_is_first_logged(named: Duty, in_order: [Duty], duties: [Du
   require are_by_start(in_order), comes_first(named, in_order, time)
   require keeps_ties(in_order, duties, (a, b) => a.span.start < b.span.start)
   claim is_first_under_way(named, duties, time)
+}
+
+// Nobody makes up a shortfall on duty, so it outlasts any stretch that it reaches.
+proof fn ends_in_breach(breach: Breach, stretches: [Span], stretch: Span) {
+  require is_real(breach, stretches), are_apart(stretches), stretches.has(stretch)
+  require breach.ends.start <= stretch.end, stretch.start < breach.ends.end
+  claim stretch.end < breach.ends.end, ends_a_run(stretches, stretch.end)
+
+  short_on_duty(breach.limit, stretches, max(stretch.start, breach.ends.start), stretch.end)
+}
+
+// The windows that end with a stretch are the only ones that need comparing.
+proof fn none_is_worse(breach: Breach, stretches: [Span], least: Int) {
+  require is_real(breach, stretches)
+  require every stretch in stretches {
+    if breach.ends.start <= stretch.end and stretch.start < breach.ends.end {
+      window_rest(breach.limit, stretches, stretch.end) >= least
+    }
+  }
+
+  claim every end in breach.ends.start..breach.ends.end {
+    if not is_excused(breach.limit, stretches, end) {
+      window_rest(breach.limit, stretches, end) >= least
+    }
+  }
+
+  prove every end in breach.ends.start..breach.ends.end {
+    if touches(stretches, end) { window_rest(breach.limit, stretches, end) >= least }
+  } by {
+    if stretches.first_where(stretch => stretch.start <= end <= stretch.end) is some(stretch) {
+      falls_on_duty(breach.limit, stretches, end, stretch.end)
+    }
+  }
+
+  prove every end in breach.ends.start..breach.ends.end {
+    if not touches(stretches, end) and not is_excused(breach.limit, stretches, end) {
+      window_rest(breach.limit, stretches, end) >= least
+    }
+  } by {
+    no_less_than_at_last_duty(breach.limit, stretches, breach.ends.start, end)
+  }
+}
+
+proof fn same_duty_same_worst(shortfall: Shortfall, a: [Span], b: [Span]) {
+  require is_same_duty(a, b), is_worst(shortfall.worst, shortfall.limit, shortfall.ends, a)
+  claim is_worst(shortfall.worst, shortfall.limit, shortfall.ends, b)
+
+  prove every end: Int {
+    window_rest(shortfall.limit, a, end) == window_rest(shortfall.limit, b, end)
+  } by {
+    same_window(a, b, end)
+  }
 }

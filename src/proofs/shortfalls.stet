@@ -64,6 +64,13 @@ proof fn gains_off_duty(limit: Limit, stretches: [Span], from: Int, free: Int, e
   prove free_minutes(stretches, min(end, free), end) <= end - min(end, free)
 }
 
+pub proof fn falls_on_duty(limit: Limit, stretches: [Span], from: Int, free: Int) {
+  require from <= free, every minute in from..free { covers(stretches, minute) }
+  claim window_rest(limit, stretches, free) <= window_rest(limit, stretches, from)
+
+  gains_off_duty(limit, stretches, from, free, free)
+}
+
 pub proof fn short_on_duty(limit: Limit, stretches: [Span], from: Int, free: Int) {
   require from <= free, every minute in from..free { covers(stretches, minute) }
   require is_short(limit, stretches, from)
@@ -220,6 +227,21 @@ proof fn short_since_duty(limit: Limit, spans: [Span], end: Int) {
   }
 
   unbroken_until(spans, end - limit.window.minutes, end)
+}
+
+pub proof fn no_less_than_at_last_duty(limit: Limit, spans: [Span], on_duty: Int, end: Int) {
+  spec start = end - limit.window.minutes
+  spec began = end - unbroken_minutes(spans, start, end)
+
+  require on_duty < end, touches(spans, on_duty)
+  require is_short(limit, spans, end), not touches(spans, end), not is_excused(limit, spans, end)
+
+  claim on_duty <= began <= end, touches(spans, began)
+  claim window_rest(limit, spans, began) <= window_rest(limit, spans, end)
+
+  short_since_duty(limit, spans, end)
+  duty_breaks_rest(spans, start, on_duty, end)
+  slides_back(limit, spans, began, end)
 }
 
 // That's why the search need only look at the windows that end on duty.
