@@ -34,6 +34,11 @@ data Breach { limit: Limit, ends: Span }
 
 pub fn Shortfall.holds(self, time: Instant) -> Bool { @ends.start <= time < @ends.end }
 
+spec fn is_same_duty(a: [Span], b: [Span]) -> Bool {
+  (every time: Int { covers(a, time) == covers(b, time) })
+    and every time: Int { touches(a, time) == touches(b, time) }
+}
+
 spec fn is_first_free(spans: [Span], from: Int, time: Int) -> Bool {
   from <= time and not covers(spans, time) and every minute in from..time { covers(spans, minute) }
 }
@@ -74,6 +79,20 @@ spec fn begun_by(spans: [Span], time: Int) -> [Span] { spans.filter(span => span
 
 pub fn Record.of(name: Str, duties: [Duty], limits: [Limit]) -> Record {
   spec logged = duties.map(duty => duty.span)
+
+  // Everyone gets a record. The exceptions are for arithmetic on times, which can only overflow far
+  // outside the years that are read.
+  claim terminates
+  claim never panics except [
+    Limit.window_ending,
+    shortfalls.first_short,
+    shortfalls.first_met,
+    rested_if_stood_down,
+  ]
+
+  // It has just their duties, each as often as it was logged.
+  claim result.name == name, is_permutation(result.duties, duties)
+  claim is_same_duty(result.timeline.stretches, logged)
 
   // Under a limit on total rest, a window is in a shortfall just if the logged duties leave it
   // short.

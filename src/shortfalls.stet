@@ -4,7 +4,7 @@
 // changes as it slides one minute later: that can't rise on duty, and rises by at most 1 off duty.
 part proofs/shortfalls
 
-import ./limits { Limit, window_rest }
+import ./limits { Limit, Window, window_rest }
 import ./timeline {
   Instant, Span, Timeline, are_apart, best_rest, covers, ends_sooner, free_minutes,
   more_periods_hold_more, touches, unbroken_minutes,
@@ -128,13 +128,19 @@ fn first_short(timeline: Timeline, limit: Limit, on_duty: Span) -> Instant {
 // during a rest.
 pub fn first_met(timeline: Timeline, limits: [Limit], from: Instant) -> Instant {
   claim is_first_rested(limits, timeline.stretches, from, result)
+  claim terminates
 
   var at = from
   loop {
     // No jump has passed a minute that would have done.
     invariant every earlier in from..at { not is_rested(limits, timeline.stretches, earlier) }
+    decreases max(all_rest_from(timeline.stretches) - at, 0)
 
     missing = most_missing(timeline, limits, at)
+    proof if at >= all_rest_from(timeline.stretches) {
+      rested_in_the_end(limits, timeline.stretches, at)
+    }
+
     if missing == 0 { return at }
 
     // Missing minutes are only made up off duty, and no faster than they pass.

@@ -73,11 +73,6 @@ proof fn same_window(a: [Span], b: [Span], end: Int) {
   }
 }
 
-spec fn is_same_duty(a: [Span], b: [Span]) -> Bool {
-  (every time: Int { covers(a, time) == covers(b, time) })
-    and every time: Int { touches(a, time) == touches(b, time) }
-}
-
 proof fn same_duty_same_shortfalls(a: [Span], b: [Span]) {
   require is_same_duty(a, b)
   claim every end: Int {

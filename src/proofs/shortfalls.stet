@@ -156,10 +156,23 @@ proof fn is_all_rest(spans: [Span], from: Int, to: Int) {
 }
 
 proof fn all_rest_is_enough(limit: Limit, spans: [Span], end: Int) {
-  require every span in spans { end <= span.start }
+  require every span in spans { span.end <= end - limit.window.minutes or end <= span.start }
   claim not is_short(limit, spans, end)
 
   is_all_rest(spans, end - limit.window.minutes, end)
+}
+
+// From this time on, no window holds any duty.
+spec fn all_rest_from(stretches: [Span]) -> Int {
+  last = stretches.last() else return Int.min_value()
+  last.end + Window.week.minutes
+}
+
+proof fn rested_in_the_end(limits: [Limit], stretches: [Span], time: Int) {
+  require are_apart(stretches), time >= all_rest_from(stretches)
+  claim every limit in limits { not is_short(limit, stretches, time) } by {
+    all_rest_is_enough(limit, stretches, time)
+  }
 }
 
 proof fn duty_breaks_rest(spans: [Span], from: Int, duty: Int, to: Int) {
