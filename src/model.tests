@@ -39,12 +39,15 @@ pub fn DrawnLimit.limit(self) -> Limit {
   Limit { window: @window, rest, periods: if @periods is some(n) { n } else { none } }
 }
 
-// Every drawn duty, and every window that holds one, is well inside this span.
-const horizon = Span { start: -8 * day, end: 12 * day }
+// No duty begins before minute 0, so every window that holds one is well inside this span.
+fn horizon(duties: [Span]) -> Span {
+  last = duties.map(duty => duty.end).max() else 0
+  Span { start: -8 * day, end: max(12 * day, last + 8 * day) }
+}
 
 pub fn rest_periods(duties: [Span]) -> List<Span> {
   var periods = List<Span>()
-  for minute in horizon.start..horizon.end {
+  for minute in horizon(duties).start..horizon(duties).end {
     if duties.any(duty => duty.start <= minute < duty.end) { continue }
     if periods.is_empty() or duties.any(duty => duty.end == minute) {
       periods.push(Span { start: minute, end: minute + 1 })
@@ -69,7 +72,7 @@ pub fn counted_rest(periods: [Span], limit: Limit, end: Int) -> Int {
 pub fn shortfalls(duties: [Span], limit: Limit) -> List<Span> {
   periods = rest_periods(duties)
   var found = List<Span>(), was_short = false
-  for end in 0..horizon.end {
+  for end in 0..horizon(duties).end {
     is_on_duty = duties.any(duty => duty.start <= end <= duty.end)
     is_excused = limit.periods is not none and not is_on_duty and not was_short
     is_short = not is_excused and counted_rest(periods, limit, end) < limit.rest

@@ -1,5 +1,7 @@
+import random
 import ./model { DrawnDuty, DrawnLimit }
 
+const day = 24 * 60
 const ten_hours = Limit { window: :day, rest: 10 * 60 }
 
 // Numbers the duties' lines from 0.
@@ -99,23 +101,71 @@ test "a record agrees with the model" (duties: List<DrawnDuty>, a: DrawnLimit, b
   }
 }
 
+const usual_limits: List<Limit> = [
+  Limit { window: :day, rest: 10 * 60, periods: 2 },
+  Limit { window: :day, rest: 6 * 60, periods: 1 },
+  Limit { window: :week, rest: 77 * 60 },
+]
+
 type ShiftStart = Int where 0 <= it <= 11
 type ShiftHours = Int where 12 <= it <= 14
 
 // Scattered duties seldom come close to the usual limits. Eight days of long shifts do.
 test "a roster's rested times agree with the model" (shifts: [(ShiftStart, ShiftHours); 8]) {
   var spans = List<Span>()
-  for day, (start, length) in shifts {
-    spans.push(hours(24 * day + start, 24 * day + start + length))
+  for n, (start, length) in shifts { spans.push(hours(24 * n + start, 24 * n + start + length)) }
+
+  for shortfall in record_of(spans, usual_limits).shortfalls {
+    expect_rested_times(shortfall, spans, usual_limits)
+  }
+}
+
+// Days of about 13 hours, which is just what 77 hours of rest a week allows. Some are split, and
+// some nights have a callout.
+fn long_roster(seed: u64, days: Int) -> List<Span> {
+  var rng = random.new(seed), spans = List<Span>()
+  for midnight in 0..days * day by day {
+    start = midnight + 6 * 60 + rng.below(3 * 60)
+    end = start + 12 * 60 + rng.below(2 * 60)
+    if rng.below(3) == 0 {
+      spans.push(Span { start, end: start + 6 * 60 })
+      spans.push(Span { start: start + 7 * 60, end: end + 60 })
+    } else {
+      spans.push(Span { start, end })
+    }
+
+    if rng.below(3) == 0 {
+      called = midnight + rng.below(4 * 60)
+      spans.push(Span { start: called, end: called + 20 * rng.below(2) })
+    }
   }
 
-  required = [
-    Limit { window: :day, rest: 10 * 60, periods: 2 },
-    Limit { window: :day, rest: 6 * 60, periods: 1 },
-    Limit { window: :week, rest: 77 * 60 },
-  ]
+  rng.shuffle(edit spans)
+  spans
+}
 
-  for shortfall in record_of(spans, required).shortfalls {
-    expect_rested_times(shortfall, spans, required)
+const week_in_periods = Limit { window: :week, rest: 66 * 60, periods: 7 }
+
+test "no shortfall is missed as the week slides over a long roster" (seed: u64) {
+  spans = long_roster(seed, 21)
+  required = usual_limits + [week_in_periods]
+  record = record_of(spans, required)
+  for limit in required {
+    expect record.shortfalls
+        .filter(shortfall => shortfall.limit == limit)
+        .map(shortfall => shortfall.ends)
+      == model.shortfalls(spans, limit)
+  }
+}
+
+test "long rosters fall short of every limit, and recover, well after their first week" {
+  required = usual_limits + [week_in_periods]
+  found = List
+    .filled_by(20, seed => record_of(long_roster(u64(seed), 21), required))
+    .flat_map(record => record.shortfalls)
+  in_third_week =
+    found.filter(shortfall => shortfall.ends.start >= 14 * day and shortfall.ends.end <= 21 * day)
+  for limit in required {
+    expect in_third_week.count(shortfall => shortfall.limit == limit) >= 10
   }
 }
