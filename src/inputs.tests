@@ -1,4 +1,4 @@
-import time
+import ./clocks { DrawnChange, DrawnClock }
 import ./model { DrawnDuty }
 import ./sheets { Refused }
 
@@ -136,50 +136,18 @@ test "a duty that can't be placed is refused, and never guessed at" {
   ]
 }
 
-type Gap = Int where 1 <= it <= 30
-type ZoneHours = Int where -12 <= it <= 14
-
-// Shows minutes since 1970 as a clock would. The tests' voyages stay within a few months.
-fn face(minutes: Int) -> Text {
-  moment = Moment.from_seconds(minutes * 60)
-  "{time.date(moment)} {"{time.time_of_day(moment)}"[..5]}"
-}
-
-fn zone(hours: Int) -> Text {
-  "{if hours < 0 { "-" } else { "+" }}{hours.abs().zero_pad(2)}:00"
-}
-
 test "however the clock is changed, duties keep their real times" (
-  changes: List<(Gap, ZoneHours)>,
+  changes: List<DrawnChange>,
   duties: List<DrawnDuty>,
 ) {
-  // Each era has its real start, its real end and its zone.
-  var eras: List<(Int, Int, Int)> = [(0, Int.max_value(), 0)]
-  var clock_log = "at,utc_offset\n{face(0)},+00:00\n"
-  for (gap, hours) in changes {
-    (since, _, before) = eras[eras.size - 1]
-    at = since + gap * 60
-    clock_log += "{face(at + before * 60)},{zone(hours)}\n"
-    eras[eras.size - 1] = (since, at, before)
-    eras.push((at, Int.max_value(), hours))
-  }
-
+  clock = DrawnClock(changes)
   var duty_log = "crew,kind,start,end\n"
   for duty in duties {
-    duty_log += "Ana,callout,{as_logged(eras, duty.span().start)},{as_logged(eras, duty.span().end)}\n"
+    duty_log += "Ana,callout,{clock.as_logged(duty.span().start)},{clock.as_logged(duty.span().end)}\n"
   }
 
   var crew = Crew()
-  read_duties(sheet([duty_log]), read_clock(sheet([clock_log])), edit crew)
+  read_duties(sheet([duty_log]), read_clock(sheet([clock.log])), edit crew)
   expect crew.values().flat_map(member => member.duties.map(duty => duty.span))
     == duties.map(duty => duty.span())
-}
-
-// Gives the offset only if the clock showed the same time at another instant.
-fn as_logged(eras: [(Int, Int, Int)], instant: Int) -> Text {
-  (_, _, hours) = eras.first_where(((from, to, _)) => from <= instant <= to)
-    else panic("the eras cover the voyage")
-  shown = instant + hours * 60
-  is_repeated = eras.any(((from, to, other)) => other != hours and from <= shown - other * 60 <= to)
-  if is_repeated { "{face(shown)} {zone(hours)}" } else { face(shown) }
 }

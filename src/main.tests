@@ -1,5 +1,6 @@
 // These tests run the real main on a simulated machine, which starts with the files in example/.
 import server/scenarios { CommandResult, run_command, start_command, write_file }
+import ./voyages { DrawnVoyage }
 
 const example = embed "../example/"
 const expected_report: [u8] = embed "../example/report.txt"
@@ -20,6 +21,16 @@ test "the example voyage" with scenarios {
   with_example(() => {
     expect run_command("{options} {all_logs}")
       == CommandResult { exit_code: 1, stdout: expected_report.utf8_lossy() }
+  })
+}
+
+test "every row reaches its person's record, and every record is printed as it is" (
+  voyage: DrawnVoyage,
+) with scenarios {
+  scenarios.run(main, autostart: false, () => {
+    for (name, contents) in voyage.files() { write_file("./{name}", contents) }
+    (exit_code, stdout) = voyage.expected()
+    expect run_command(voyage.arguments()) == CommandResult { exit_code, stdout }
   })
 }
 
