@@ -71,11 +71,17 @@ pub type Crew = Map<Text, Member>
 
 // Departments type a name differently, and a person who's split in two would seem well rested.
 pub fn crew_key(name: Str) -> Text {
-  key = unicode.name_key(single_spaced(name))
+  if name.is_ascii() { return single_spaced(name).lower_ascii() }
+  var visible = ""
+  for char in name.chars {
+    if not is_zero_width(char) { visible.push_char(char) }
+  }
 
   // Turkish pairs I with ı and İ with i, which `name_key` doesn't.
-  if key.is_ascii() { key } else { key.replace("ı", "i").replace("i\u{307}", "i") }
+  unicode.name_key(single_spaced(visible)).replace("ı", "i").replace("i\u{307}", "i")
 }
+
+fn is_zero_width(char: Char) -> Bool { char is '\u{200b}'..='\u{200d}' | '\u{2060}' | '\u{feff}' }
 
 fn single_spaced(name: Str) -> Text { unicode.words(name).join(" ") }
 
@@ -83,7 +89,7 @@ fn single_spaced(name: Str) -> Text { unicode.words(name).join(" ") }
 pub fn read_duties(sheet: Sheet, clock: ShipClock, edit crew: Crew) {
   sheet.each_row(["crew", "kind", "start", "end"], row => {
     name = row.cell("crew")
-    if name.is_empty() { fail BadRow { message: "crew is empty" } }
+    if name.is_blank() { fail BadRow { message: "crew is empty" } }
     duty = read_duty(row, clock, sheet.name)
     crew
       .get_or_insert_by(crew_key(name), () => Member { name: single_spaced(name) }).duties

@@ -100,6 +100,12 @@ test "no kind of space splits a person in two" {
   expect duty_counts("Sato Ken", "{space}Sato{space}Ken{space}") == [2]
 }
 
+test "nor does a space of no width, which is no name by itself" {
+  hidden = each("\u{200b}", "\u{200c}", "\u{200d}", "\u{2060}", "\u{feff}")
+  expect duty_counts("Sato Ken", "{hidden}Sa{hidden}to {hidden} Ken {hidden}") == [2]
+  expect problems_of(() => { _ = duty_counts("Sato Ken", hidden) }) == ["f:3: crew is empty"]
+}
+
 test "no language's capitals split a person in two" {
   (name, capitals) = each(("Yılmaz", "YILMAZ"), ("Demir", "DEMİR"), ("Strauß", "STRAUSS"))
   expect duty_counts(name, capitals) == [2]
