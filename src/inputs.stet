@@ -4,8 +4,8 @@ import unicode
 import ./limits { Limit, Periods, Window }
 import ./notation { LoggedTime }
 import ./records { Duty, Kind }
-import ./sheets { BadRow, Row, Sheet }
-import ./ship_clock { ShipClock }
+import ./sheets { BadRow, Refused, Row, Sheet }
+import ./ship_clock { ShipClock, is_in_force }
 import ./timeline { Instant, Span }
 
 fn logged_time(row: Row, column: Str) -> LoggedTime {
@@ -85,19 +85,65 @@ fn is_zero_width(char: Char) -> Bool { char is '\u{200b}'..='\u{200d}' | '\u{206
 
 fn single_spaced(name: Str) -> Text { unicode.words(name).join(" ") }
 
+pub spec fn duties_of(crew: Crew, key: Str) -> [Duty] {
+  if crew.get(key) is some(member) { member.duties } else { [] }
+}
+
+pub spec fn duty_count(crew: Crew) -> Int { crew.values().sum(member => member.duties.size) }
+
 // Adds one department's log to the crew's duties.
 pub fn read_duties(sheet: Sheet, clock: ShipClock, edit crew: Crew) {
+  // Each row that isn't blank is added, and a bad one refuses the log.
+  claim if succeeds { sheets.hand_over.calls.size == sheets.row_count(sheet) }
+  claim add_row.calls.size == sheets.hand_over.calls.size
+  claim add_row never failed or sheets.hand_over failed _
+  claim if sheets.hand_over failed _ { fails }
+  claim if fails Refused(refused) { refused.problems.size > 0 }
+
+  // No duty from an earlier log is lost.
+  claim every key: Text { duties_of(old crew, key).is_prefix_of(duties_of(crew, key)) }
+
   sheet.each_row(["crew", "kind", "start", "end"], row => {
-    name = row.cell("crew")
-    if name.is_blank() { fail BadRow { message: "crew is empty" } }
-    duty = read_duty(row, clock, sheet.name)
-    crew
-      .get_or_insert_by(crew_key(name), () => Member { name: single_spaced(name) }).duties
-      .push(duty)
+    invariant every key: Text { duties_of(old crew, key).is_prefix_of(duties_of(crew, key)) }
+
+    add_row(edit crew, row, clock, sheet.name)
   })
 }
 
+fn add_row(edit crew: Crew, row: Row, clock: ShipClock, log: Str) {
+  spec key = crew_key(row.cell("crew"))
+
+  // The row's duty goes to the person whom it names, and nobody else's duties change.
+  claim if succeeds {
+    duties_of(crew, key) == duties_of(old crew, key) + [read_duty(row, clock, log)]
+  }
+
+  claim every other: Text { other == key or crew.get(other) == (old crew).get(other) }
+  claim duty_count(crew) == duty_count(old crew) + Int(succeeds)
+
+  name = row.cell("crew")
+  if name.is_blank() { fail BadRow { message: "crew is empty" } }
+  duty = read_duty(row, clock, log)
+  crew
+    .get_or_insert_by(crew_key(name), () => Member { name: single_spaced(name) }).duties
+    .push(duty)
+}
+
+// The clock showed the time in this cell at this instant, with any offset that the cell gives.
+spec fn was_shown(cell: Str, clock: ShipClock, instant: Instant) -> Bool {
+  notation.parse_time(cell) is some(logged)
+    and is_in_force(clock.settings, logged.reading.minutes - instant, instant)
+    and if logged.offset is some(given) { instant == logged.reading.minutes - given }
+}
+
 fn read_duty(row: Row, clock: ShipClock, log: Str) -> Duty {
+  claim if succeeds {
+    was_shown(row.cell("start"), clock, result.span.start)
+      and was_shown(row.cell("end"), clock, result.span.end)
+      and result.log == log
+      and result.line == row.line
+  }
+
   kind = Kind.from_name(row.cell("kind").lower_ascii())
     else fail row.bad_cell("kind", "isn't shift, drill or callout")
   start = placed_time(row, "start", clock)

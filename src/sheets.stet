@@ -22,8 +22,28 @@ pub fn Row.bad_cell(self, column: Str, reason: Str) -> BadRow {
 
 pub fn Sheet.refusal(self, reason: Str) -> Refused { Refused { problems: ["{@name}: {reason}"] } }
 
+spec fn is_filled(cells: [List<u8>]) -> Bool {
+  any cell in cells {
+    any char in utf8_chars(cell) { not is_blank_char(char) }
+  }
+}
+
+spec fn filled_rows(text: [u8]) -> Int { csv.table_of(text, ',').count(cells => is_filled(cells)) }
+
+// The rows below the first line that aren't blank, by the csv package's own definition of CSV.
+pub spec fn row_count(sheet: Sheet) -> Int {
+  filled_rows(csv.after_records(csv.without_bom(sheet.text, true), ',', false, 1))
+}
+
+// Claims can't name a callback's calls, so they name this.
+pub fn hand_over(row: Row, handle: fn(Row) fails BadRow) { handle(row) }
+
 // Goes on past a bad row, so that one run reports them all, and fails at the end.
 pub fn Sheet.each_row(self, required: [Str], handle: fn(Row) fails BadRow) {
+  claim if succeeds {
+    hand_over.calls.size == row_count(self) and hand_over never failed
+  } except [handle]
+
   var problems = List<Text>()
   {
     var reader = csv.named_reader(@text, ',')
@@ -32,8 +52,15 @@ pub fn Sheet.each_row(self, required: [Str], handle: fn(Row) fails BadRow) {
     if not missing.is_empty() { fail @refusal("the first line lacks {missing.join(", ")}") }
 
     while reader.next() {
+      invariant hand_over.calls.size + filled_rows(reader.remaining()) == row_count(self)
+      invariant problems.size > 0 or hand_over never failed
+      invariant reader.separator_byte() == ',' and not reader.is_exact()
+
       if reader.row.all(cell => cell.is_blank()) { continue }
-      handle(Row { line: reader.line, names: reader.names, cells: reader.row }) catch bad {
+      hand_over(
+        Row { line: reader.line, names: reader.names, cells: reader.row },
+        handle,
+      ) catch bad {
         problems.push("{@name}:{reader.line}: {bad.message}")
       }
     }
