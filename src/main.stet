@@ -4,7 +4,7 @@ import io
 import system
 import ./inputs { Crew }
 import ./limits { Limit }
-import ./records { Record }
+import ./records { Record, falls_short }
 import ./report
 import ./sheets { Refused, Sheet }
 import ./ship_clock { ShipClock }
@@ -33,16 +33,28 @@ table Outcome | exit_code: u8 {
 data Voyage { clock: ShipClock, limits: List<Limit>, crew: Crew }
 
 fn read_sheet(file: cli.File) -> Sheet {
+  claim if fails Refused(refused) { refused.problems.size > 0 }
+
   text = io.read_text(file.path()) catch e { fail Refused { problems: [e.unquoted()] } }
   Sheet { name: file.text(), text }
 }
 
 // A missing duty would pass for rest, so one bad row refuses the whole run.
 fn read_voyage(options: Options) -> Voyage {
+  // Every log is read, and none of them was refused.
+  claim if succeeds { inputs.read_duties.calls.size == options.logs.size }
+  claim if succeeds { read_sheet never failed and inputs.read_duties never failed }
+
   clock = inputs.read_clock(read_sheet(options.clock))
   required = inputs.read_limits(read_sheet(options.limits))
   var crew = Crew(), problems = List<Text>()
-  for log in options.logs {
+  for at, log in options.logs {
+    invariant if problems.is_empty() {
+      inputs.read_duties.calls.size == at
+        and read_sheet never failed
+        and inputs.read_duties never failed
+    }
+
     inputs.read_duties(read_sheet(log), clock, edit crew) catch refused {
       problems.append(refused.problems)
     }
@@ -55,6 +67,15 @@ fn read_voyage(options: Options) -> Voyage {
 }
 
 fn keep_only(edit crew: Crew, names: [Text]) {
+  // Just those who are named are kept, with all of their duties.
+  claim succeeds == every name in names { (old crew).has(inputs.crew_key(name)) }
+  claim if succeeds {
+    every key: Text {
+      crew.get(key)
+        == if names.any(name => inputs.crew_key(name) == key) { (old crew).get(key) } else { none }
+    }
+  }
+
   unknown = names.filter(name => not crew.has(inputs.crew_key(name)))
   if not unknown.is_empty() {
     fail Refused { problems: unknown.map(name => "no log has a duty for \"{name}\"") }
@@ -64,27 +85,57 @@ fn keep_only(edit crew: Crew, names: [Text]) {
   crew.retain((key, _) => wanted.has(key))
 }
 
-fn print_records(voyage: Voyage, with_timeline: Bool) -> Outcome {
+spec fn short_count(voyage: Voyage) -> Int {
+  voyage.crew.values().count(member => falls_short(member.duties, voyage.limits))
+}
+
+// Returns how many of the crew fell short.
+fn write_report(voyage: Voyage, with_timeline: Bool, print: fn([u8]) fails io.Error) -> Int {
+  // It counts just the people whose duties leave them short, and so does the summary.
+  claim if succeeds { result == short_count(voyage) }
+  claim before report.summary_text(crew, short) {
+    crew == voyage.crew.size and short == short_count(voyage)
+  }
+
   var short = 0
-  io.with_stdout(print => {
-    for key in voyage.crew.keys().sorted() {
-      member = voyage.crew[key]
-      record = Record.of(member.name, member.duties, voyage.limits)
-      if not record.shortfalls.is_empty() { short += 1 }
-      print(report.record_text(record, voyage.clock))
-      if with_timeline { print(report.timeline_text(record, voyage.clock)) }
-      print("\n")
-    }
+  keys = voyage.crew.keys().sorted()
+  for at, key in keys {
+    invariant short
+      == keys[..at].count(done => falls_short(inputs.duties_of(voyage.crew, done), voyage.limits))
 
-    print(report.summary_text(voyage.crew.size, short))
-  })
+    member = voyage.crew[key]
+    record = Record.of(member.name, member.duties, voyage.limits)
+    if not record.shortfalls.is_empty() { short += 1 }
+    print(report.record_text(record, voyage.clock))
+    if with_timeline { print(report.timeline_text(record, voyage.clock)) }
+    print("\n")
+  }
 
+  print(report.summary_text(voyage.crew.size, short))
+  short
+}
+
+fn print_records(voyage: Voyage, with_timeline: Bool) -> Outcome {
+  claim if succeeds { result.exit_code == Int(short_count(voyage) > 0) }
+
+  var short = 0
+  io.with_stdout(print => { short = write_report(voyage, with_timeline, print) })
   if short == 0 { :all_rested } else { :fell_short }
 }
 
 fn complain(message: Str) { Log.line("restcheck: {system.unquoted_line(message)}") }
 
 fn run(options: Options) -> Outcome {
+  // No record is printed from input that was refused.
+  claim before print_records(voyage, _) {
+    any read_voyage(_) returned read { identical(read, voyage) }
+  }
+
+  claim (result.exit_code == 2) == (read_voyage failed _)
+  claim if result.exit_code <= 1 {
+    any read_voyage(_) returned voyage { result.exit_code == Int(short_count(voyage) > 0) }
+  }
+
   voyage = read_voyage(options) catch refused {
     for problem in refused.problems { complain(problem) }
     return :refused

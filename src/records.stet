@@ -77,6 +77,17 @@ spec fn are_distinct(limits: [Limit]) -> Bool {
 
 spec fn begun_by(spans: [Span], time: Int) -> [Span] { spans.filter(span => span.start <= time) }
 
+// Some window falls short of some limit, and isn't excused.
+pub spec fn falls_short(duties: [Duty], limits: [Limit]) -> Bool {
+  opaque
+  logged = duties.map(duty => duty.span)
+  any limit in limits {
+    any end: Int {
+      is_short(limit, logged, end) and not is_excused(limit, logged, end)
+    }
+  }
+}
+
 pub fn Record.of(name: Str, duties: [Duty], limits: [Limit]) -> Record {
   spec logged = duties.map(duty => duty.span)
 
@@ -114,6 +125,9 @@ pub fn Record.of(name: Str, duties: [Duty], limits: [Limit]) -> Record {
       }
     }
   }
+
+  // So a record is clean just if there's no such window.
+  claim result.shortfalls.is_empty() == not falls_short(duties, limits)
 
   // I'm never passed on the strength of a rest that a callout broke.
   claim every limit in limits {
@@ -189,6 +203,7 @@ pub fn Record.of(name: Str, duties: [Duty], limits: [Limit]) -> Record {
   breaches = find_breaches(timeline, limits)
   proof same_duty_same_shortfalls(timeline.stretches, logged)
   proof short_means_no_real_rest(logged)
+  proof any_breach_falls_short(breaches, duties, limits, timeline.stretches)
   explained = explain(breaches, in_order, timeline, limits)
   prove every shortfall in explained { has_rested_times(shortfall, limits, logged) } by {
     same_duty_same_rested_times(shortfall, limits, timeline.stretches, logged)

@@ -239,3 +239,23 @@ proof fn same_duty_same_worst(shortfall: Shortfall, a: [Span], b: [Span]) {
     same_window(a, b, end)
   }
 }
+
+proof fn any_breach_falls_short(
+  breaches: [Breach],
+  duties: [Duty],
+  limits: [Limit],
+  spans: [Span],
+) {
+  spec logged = duties.map(duty => duty.span)
+
+  require is_same_duty(spans, logged), are_real(breaches, limits, spans)
+
+  claim if breaches.size > 0 { falls_short(duties, limits) }
+
+  same_duty_same_shortfalls(spans, logged)
+  if breaches.first() is some(breach) {
+    prove is_short(breach.limit, spans, breach.ends.start)
+    prove is_short(breach.limit, logged, breach.ends.start)
+    prove not is_excused(breach.limit, logged, breach.ends.start)
+  }
+}
