@@ -6,8 +6,8 @@ part proofs/shortfalls
 
 import ./limits { Limit, Window, window_rest }
 import ./timeline {
-  Instant, Span, Timeline, are_apart, best_rest, covers, ends_sooner, free_minutes,
-  more_periods_hold_more, touches, unbroken_minutes,
+  Instant, Span, Timeline, are_apart, best_rest, covers, ends_sooner, free_minutes, touches,
+  unbroken_minutes,
 }
 
 pub spec fn is_short(limit: Limit, stretches: [Span], end: Int) -> Bool {
@@ -67,18 +67,13 @@ pub fn find(timeline: Timeline, limit: Limit) -> List<Span> {
   claim every shortfall in result { touches(timeline.stretches, shortfall.start) }
 
   var found = List<Span>()
-  first = timeline.stretches.first() else {
-    proof duty_is_enough(limit, timeline.stretches, found)
-    return found
-  }
+  first = timeline.stretches.first() else return found
 
   var checked_to = first.start
   proof all_rest_is_enough(limit, timeline.stretches, checked_to)
   for at, stretch in timeline.stretches {
     // What's found so far is right for every window up to `checked_to`, which isn't short.
     invariant is_complete_to(limit, timeline.stretches, found, checked_to)
-    invariant every done in 0..at { timeline.stretches[done].end <= checked_to }
-    invariant are_apart(found)
 
     if stretch.end <= checked_to { continue }
 

@@ -101,27 +101,9 @@ proof fn all_periods_are_total(spans: [Span], from: Int, to: Int, most: Int) {
 
   if from < to {
     before = to - max(unbroken_minutes(spans, from, to), 1)
-    unbroken_is_free(spans, from, to)
     all_periods_are_total(spans, from, before, most)
     all_periods_are_total(spans, from, before, most - 1)
   }
-}
-
-proof fn unbroken_is_free(spans: [Span], from: Int, to: Int) {
-  spec last = unbroken_minutes(spans, from, to)
-  claim free_minutes(spans, from, to) == free_minutes(spans, from, to - last) + last
-
-  decreases to - from
-
-  if from < to { unbroken_is_free(spans, from, to - 1) }
-}
-
-proof fn undisturbed_is_unbroken(spans: [Span], from: Int, start: Int, end: Int) {
-  require from <= start < end, every span in spans { span.end <= start or end <= span.start }
-  claim unbroken_minutes(spans, from, end) >= end - start
-  decreases end - start
-
-  if start < end - 1 { undisturbed_is_unbroken(spans, from, start, end - 1) }
 }
 
 proof fn no_choice_is_better(rests: [Rest], spans: [Span], from: Int, to: Int, most: Int) {
@@ -132,10 +114,8 @@ proof fn no_choice_is_better(rests: [Rest], spans: [Span], from: Int, to: Int, m
   if rests.last() is some(last) {
     if last.end < to {
       no_choice_is_better(rests, spans, from, to - 1, most)
-      if unbroken_minutes(spans, from, to) > 0 { ends_sooner(spans, from, to - 1, to, most) }
     } else {
       no_choice_is_better(rests[..rests.size - 1], spans, from, last.start, most - 1)
-      undisturbed_is_unbroken(spans, from, last.start, to)
       ends_sooner(spans, from, last.start, to, most)
     }
   }
@@ -147,13 +127,12 @@ pub proof fn met_by_real_rest(limit: Limit, spans: [Span], end: Int) {
 
   start = end - limit.window.minutes
   most = limit.periods else limit.window.minutes
-  best = Rests { in_order: best_choice(spans, start, end, most) }
+
+  // If it's met, the rests that were counted are enough.
   best_choice_is_real(spans, start, end, most)
   all_periods_are_total(spans, start, end, limit.window.minutes)
-  prove if window_rest(limit, spans, end) >= limit.rest {
-    are_enough(best.in_order, limit, spans, end)
-  }
 
+  // If any rests are enough, at least as much is counted.
   prove every rests: Rests {
     if are_enough(rests.in_order, limit, spans, end) {
       window_rest(limit, spans, end) >= limit.rest
@@ -166,6 +145,5 @@ pub proof fn met_by_real_rest(limit: Limit, spans: [Span], end: Int) {
       end,
       limit.periods else rests.in_order.size + most,
     )
-    all_periods_are_total(spans, start, end, rests.in_order.size + limit.window.minutes)
   }
 }

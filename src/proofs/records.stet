@@ -253,9 +253,4 @@ proof fn any_breach_falls_short(
   claim if breaches.size > 0 { falls_short(duties, limits) }
 
   same_duty_same_shortfalls(spans, logged)
-  if breaches.first() is some(breach) {
-    prove is_short(breach.limit, spans, breach.ends.start)
-    prove is_short(breach.limit, logged, breach.ends.start)
-    prove not is_excused(breach.limit, logged, breach.ends.start)
-  }
 }

@@ -11,6 +11,17 @@ spec fn is_complete_to(limit: Limit, stretches: [Span], found: [Span], checked_t
     }
 }
 
+proof fn more_periods_hold_more(spans: [Span], from: Int, to: Int, most: Int) {
+  claim best_rest(spans, from, to, most - 1) <= best_rest(spans, from, to, most)
+  decreases to - from
+
+  if from < to {
+    before = to - max(unbroken_minutes(spans, from, to), 1)
+    more_periods_hold_more(spans, from, before, most)
+    more_periods_hold_more(spans, from, before, most - 1)
+  }
+}
+
 proof fn unbroken_is_cut(spans: [Span], from: Int, later: Int, to: Int) {
   require from <= later <= to
   claim unbroken_minutes(spans, later, to) == min(unbroken_minutes(spans, from, to), to - later)
@@ -198,7 +209,6 @@ proof fn starts_before_duty(spans: [Span], earlier: Int, from: Int, to: Int, mos
     if most > 1 { starts_before_duty(spans, earlier, from, before, most - 1) }
   } else {
     ends_later(spans, earlier, earlier, to, most)
-    prove free_minutes(spans, earlier, to) <= to - earlier
   }
 }
 
@@ -267,9 +277,6 @@ proof fn duty_is_enough(limit: Limit, spans: [Span], found: [Span]) {
   claim every end: Int {
     if is_short(limit, spans, end) and not is_excused(limit, spans, end) { covers(found, end) }
   } by {
-    if not touches(spans, end) {
-      short_since_duty(limit, spans, end)
-      prove covers(found, end - unbroken_minutes(spans, end - limit.window.minutes, end))
-    }
+    if not touches(spans, end) { short_since_duty(limit, spans, end) }
   }
 }

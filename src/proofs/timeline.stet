@@ -40,17 +40,6 @@ proof fn passes_duty(spans: [Span], start: Int, from: Int, to: Int) {
   if from < to { passes_duty(spans, start, from, to - 1) }
 }
 
-pub proof fn more_periods_hold_more(spans: [Span], from: Int, to: Int, most: Int) {
-  claim best_rest(spans, from, to, most - 1) <= best_rest(spans, from, to, most)
-  decreases to - from
-
-  if from < to {
-    before = to - max(unbroken_minutes(spans, from, to), 1)
-    more_periods_hold_more(spans, from, before, most)
-    more_periods_hold_more(spans, from, before, most - 1)
-  }
-}
-
 proof fn unbroken_ends_sooner(spans: [Span], from: Int, sooner: Int, to: Int) {
   require to - unbroken_minutes(spans, from, to) < sooner <= to
   claim unbroken_minutes(spans, from, sooner) == unbroken_minutes(spans, from, to) - (to - sooner)
@@ -68,7 +57,5 @@ pub proof fn ends_sooner(spans: [Span], from: Int, sooner: Int, to: Int, most: I
   claim best_rest(spans, from, sooner, most) <= best_rest(spans, from, to, most)
   claim best_rest(spans, from, sooner, most - 1) + to - sooner <= best_rest(spans, from, to, most)
 
-  more_periods_hold_more(spans, from, to, most)
-  more_periods_hold_more(spans, from, began, most - 1)
   if began < sooner { unbroken_ends_sooner(spans, from, sooner, to) }
 }
