@@ -60,23 +60,45 @@ Time that no log mentions counts as rest, so to check a month, include the week 
 [NOTES.md](NOTES.md) has the finer rules.
 
 ## What's proved
-- A ship's time that's accepted is placed at the one instant when the clock showed it, or with an
-  offset, at the instant when it showed it with that offset.
+**Of a person's record,** for any duties and limits, including those with `periods`:
 - Overlapping duties count once: a window's rest is just its minutes that no duty covers.
-- No rest period runs through a callout or any other duty, even one of no length.
-- For a limit on total rest, a record's shortfalls hold every short window, wherever it starts, and
-  no other window. Under a limit with `periods`, every window in a shortfall is short.
-- The duty that's named is the person's own, and was under way when the shortfall began. (The code
-  looks for such a duty, and would stop if it found none. That it always finds one is tested.)
-- At both rested times every limit is met, including those with `periods`, and at no earlier minute
-  since falling short were they all met. The time as logged counts every duty. The stood-down time
-  leaves out those that begin after the person is first off duty.
+- A window meets a limit just if it has enough rest, in few enough periods, that no duty falls
+  inside. So a callout always breaks rest, even one of no length.
+- Every short window is in a shortfall, wherever it starts. The one exception is that under a limit
+  with `periods`, a window whose edges both cut a rest doesn't begin one.
+- Every window in a shortfall is short. A shortfall begins on duty and lasts until its limit is met.
+  They're in order, and each is listed once, provided that no limit is repeated.
+- The duty that's named is the person's own, and was under way when the shortfall began. Of several,
+  it's the one that began first, and among those the first logged.
+- The worst window is the first with the least rest, of the shortfall's windows that end as a run of
+  duty does. No other in the shortfall has less, unless it's a window of that one exception.
+- At both rested times every limit is met, and at no earlier minute since falling short were they
+  all met. The time as logged counts every duty. The stood-down time leaves out those that begin
+  after the person is first off duty.
+- There's always a duty to name and a worst window, and every search ends. That arithmetic on times
+  doesn't overflow is checked at run time, and tested on the first and last dates.
+
+**On the way in:**
+- A ship's time that's accepted is placed at the one instant when the clock showed it, or with an
+  offset, at the instant when it showed it with that offset. A duty's start and end are such times.
+- A log is only accepted if it added one duty for each row that isn't blank. A row's duty goes to
+  the person whom it names, and changes nobody else's.
+- If any log is refused, no record is printed. `--crew` keeps just those who are named, with all of
+  their duties.
+
+**On the way out:** the two counts that the last line is given are the people who were checked, and
+those whose duties leave them short. An exit code of 0 means that there are none of those, and 1
+that there are some.
 
 ## What's only tested
-These are compared with a slow model that tries every minute, on generated duties:
-- that a limit with `periods` misses no shortfall, and which windows it excuses
-- the worst window, and which of several duties is named
+The proofs stop at text. They take on trust how a cell is read as a time, a length or a kind, which
+spellings are one name, and the standard libraries. Nor do they cover which files are opened, that a
+repeated limit is dropped, that good input is accepted, or what's printed.
+- The whole report and the exit code are compared with a second version, on generated voyages with
+  clock changes, three logs and several spellings of each name. That version shares only the proved
+  code that builds a record.
+- Refusals and their messages, and the finer points of names, are tested by example. So is a year
+  for 2,500 crew, which takes a few seconds.
 
-That a duty keeps its real times from the log to the timeline is tested on generated clock changes.
-Reading the files, matching names and writing the report are tested by example. So is a year for
-2,500 crew, which takes a few seconds.
+As a check on the claims themselves, records are also compared with a slow model that tries every
+minute, on scattered duties and on rosters of up to three weeks.
