@@ -81,19 +81,20 @@ Time that no log mentions counts as rest, so to check a month, include the week 
 **On the way in:**
 - A ship's time that's accepted is placed at the one instant when the clock showed it, or with an
   offset, at the instant when it showed it with that offset. A duty's start and end are such times.
-- A log is only accepted if it added one duty for each row that isn't blank. A row's duty goes to
-  the person whom it names, and changes nobody else's.
+- A log is only accepted if it added as many duties as it has rows that aren't blank. A row's duty
+  goes to the person whom it names, and changes nobody else's.
 - If any log is refused, no record is printed. `--crew` keeps just those who are named, with all of
   their duties.
 
 **On the way out:** the two counts that the last line is given are the people who were checked, and
-those whose duties leave them short. An exit code of 0 means that there are none of those, and 1
-that there are some.
+those whose duties leave them short. A check that exits with 0 had none of those, and one that exits
+with 1 had some.
 
 ## What's only tested
-The proofs stop at text. They take on trust how a cell is read as a time, a length or a kind, which
-spellings are one name, and the standard libraries. Nor do they cover which files are opened, that a
-repeated limit is dropped, that good input is accepted, or what's printed.
+The proofs stop at text. They take on trust which cell is in which column, how it's read as a time,
+a length or a kind, which spellings are one name, and the standard libraries. Nor do they cover which
+files are opened, that a repeated limit is dropped, that good input is accepted, that what was read
+is what's handed on to be checked, or what's printed.
 - The whole report and the exit code are compared with a second version, on generated voyages with
   clock changes, three logs and several spellings of each name. That version shares only the proved
   code that builds a record.

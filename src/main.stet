@@ -45,6 +45,10 @@ fn read_voyage(options: Options) -> Voyage {
   claim if succeeds { inputs.read_duties.calls.size == options.logs.size }
   claim if succeeds { read_sheet never failed and inputs.read_duties never failed }
 
+  // The crew is narrowed just when --crew is given, and to its names.
+  claim before keep_only(_, names) { names == options.crew and names.size > 0 }
+  claim if succeeds { options.crew.is_empty() or keep_only returned _ }
+
   clock = inputs.read_clock(read_sheet(options.clock))
   required = inputs.read_limits(read_sheet(options.limits))
   var crew = Crew(), problems = List<Text>()
@@ -148,6 +152,8 @@ fn run(options: Options) -> Outcome {
 }
 
 fn main() -> u8 {
+  claim every run(_) returned outcome { result == outcome.exit_code }
+
   options = cli.read<Options>("restcheck", reject_repeats: true) catch e { return cli.report(e) }
   run(options).exit_code
 }
