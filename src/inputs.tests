@@ -107,8 +107,44 @@ test "nor does a space of no width, which is no name by itself" {
 }
 
 test "no language's capitals split a person in two" {
-  (name, capitals) = each(("Yılmaz", "YILMAZ"), ("Demir", "DEMİR"), ("Strauß", "STRAUSS"))
+  (name, capitals) = each(
+    ("Yılmaz", "YILMAZ"),
+    ("Demir", "DEMİR"),
+    ("Strauß", "STRAUSS"),
+    ("Νίκος", "ΝΙΚΟΣ"),
+    ("Κάιρης", "ΚΑΪΡΗΣ"),
+  )
+
   expect duty_counts(name, capitals) == [2]
+}
+
+test "a mark that can't be seen doesn't split a person in two, and is no name by itself" {
+  // These are direction marks, a soft hyphen and a variation selector.
+  hidden = each("\u{200e}", "\u{200f}", "\u{202c}", "\u{ad}", "\u{fe00}")
+  expect duty_counts("Ana Cruz", "Ana Cr{hidden}uz{hidden}") == [2]
+  expect problems_of(() => { _ = duty_counts("Ana Cruz", hidden) }) == ["f:3: crew is empty"]
+}
+
+test "a space that's left out doesn't split a person in two" {
+  (name, closed_up) =
+    each(("山田 太郎", "山田太郎"), ("De la Cruz", "Dela Cruz"), (`"Cruz, Ana"`, `"Cruz,Ana"`))
+
+  expect duty_counts(name, closed_up) == [2]
+}
+
+test "another keyboard doesn't split a person in two" {
+  (name, retyped) = each(
+    ("O'Brien", "O’Brien"),
+    ("O'Brien", "O´Brien"),
+    ("O'Brien", "O`Brien"),
+    ("Anne-Marie", "Anne\u{2011}Marie"),
+    ("Sato 12", "Ｓａｔｏ １２"),
+    ("サトウ", "ｻﾄｳ"),
+    ("\u{218}tefan", "\u{15e}tefan"),
+    ("María", "Marı\u{301}a"),
+  )
+
+  expect duty_counts(name, retyped) == [2]
 }
 
 test "other names are other people" {

@@ -185,6 +185,18 @@ fn one_fell_short(record: Str) -> CommandResult {
   CommandResult { exit_code: 1, stdout }
 }
 
+test "a 17-hour day is found when its two halves spell the name differently" with scenarios {
+  with_example(() => {
+    outcome = run_duties([
+      "Sean O'Brien,shift,2027-03-02 06:00,2027-03-02 14:00",
+      "Sean O’Brien,shift,2027-03-02 14:00,2027-03-02 23:00",
+    ])
+
+    expect outcome.exit_code == 1
+    expect outcome.stdout.starts_with("Sean O'Brien: 2 duties, 1 shortfall\n")
+  })
+}
+
 test "a week that's made up isn't rested until its last day has the unbroken rest" with scenarios {
   (first_day, clock_changes, rested): (Str, Str, Str) = each(
     (ana_first_day, "", "04:00 +01:00"),
