@@ -1,6 +1,7 @@
 import ./clocks { DrawnChange, DrawnClock }
 import ./model { DrawnDuty }
 import ./sheets { Refused }
+import ./spellings { DrawnSpelling }
 
 fn sheet(lines: [Str]) -> Sheet { Sheet { name: "f", text: lines.join("\n") } }
 
@@ -149,6 +150,49 @@ test "another keyboard doesn't split a person in two" {
 
 test "other names are other people" {
   expect duty_counts("Ana Cruz", each("Ana Cruz 2", "Aña Cruz", "Cruz Ana", "Ana")) == [1, 1]
+}
+
+test "however names are typed, each person has all of their own duties and nobody else's" (
+  rows: List<DrawnSpelling>,
+) {
+  var log = "crew,kind,start,end\n", lines_by_person = Map<Int, List<Int>>()
+  for at, row in rows {
+    log += "\"{row.name()}\",shift,2027-03-01 08:00,2027-03-01 09:00\n"
+    lines_by_person.get_or_insert(row.person, []).push(at + 2)
+  }
+
+  expect crew_from([sheet([log])]).values().map(member => member.duties.map(duty => duty.line))
+    == lines_by_person.values()
+}
+
+fn chars_in(category: Str) -> List<Char> {
+  ranges = unicode.category_ranges(category) else panic("that's a category")
+  var chars = List<Char>()
+  for range in ranges.chunks(2) {
+    for code in range[0]..=range[1] { chars.push(Char.of(u32(code)) else panic("that's a Char")) }
+  }
+
+  chars
+}
+
+test "no space, control or formatting character in Unicode makes another person" {
+  for char in chars_in(each("Z", "Cc", "Cf")) {
+    expect crew_key("{char}A{char}na Cruz{char}") == crew_key("Ana Cruz")
+  }
+}
+
+test "nor does any letter's other case or other encoding" {
+  for char in chars_in("LC") {
+    name = "A{char}a"
+    for retyped in [
+      unicode.upper(name),
+      unicode.lower(name),
+      unicode.nfd(name),
+      unicode.nfkc(name),
+    ] {
+      expect crew_key(retyped) == crew_key(name)
+    }
+  }
 }
 
 test "a duty that can't be placed is refused, and never guessed at" {
