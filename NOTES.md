@@ -39,9 +39,10 @@ None.
   refused, and the last row's offset holds from then on.
 - Times are whole minutes in the years 1 to 9998. A `T` may replace the space, and 24:00 ends a day.
 - Names that differ only in case, spacing or how an accent is encoded are one person, shown as first
-  logged. Any kind of space will do, and one of no width is ignored. The letters i, ı, I and İ count
-  as one, so that Yılmaz is YILMAZ. Two people with one name have to be told apart in the logs, as
-  by a crew number.
+  logged. Spaces and invisible characters don't count at all, so De la Cruz is Dela Cruz. Nor does
+  the style of an apostrophe or a hyphen, or a letter's width. Accents count, except where capitals
+  lose them: Νίκος is ΝΙΚΟΣ, and i, ı, I and İ are one letter. Two people with one name have to be
+  told apart in the logs, as by a crew number.
 - One bad row refuses the whole run, since a missing duty would pass for rest. Every bad duty row is
   listed, up to any damage to a file's CSV. Logs with no duties at all are refused, and so is a
   `--crew` name that's in none of them.

@@ -1,7 +1,7 @@
 // Reads the three kinds of input: the clock log, the limits and the departments' duty logs.
 import time { Offset }
-import unicode
 import ./limits { Limit, Periods, Window }
+import ./names { crew_key, single_spaced }
 import ./notation { LoggedTime }
 import ./records { Duty, Kind }
 import ./sheets { BadRow, Refused, Row, Sheet }
@@ -69,22 +69,6 @@ pub data Member { name: Text, duties: List<Duty> = [] }
 // Everyone in the logs, by `crew_key`.
 pub type Crew = Map<Text, Member>
 
-// Departments type a name differently, and a person who's split in two would seem well rested.
-pub fn crew_key(name: Str) -> Text {
-  if name.is_ascii() { return single_spaced(name).lower_ascii() }
-  var visible = ""
-  for char in name.chars {
-    if not is_zero_width(char) { visible.push_char(char) }
-  }
-
-  // Turkish pairs I with ı and İ with i, which `name_key` doesn't.
-  unicode.name_key(single_spaced(visible)).replace("ı", "i").replace("i\u{307}", "i")
-}
-
-fn is_zero_width(char: Char) -> Bool { char is '\u{200b}'..='\u{200d}' | '\u{2060}' | '\u{feff}' }
-
-fn single_spaced(name: Str) -> Text { unicode.words(name).join(" ") }
-
 pub spec fn duties_of(crew: Crew, key: Str) -> [Duty] {
   if crew.get(key) is some(member) { member.duties } else { [] }
 }
@@ -122,11 +106,10 @@ fn add_row(edit crew: Crew, row: Row, clock: ShipClock, log: Str) {
   claim duty_count(crew) == duty_count(old crew) + Int(succeeds)
 
   name = row.cell("crew")
-  if name.is_blank() { fail BadRow { message: "crew is empty" } }
+  person = crew_key(name)
+  if person.is_empty() { fail BadRow { message: "crew is empty" } }
   duty = read_duty(row, clock, log)
-  crew
-    .get_or_insert_by(crew_key(name), () => Member { name: single_spaced(name) }).duties
-    .push(duty)
+  crew.get_or_insert_by(person, () => Member { name: single_spaced(name) }).duties.push(duty)
 }
 
 // The clock showed the time in this cell at this instant, with any offset that the cell gives.

@@ -1,3 +1,4 @@
+import unicode
 import ./clocks { DrawnChange, DrawnClock }
 import ./model { DrawnDuty }
 import ./sheets { Refused }

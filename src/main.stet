@@ -4,6 +4,7 @@ import io
 import system
 import ./inputs { Crew }
 import ./limits { Limit }
+import ./names { crew_key, plain_spelling }
 import ./records { Record, falls_short }
 import ./report
 import ./sheets { Refused, Sheet }
@@ -72,20 +73,20 @@ fn read_voyage(options: Options) -> Voyage {
 
 fn keep_only(edit crew: Crew, names: [Text]) {
   // Just those who are named are kept, with all of their duties.
-  claim succeeds == every name in names { (old crew).has(inputs.crew_key(name)) }
+  claim succeeds == every name in names { (old crew).has(crew_key(name)) }
   claim if succeeds {
     every key: Text {
       crew.get(key)
-        == if names.any(name => inputs.crew_key(name) == key) { (old crew).get(key) } else { none }
+        == if names.any(name => crew_key(name) == key) { (old crew).get(key) } else { none }
     }
   }
 
-  unknown = names.filter(name => not crew.has(inputs.crew_key(name)))
+  unknown = names.filter(name => not crew.has(crew_key(name)))
   if not unknown.is_empty() {
     fail Refused { problems: unknown.map(name => "no log has a duty for \"{name}\"") }
   }
 
-  wanted = Set.of(names.map(name => inputs.crew_key(name)))
+  wanted = Set.of(names.map(name => crew_key(name)))
   crew.retain((key, _) => wanted.has(key))
 }
 
@@ -102,7 +103,7 @@ fn write_report(voyage: Voyage, with_timeline: Bool, print: fn([u8]) fails io.Er
   }
 
   var short = 0
-  keys = voyage.crew.keys().sorted()
+  keys = voyage.crew.keys().sorted_by(key => plain_spelling(voyage.crew[key].name))
   for at, key in keys {
     invariant short
       == keys[..at].count(done => falls_short(inputs.duties_of(voyage.crew, done), voyage.limits))

@@ -197,6 +197,19 @@ test "a 17-hour day is found when its two halves spell the name differently" wit
   })
 }
 
+test "records are in order of their names, a word at a time" with scenarios {
+  with_example(() => {
+    rows = ["Anabel Cruz", "ana reyes", "Bo"].map(
+      name => "{name},shift,2027-03-02 06:00,2027-03-02 14:00"
+    )
+
+    expect run_duties([rows.join("\n")]).stdout
+        .lines()
+        .filter_map(line => line.strip_suffix(": 1 duty, no shortfalls"))
+      == ["ana reyes", "Anabel Cruz", "Bo"]
+  })
+}
+
 test "a week that's made up isn't rested until its last day has the unbroken rest" with scenarios {
   (first_day, clock_changes, rested): (Str, Str, Str) = each(
     (ana_first_day, "", "04:00 +01:00"),
