@@ -7,6 +7,7 @@ const expected_report: [u8] = embed "../example/report.txt"
 
 const options = "--clock clock.csv --limits limits.csv"
 const all_logs = "hotel.csv technical.csv safety.csv"
+const runs_on = "a quote here runs on into another row, which would be lost"
 
 fn with_example(scene: fn()) {
   scenarios.run(main, autostart: false, () => {
@@ -194,6 +195,45 @@ test "a 17-hour day is found when its two halves spell the name differently" wit
 
     expect outcome.exit_code == 1
     expect outcome.stdout.starts_with("Sean O'Brien: 2 duties, 1 shortfall\n")
+  })
+}
+
+test "ditto marks don't hide the rest of a 17-hour day" with scenarios {
+  with_example(() => {
+    expect run_duties([
+      "Ana,shift,2027-03-02 06:00,2027-03-02 12:00",
+      `",shift,2027-03-02 12:00,2027-03-02 18:00`,
+      `",shift,2027-03-02 18:00,2027-03-02 23:00`,
+    ]) == refusal("restcheck: duties.csv:3: {runs_on}\n")
+  })
+}
+
+test "nor does one that a spreadsheet has quoted" with scenarios {
+  with_example(() => {
+    expect run_duties([
+      "Ana,shift,2027-03-02 06:00,2027-03-02 12:00",
+      `"""",shift,2027-03-02 12:00,2027-03-02 23:00`,
+    ]) == refusal("restcheck: duties.csv:3: crew \"\"\" has no letter or digit\n")
+  })
+}
+
+test "stray quotes in the notes don't hide a duty, a clock change or a limit" with scenarios {
+  (file, lines): (Str, List<Text>) = each(
+    (
+      "hotel.csv",
+      [
+        "crew,kind,start,end,note",
+        `Ana,shift,2027-03-02 06:00,2027-03-02 14:00,"Galley`,
+        `Ana,callout,2027-03-02 14:00,2027-03-02 23:00,Burst pipe 6"`,
+      ],
+    ),
+    ("clock.csv", ["at,utc_offset,port", `2027-03-01 00:00,+01:00,"`, `2027-03-02 02:00,+02:00,"`]),
+    ("limits.csv", ["window,rest,periods,source", `week,77h,,"`, `day,10h,2,"`]),
+  )
+
+  with_example(() => {
+    write_file("./{file}", lines.join("\n"))
+    expect run_command("{options} hotel.csv") == refusal("restcheck: {file}:2: {runs_on}\n")
   })
 }
 
