@@ -238,3 +238,82 @@ test "however the clock is changed, duties keep their real times" (
   expect crew.values().flat_map(member => member.duties.map(duty => duty.span))
     == duties.map(duty => duty.span())
 }
+
+type Input = clock_log | limit_table | duty_log
+
+// Its first line and three rows, with a column of notes at the given place.
+fn Input.cells(self, note_at: Int, note: Str) -> List<List<Text>> {
+  lines = match self {
+    :clock_log => [
+      "at,utc_offset",
+      "2027-03-01 00:00,+01:00",
+      "2027-03-02T02:00,+02:00",
+      "2027-03-03 02:00,+01:00",
+    ]
+    :limit_table => ["window,rest,periods", "day,10h,2", "week,77h,", "day,6h,1"]
+    :duty_log => [
+      "crew,kind,start,end",
+      "Ana,shift,2027-03-05T08:00,2027-03-05T12:00",
+      "Ana, drill, 2027-03-05 13:00, 2027-03-05 14:00",
+      "Bo,callout,2027-03-05 15:00 +01:00,2027-03-05 16:00 +01:00",
+    ]
+  }
+
+  var rows = List<List<Text>>()
+  for at, line in lines {
+    var cells = line.split(',').map(cell => copy cell)
+    cells.insert(min(note_at, cells.size), if at == 0 { "note" } else { note })
+    rows.push(cells)
+  }
+
+  rows
+}
+
+// How many settings, limits or duties it gives, or none if it's refused.
+fn Input.rows_read(self, cells: [List<Text>]) -> Int? {
+  file = Sheet { name: "f", text: cells.map(row => row.join(",")).join("\n") }
+  {
+    match self {
+      :clock_log => read_clock(file).settings.size
+      :limit_table => read_limits(file).size
+      :duty_log => crew_from([file]).values().sum(member => member.duties.size)
+    }
+  } catch _ {
+    none
+  }
+}
+
+test "wherever two stray quotes fall, a file is refused or has every row read" {
+  input = each(Input.all)
+  whole = input.cells(each(0..5), "Galley")
+  width = whole[0].size
+  is_ditto = each(false, true)
+  for second in 0..whole.size * width {
+    for first in 0..second {
+      var cells = copy whole
+      edit opened = cells[first / width][first % width]
+      opened = if is_ditto { "\"" } else { "\"{opened}" }
+      edit closed = cells[second / width][second % width]
+      closed = if is_ditto { "\"" } else { "{closed}\"" }
+      expect input.rows_read(cells) is none | some(3)
+    }
+  }
+}
+
+test "a note may still have lines, commas, quotes and times" {
+  note = each(
+    "Checked:\npumps, valves, seals, hoses, filters, 6\"\" pipe",
+    "Alarm at\n2027-03-04 01:40, reset",
+    "Logged twice: Ana,shift,2027-03-05 08:00,2027-03-05 12:00,10h",
+  )
+
+  input = each(Input.all)
+  expect input.rows_read(input.cells(each(0..5), "\"{note}\"")) == 3
+}
+
+test "no punctuation mark is a name by itself" {
+  for mark in chars_in("P") {
+    name = "\"{"{mark}".replace("\"", "\"\"")}\""
+    expect problems_of(() => { _ = duty_counts("Ana", name) }).size == 1
+  }
+}
