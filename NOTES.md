@@ -46,3 +46,6 @@ None.
 - One bad row refuses the whole run, since a missing duty would pass for rest. Every bad duty row is
   listed, up to any damage to a file's CSV. Logs with no duties at all are refused, and so is a
   `--crew` name that's in none of them.
+- Two stray quotes, such as ditto marks, would join their rows into one cell. So a cell is refused
+  if it has several lines, a whole row's commas, and a time between them (in the limits, a length).
+- A name has to have a letter or a digit, so a ditto mark or a dash in its place is refused.

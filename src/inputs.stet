@@ -1,12 +1,15 @@
 // Reads the three kinds of input: the clock log, the limits and the departments' duty logs.
 import time { Offset }
 import ./limits { Limit, Periods, Window }
-import ./names { crew_key, single_spaced }
+import ./names { can_name_someone, crew_key, single_spaced }
 import ./notation { LoggedTime }
 import ./records { Duty, Kind }
 import ./sheets { BadRow, Refused, Row, Sheet }
 import ./ship_clock { ShipClock, is_in_force }
 import ./timeline { Instant, Span }
+
+fn is_time(cell: Str) -> Bool { notation.parse_time(cell) is not none }
+fn is_length(cell: Str) -> Bool { notation.parse_length(cell) is not none }
 
 fn logged_time(row: Row, column: Str) -> LoggedTime {
   notation.parse_time(row.cell(column))
@@ -16,7 +19,7 @@ fn logged_time(row: Row, column: Str) -> LoggedTime {
 // The first row sets the clock, and each later one changes it.
 pub fn read_clock(sheet: Sheet) -> ShipClock {
   var clock: ShipClock? = none
-  sheet.each_row(["at", "utc_offset"], row => {
+  sheet.each_row(["at", "utc_offset"], is_time, row => {
     at = logged_time(row, "at")
     if at.offset is not none {
       fail row.bad_cell("at", "should be the clock's time, with no offset")
@@ -41,7 +44,7 @@ pub fn read_limits(sheet: Sheet) -> List<Limit> {
   var all = List<Limit>()
 
   // The periods column is required, or misspelling it would quietly loosen the limits.
-  sheet.each_row(["window", "rest", "periods"], row => all.push_unique(read_limit(row)))
+  sheet.each_row(["window", "rest", "periods"], is_length, row => all.push_unique(read_limit(row)))
   if all.is_empty() { fail sheet.refusal("there are no limits") }
   all
 }
@@ -87,7 +90,7 @@ pub fn read_duties(sheet: Sheet, clock: ShipClock, edit crew: Crew) {
   // No duty from an earlier log is lost.
   claim every key: Text { duties_of(old crew, key).is_prefix_of(duties_of(crew, key)) }
 
-  sheet.each_row(["crew", "kind", "start", "end"], row => {
+  sheet.each_row(["crew", "kind", "start", "end"], is_time, row => {
     invariant every key: Text { duties_of(old crew, key).is_prefix_of(duties_of(crew, key)) }
 
     add_row(edit crew, row, clock, sheet.name)
@@ -108,6 +111,7 @@ fn add_row(edit crew: Crew, row: Row, clock: ShipClock, log: Str) {
   name = row.cell("crew")
   person = crew_key(name)
   if person.is_empty() { fail BadRow { message: "crew is empty" } }
+  if not can_name_someone(person) { fail row.bad_cell("crew", "has no letter or digit") }
   duty = read_duty(row, clock, log)
   crew.get_or_insert_by(person, () => Member { name: single_spaced(name) }).duties.push(duty)
 }

@@ -5,6 +5,11 @@ import unicode
 // Two names are one person just if they have the same key. A name with nothing to see has none.
 pub fn crew_key(name: Str) -> Text { plain_spelling(name).replace(" ", "") }
 
+// A ditto mark or a dash would take a duty away from the person whom it stands for.
+pub fn can_name_someone(key: Str) -> Bool {
+  key.chars.any(char => unicode.is_letter(char) or unicode.is_digit(char))
+}
+
 pub fn single_spaced(name: Str) -> Text { unicode.words(name).join(" ") }
 
 // The name in lower case, without whatever depends on the keyboard that it was typed on.

@@ -38,25 +38,51 @@ pub spec fn row_count(sheet: Sheet) -> Int {
 // Claims can't name a callback's calls, so they name this.
 pub fn hand_over(row: Row, handle: fn(Row) fails BadRow) { handle(row) }
 
-// Goes on past a bad row, so that one run reports them all, and fails at the end.
-pub fn Sheet.each_row(self, required: [Str], handle: fn(Row) fails BadRow) {
+const separators = ascii_set(",\n")
+const runs_on = "a quote here runs on into another row, which would be lost"
+
+// To CSV, all that lies between two stray quotes is one cell, even if they're on different rows.
+// Such a cell differs from a long note in having a whole row's commas, with a value between them.
+fn hides_a_row(cells: [Text], is_value: fn(Str) -> Bool) -> Bool {
+  cells.any(cell => {
+    cell.has('\n')
+      and cell.count(",") >= cells.size - 1
+      and cell.split_in(separators).any(part => is_value(unicode.trim(part)))
+  })
+}
+
+// Goes on past a bad row, so that one run reports them all, and fails at the end. `is_value` knows
+// some cell that every row has, such as a time.
+pub fn Sheet.each_row(
+  self,
+  required: [Str],
+  is_value: fn(Str) -> Bool,
+  handle: fn(Row) fails BadRow,
+) {
   claim if succeeds {
     hand_over.calls.size == row_count(self) and hand_over never failed
-  } except [handle]
+  } except [is_value, handle]
 
   var problems = List<Text>()
   {
     var reader = csv.named_reader(@text, ',')
+    if hides_a_row(reader.names, is_value) { problems.push("{@name}:{reader.line}: {runs_on}") }
     reader.rename_columns(name => name.trim().lower_ascii())
     missing = required.filter(column => not reader.names.any(name => name == column))
     if not missing.is_empty() { fail @refusal("the first line lacks {missing.join(", ")}") }
 
     while reader.next() {
-      invariant hand_over.calls.size + filled_rows(reader.remaining()) == row_count(self)
+      invariant problems.size > 0
+        or hand_over.calls.size + filled_rows(reader.remaining()) == row_count(self)
       invariant problems.size > 0 or hand_over never failed
       invariant reader.separator_byte() == ',' and not reader.is_exact()
 
       if reader.row.all(cell => cell.is_blank()) { continue }
+      if hides_a_row(reader.row, is_value) {
+        problems.push("{@name}:{reader.line}: {runs_on}")
+        continue
+      }
+
       hand_over(
         Row { line: reader.line, names: reader.names, cells: reader.row },
         handle,

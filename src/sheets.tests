@@ -1,10 +1,14 @@
 // Lists the column `a`, and refuses a cell that says "bad".
 fn column_a(text: Str) -> List<Text> {
   var cells = List<Text>()
-  Sheet { name: "f.csv", text }.each_row(["a", "b"], row => {
-    if row.cell("a") == "bad" { fail row.bad_cell("a", "is bad") }
-    cells.push(row.cell("a"))
-  })
+  Sheet { name: "f.csv", text }.each_row(
+    ["a", "b"],
+    cell => cell.to_int() is not none,
+    row => {
+      if row.cell("a") == "bad" { fail row.bad_cell("a", "is bad") }
+      cells.push(row.cell("a"))
+    },
+  )
 
   cells
 }
