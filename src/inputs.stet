@@ -116,11 +116,20 @@ fn add_row(edit crew: Crew, row: Row, clock: ShipClock, log: Str) {
   crew.get_or_insert_by(person, () => Member { name: single_spaced(name) }).duties.push(duty)
 }
 
-// The clock showed the time in this cell at this instant, with any offset that the cell gives.
+// The clock showed the time in this cell at this instant, and either the cell's offset says so or
+// it showed that time at no other.
 spec fn was_shown(cell: Str, clock: ShipClock, instant: Instant) -> Bool {
   notation.parse_time(cell) is some(logged)
     and is_in_force(clock.settings, logged.reading.minutes - instant, instant)
-    and if logged.offset is some(given) { instant == logged.reading.minutes - given }
+    and if logged.offset is some(given) {
+      instant == logged.reading.minutes - given
+    } else {
+      every offset: Offset {
+        if is_in_force(clock.settings, offset, logged.reading.minutes - offset) {
+          instant == logged.reading.minutes - offset
+        }
+      }
+    }
 }
 
 fn read_duty(row: Row, clock: ShipClock, log: Str) -> Duty {
