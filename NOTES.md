@@ -1,7 +1,16 @@
 # Notes
 
 ## Open questions for the owner
-None.
+1. **Should the names be checked against a crew list?** José and Jose, "Cruz, Ana" and Ana Cruz, 0042
+   and 42, or a typing slip are two people today, with no warning. A 17-hour day that's split between
+   them passes, and `--crew` shows only one half. A drill for "All crew" breaks nobody's rest. The
+   other way round, Akın and Akin or Li Na and Lina are one person, who may be reported short. With a
+   list of the crew, any name that isn't on it could be refused.
+2. **Should a log with no duties be refused?** One with just its first line is accepted if another
+   log has duties, since a department may have had no callouts. So a failed export passes for rest.
+3. **Should the clock log say how long it's good for?** Its last offset holds from then on. So with
+   an old copy, a night on which the clock went forward seems an hour longer, with no warning. A last
+   row could be required, and any duty after it refused.
 
 ## Rules that must always hold
 1. Changing the ship's clock never gives me a minute of rest, and never takes one away.
@@ -49,3 +58,4 @@ None.
 - Two stray quotes, such as ditto marks, would join their rows into one cell. So a cell is refused
   if it has several lines, a whole row's commas, and a time between them (in the limits, a length).
 - A name has to have a letter or a digit, so a ditto mark or a dash in its place is refused.
+- No two columns may have the same name, even if they're ignored.

@@ -56,7 +56,8 @@ offset, and is refused without it, as is one that the clock skipped.
     Ben Larsen,shift,2027-03-03 08:00,2027-03-03 20:00,Engine room
     Ben Larsen,callout,2027-03-04 01:40 +02:00,2027-03-04 01:10 +01:00,Bilge alarm
 
-Time that no log mentions counts as rest, so to check a month, include the week before it.
+Time that no log mentions counts as rest, so to check a month, include the week before it. Case and
+spacing don't matter in a name, but José and Jose are two people, so every log has to spell it alike.
 [NOTES.md](NOTES.md) has the finer rules.
 
 ## What's proved
@@ -91,15 +92,18 @@ those whose duties leave them short. A check that exits with 0 had none of those
 with 1 had some.
 
 ## What's only tested
-The proofs stop at text. They take on trust which cell is in which column, how it's read as a time,
-a length or a kind, which spellings are one name, and the standard libraries. Nor do they cover which
-files are opened, that a repeated limit is dropped, that good input is accepted, that what was read
-is what's handed on to be checked, or what's printed.
+The proofs stop at text. They take on trust where a row ends, which cell is in which column, how it's
+read as a time, a length or a kind, which spellings are one name, and the standard libraries. Nor do
+they cover which files are opened, that every clock change and limit in them is kept, that a repeated
+limit is dropped, that good input is accepted, that what was read is what's handed on to be checked,
+or what's printed.
 - The whole report and the exit code are compared with a second version, on generated voyages with
   clock changes, three logs and several spellings of each name. That version shares only the proved
   code that builds a record.
-- Refusals and their messages, and the finer points of names, are tested by example. So is a year
-  for 2,500 crew, which takes a few seconds.
+- Matching names is tested on generated spellings, and on every space and cased letter in Unicode.
+- That two stray quotes can't hide a row is tested with them in each pair of a small file's cells.
+- Other refusals and their messages are tested by example. So is a year for 2,500 crew, which takes
+  a few seconds.
 
 As a check on the claims themselves, records are also compared with a slow model that tries every
 minute, on scattered duties and on rosters of up to three weeks.
