@@ -80,19 +80,16 @@ pub spec fn duty_count(crew: Crew) -> Int { crew.values().sum(member => member.d
 
 // Adds one department's log to the crew's duties.
 pub fn read_duties(sheet: Sheet, clock: ShipClock, edit crew: Crew) {
-  // Each row that isn't blank is added, and a bad one refuses the log.
-  claim if succeeds {
-    duty_count(crew) == duty_count(old crew) + sheets.row_count(sheet)
-  }
-
+  // Each row that isn't blank is added, and a bad one refuses the log. Together these say that an
+  // accepted log grows `duty_count` by `row_count`, which takes a minute to prove as one claim.
   claim if succeeds { sheets.hand_over.calls.size == sheets.row_count(sheet) }
+  claim add_row.calls.size == sheets.hand_over.calls.size
+  claim add_row never failed or sheets.hand_over failed _
+  claim if sheets.hand_over failed _ { fails }
   claim if add_row never failed {
     duty_count(crew) == duty_count(old crew) + add_row.calls.size
   }
 
-  claim add_row.calls.size == sheets.hand_over.calls.size
-  claim add_row never failed or sheets.hand_over failed _
-  claim if sheets.hand_over failed _ { fails }
   claim if fails Refused(refused) { refused.problems.size > 0 }
 
   // No duty from an earlier log is lost.
