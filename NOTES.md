@@ -1,16 +1,10 @@
 # Notes
 
 ## Open questions for the owner
-1. **Should the names be checked against a crew list?** José and Jose, "Cruz, Ana" and Ana Cruz, 0042
-   and 42, or a typing slip are two people today, with no warning. A 17-hour day that's split between
-   them passes, and `--crew` shows only one half. A drill for "All crew" breaks nobody's rest. The
-   other way round, Akın and Akin or Li Na and Lina are one person, who may be reported short. With a
-   list of the crew, any name that isn't on it could be refused.
-2. **Should a log with no duties be refused?** One with just its first line is accepted if another
-   log has duties, since a department may have had no callouts. So a failed export passes for rest.
-3. **Should the clock log say how long it's good for?** Its last offset holds from then on. So with
-   an old copy, a night on which the clock went forward seems an hour longer, with no warning. A last
-   row could be required, and any duty after it refused.
+1. **Will a crew list have cells of several lines, such as addresses?** Two ditto marks under `rank`
+   would join their rows into one cell, and take someone off the list without a word. A list has no
+   times by which to tell that from a real note. So a cell with several lines and a whole row's
+   commas is refused, even in a column that's ignored. Putting it on one line gets it through.
 
 ## Rules that must always hold
 1. Changing the ship's clock never gives me a minute of rest, and never takes one away.
@@ -21,6 +15,10 @@
 6. The duty that's named is one that I was on when I fell short.
 7. At any time that I'm called rested, every limit is met, including those with a number of periods.
 8. There's no earlier minute, since I fell short, at which they were all met.
+9. With a crew list, a report is printed only if every logged duty counts toward exactly one person
+   on the list.
+10. A crew list that's accepted never changes anyone's shortfalls.
+11. A log that gave no duties is always named in the report.
 
 ## Other rules
 - A shortfall is an unbroken run of short windows under one limit, so a long one is listed once.
@@ -45,17 +43,31 @@
 - At a clock change, the old and the new reading both name that instant. So when 02:00 goes back to
   01:00, both 01:00 and 02:00 need an offset. The report shows that instant by the new clock.
 - A time's offset has to be the ship's at that time. A duty before the clock log's first row is
-  refused, and the last row's offset holds from then on.
+  refused, and the last row's offset holds from then on, since nothing in the input can show that a
+  clock log is out of date.
 - Times are whole minutes in the years 1 to 9998. A `T` may replace the space, and 24:00 ends a day.
-- Names that differ only in case, spacing or how an accent is encoded are one person, shown as first
-  logged. Spaces and invisible characters don't count at all, so De la Cruz is Dela Cruz. Nor does
-  the style of an apostrophe or a hyphen, or a letter's width. Accents count, except where capitals
-  lose them: Νίκος is ΝΙΚΟΣ, and i, ı, I and İ are one letter. Two people with one name have to be
-  told apart in the logs, as by a crew number.
+- Names that differ only in case, spacing or how an accent is encoded are one person, shown as the
+  crew list spells them, or with no list as first logged, but always with single spaces. Spaces and
+  invisible characters don't count at all, so De la Cruz is Dela Cruz. Nor does the style of an
+  apostrophe or a hyphen, or a letter's width. Accents count, except where capitals lose them: Νίκος
+  is ΝΙΚΟΣ, and i, ı, I and İ are one letter. Two people with one name have to be told apart in the
+  logs and the list, as by a crew number.
 - One bad row refuses the whole run, since a missing duty would pass for rest. Every bad duty row is
-  listed, up to any damage to a file's CSV. Logs with no duties at all are refused, and so is a
-  `--crew` name that's in none of them.
+  listed, up to any damage to a file's CSV. If no log has a duty, the run is refused, even with a
+  crew list. So is a `--crew` name that isn't on the list, or with no list, that's in no log.
+- `--crew-list` may be given once at most. With it, a duty whose name isn't on the list is a bad row,
+  even if `--crew` asks for someone else.
+- A row of the crew list is bad if a log would refuse its name, or if it's the same name as an
+  earlier row, of which the first is cited. Every bad row of the list is listed, up to any damage to
+  its CSV, and then the logs aren't read. A list with nobody on it is refused.
+- Everyone on the crew list gets a record and counts in the last line, even with no duties. `--crew`
+  may name such a person, and their timeline is just its heading.
+- A log with nothing but blank rows below its first line is accepted, and named just above the
+  report's last line, as it was given and in the order given (so twice, if it was given twice).
+  Neither `--crew` nor a crew list affects that, and it doesn't change the exit code. A file that
+  lacks even its first line is refused.
 - Two stray quotes, such as ditto marks, would join their rows into one cell. So a cell is refused
-  if it has several lines, a whole row's commas, and a time between them (in the limits, a length).
+  if it has several lines, a whole row's commas, and a time between them (in the limits, a length,
+  and in the crew list, anything that could be a name).
 - A name has to have a letter or a digit, so a ditto mark or a dash in its place is refused.
 - No two columns may have the same name, even if they're ignored.
