@@ -78,8 +78,8 @@ pub spec fn duties_of(crew: Crew, key: Str) -> [Duty] {
 
 pub spec fn duty_count(crew: Crew) -> Int { crew.values().sum(member => member.duties.size) }
 
-// Adds one department's log to the crew's duties.
-pub fn read_duties(sheet: Sheet, clock: ShipClock, edit crew: Crew) {
+// Adds one department's log to the crew's duties, and returns how many it had.
+pub fn read_duties(sheet: Sheet, clock: ShipClock, edit crew: Crew) -> Int {
   // Each row that isn't blank is added, and a bad one refuses the log. Together these say that an
   // accepted log grows `duty_count` by `row_count`, which takes a minute to prove as one claim.
   claim if succeeds { sheets.hand_over.calls.size == sheets.row_count(sheet) }
@@ -95,11 +95,15 @@ pub fn read_duties(sheet: Sheet, clock: ShipClock, edit crew: Crew) {
   // No duty from an earlier log is lost.
   claim every key: Text { duties_of(old crew, key).is_prefix_of(duties_of(crew, key)) }
 
+  var added = 0
   sheet.each_row(["crew", "kind", "start", "end"], is_time, row => {
     invariant every key: Text { duties_of(old crew, key).is_prefix_of(duties_of(crew, key)) }
 
     add_row(edit crew, row, clock, sheet.name)
+    added += 1
   })
+
+  added
 }
 
 fn add_row(edit crew: Crew, row: Row, clock: ShipClock, log: Str) {

@@ -61,7 +61,7 @@ fn crew_from(logs: [Sheet]) -> Crew {
   ]))
 
   var crew = Crew()
-  for log in logs { read_duties(log, clock, edit crew) }
+  for log in logs { _ = read_duties(log, clock, edit crew) }
   crew
 }
 
@@ -234,7 +234,7 @@ test "however the clock is changed, duties keep their real times" (
   }
 
   var crew = Crew()
-  read_duties(sheet([duty_log]), read_clock(sheet([clock.log])), edit crew)
+  expect read_duties(sheet([duty_log]), read_clock(sheet([clock.log])), edit crew) == duties.size
   expect crew.values().flat_map(member => member.duties.map(duty => duty.span))
     == duties.map(duty => duty.span())
 }

@@ -31,7 +31,8 @@ table Outcome | exit_code: u8 {
   output_lost | 3
 }
 
-data Voyage { clock: ShipClock, limits: List<Limit>, crew: Crew }
+// `empty_logs` names the logs that have no duties, since a failed export would pass for rest.
+data Voyage { clock: ShipClock, limits: List<Limit>, crew: Crew, empty_logs: List<Text> }
 
 fn read_sheet(file: cli.File) -> Sheet {
   claim if fails Refused(refused) { refused.problems.size > 0 }
@@ -52,7 +53,7 @@ fn read_voyage(options: Options) -> Voyage {
 
   clock = inputs.read_clock(read_sheet(options.clock))
   required = inputs.read_limits(read_sheet(options.limits))
-  var crew = Crew(), problems = List<Text>()
+  var crew = Crew(), empty_logs = List<Text>(), problems = List<Text>()
   for at, log in options.logs {
     invariant if problems.is_empty() {
       inputs.read_duties.calls.size == at
@@ -60,15 +61,18 @@ fn read_voyage(options: Options) -> Voyage {
         and inputs.read_duties never failed
     }
 
-    inputs.read_duties(read_sheet(log), clock, edit crew) catch refused {
+    added = inputs.read_duties(read_sheet(log), clock, edit crew) catch refused {
       problems.append(refused.problems)
+      continue
     }
+
+    if added == 0 { empty_logs.push(log.text()) }
   }
 
   if not problems.is_empty() { fail Refused { problems } }
   if crew.is_empty() { fail Refused { problems: ["the logs have no duties"] } }
   if not options.crew.is_empty() { keep_only(edit crew, options.crew) }
-  Voyage { clock, limits: required, crew }
+  Voyage { clock, limits: required, crew, empty_logs }
 }
 
 fn keep_only(edit crew: Crew, names: [Text]) {
@@ -98,8 +102,8 @@ spec fn short_count(voyage: Voyage) -> Int {
 fn write_report(voyage: Voyage, with_timeline: Bool, print: fn([u8]) fails io.Error) -> Int {
   // It counts just the people whose duties leave them short, and so does the summary.
   claim if succeeds { result == short_count(voyage) }
-  claim before report.summary_text(crew, short) {
-    crew == voyage.crew.size and short == short_count(voyage)
+  claim before report.summary_text(empty_logs, crew, short) {
+    empty_logs == voyage.empty_logs and crew == voyage.crew.size and short == short_count(voyage)
   }
 
   var short = 0
@@ -116,7 +120,7 @@ fn write_report(voyage: Voyage, with_timeline: Bool, print: fn([u8]) fails io.Er
     print("\n")
   }
 
-  print(report.summary_text(voyage.crew.size, short))
+  print(report.summary_text(voyage.empty_logs, voyage.crew.size, short))
   short
 }
 

@@ -78,6 +78,47 @@ test "there has to be something to check" with scenarios {
   })
 }
 
+test "each log with no duties is named, in the order given" with scenarios {
+  with_example(() => {
+    write_file("technical.csv", "crew,kind,start,end\n")
+    write_file(
+      "hotel.csv",
+      "crew,kind,start,end\nAna Reyes,shift,2027-03-02 08:00,2027-03-02 18:00\n",
+    )
+    write_file("safety.csv", "crew,kind,start,end\n,,,\n\n")
+    expect run_command("{options} technical.csv hotel.csv safety.csv") == CommandResult {
+      stdout: """
+        Ana Reyes: 1 duty, no shortfalls
+
+        technical.csv has no duties.
+        safety.csv has no duties.
+        0 of 1 crew fell short. Time that isn't logged counts as rest.
+
+        """,
+    }
+  })
+}
+
+test "an empty log is named as it was given, and as often, and changes nothing else"
+    with scenarios {
+  with_example(() => {
+    write_file("empty.csv", "crew,kind,start,end")
+    named = "./empty.csv has no duties.\nempty.csv has no duties.\nempty.csv has no duties.\n"
+    expect run_command("{options} ./empty.csv {all_logs} empty.csv empty.csv") == CommandResult {
+      exit_code: 1,
+      stdout: expected_report.utf8_lossy().replace("2 of 3 crew", "{named}2 of 3 crew"),
+    }
+  })
+}
+
+test "a log's name can't forge a line of the report" with scenarios {
+  with_example(() => {
+    write_file("./a\nb.csv", "crew,kind,start,end\n")
+    report = run_command("{options} hotel.csv 'a\nb.csv'").stdout
+    expect report.contains("\na\u{fffd}b.csv has no duties.\n")
+  })
+}
+
 test "a name or a note can't forge a line of the report" with scenarios {
   with_example(() => {
     write_file(

@@ -30,8 +30,14 @@ pub fn timeline_text(record: Record, clock: ShipClock) -> Text {
   text
 }
 
-pub fn summary_text(crew: Int, short: Int) -> Text {
-  "{short.with_commas()} of {crew.with_commas()} crew fell short. Time that isn't logged counts as rest.\n"
+pub fn summary_text(empty_logs: [Text], crew: Int, short: Int) -> Text {
+  var text = ""
+  for log in empty_logs {
+    text += "{printf.replace_control_chars(log)} has no duties.\n"
+  }
+
+  text += "{short.with_commas()} of {crew.with_commas()} crew fell short. "
+  text + "Time that isn't logged counts as rest.\n"
 }
 
 fn shortfall_count(count: Int) -> Text {

@@ -129,6 +129,10 @@ pub fn DrawnVoyage.expected(self) -> (u8, Text) {
     lines.push("")
   }
 
+  for department in Department.all {
+    if @rows_of(department).is_empty() { lines.push("{department.log} has no duties.") }
+  }
+
   short = crew.count(record => record.shortfalls.size > 0)
   lines.push("{short} of {crew.size} crew fell short. Time that isn't logged counts as rest.\n")
   (if short > 0 { 1 } else { 0 }, lines.join("\n"))
