@@ -1,4 +1,4 @@
-// Reads the three kinds of input: the clock log, the limits and the departments' duty logs.
+// Reads the inputs: the clock log, the limits, the crew list and the departments' duty logs.
 import time { Offset }
 import ./limits { Limit, Periods, Window }
 import ./names { can_name_someone, crew_key, single_spaced }
@@ -66,10 +66,10 @@ fn read_limit(row: Row) -> Limit {
 
 fn parse_periods(text: Str) -> Periods? { Periods.of(try text.to_int()) }
 
-// `name` is as it was first logged.
+// `name` is as the crew list spells it, or with no list, as it was first logged.
 pub data Member { name: Text, duties: List<Duty> = [] }
 
-// Everyone in the logs, by `crew_key`.
+// Everyone on the crew list, or with no list, everyone in the logs, by `crew_key`.
 pub type Crew = Map<Text, Member>
 
 pub spec fn duties_of(crew: Crew, key: Str) -> [Duty] {
@@ -78,8 +78,34 @@ pub spec fn duties_of(crew: Crew, key: Str) -> [Duty] {
 
 pub spec fn duty_count(crew: Crew) -> Int { crew.values().sum(member => member.duties.size) }
 
-// Adds one department's log to the crew's duties, and returns how many it had.
-pub fn read_duties(sheet: Sheet, clock: ShipClock, edit crew: Crew) -> Int {
+// Returns the key of the person whom a row names.
+fn named_person(row: Row) -> Text {
+  person = crew_key(row.cell("crew"))
+  if person.is_empty() { fail BadRow { message: "crew is empty" } }
+  if not can_name_someone(person) { fail row.bad_cell("crew", "has no letter or digit") }
+  person
+}
+
+// Returns everyone on the list, with no duties yet.
+pub fn read_crew_list(sheet: Sheet) -> Crew {
+  var crew = Crew(), lines = Map<Text, Int>()
+  sheet.each_row(["crew"], can_name_someone, row => {
+    person = named_person(row)
+    if lines.get(person) is some(first) {
+      fail row.bad_cell("crew", "is the same name as line {first}")
+    }
+
+    lines[person] = row.line
+    crew[person] = Member { name: single_spaced(row.cell("crew")) }
+  })
+
+  if crew.is_empty() { fail sheet.refusal("there's nobody on the crew list") }
+  crew
+}
+
+// Adds one department's log to the crew's duties, and returns how many it had. If the crew came
+// from a list, a name that isn't among them is refused, and otherwise it joins them.
+pub fn read_duties(sheet: Sheet, clock: ShipClock, edit crew: Crew, has_list: Bool) -> Int {
   // Each row that isn't blank is added, and a bad one refuses the log. Together these say that an
   // accepted log grows `duty_count` by `row_count`, which takes a minute to prove as one claim.
   claim if succeeds { sheets.hand_over.calls.size == sheets.row_count(sheet) }
@@ -99,14 +125,14 @@ pub fn read_duties(sheet: Sheet, clock: ShipClock, edit crew: Crew) -> Int {
   sheet.each_row(["crew", "kind", "start", "end"], is_time, row => {
     invariant every key: Text { duties_of(old crew, key).is_prefix_of(duties_of(crew, key)) }
 
-    add_row(edit crew, row, clock, sheet.name)
+    add_row(edit crew, row, clock, sheet.name, has_list)
     added += 1
   })
 
   added
 }
 
-fn add_row(edit crew: Crew, row: Row, clock: ShipClock, log: Str) {
+fn add_row(edit crew: Crew, row: Row, clock: ShipClock, log: Str, has_list: Bool) {
   spec key = crew_key(row.cell("crew"))
 
   // The row's duty goes to the person whom it names, and nobody else's duties change.
@@ -118,9 +144,8 @@ fn add_row(edit crew: Crew, row: Row, clock: ShipClock, log: Str) {
   claim duty_count(crew) == duty_count(old crew) + Int(succeeds)
 
   name = row.cell("crew")
-  person = crew_key(name)
-  if person.is_empty() { fail BadRow { message: "crew is empty" } }
-  if not can_name_someone(person) { fail row.bad_cell("crew", "has no letter or digit") }
+  person = named_person(row)
+  if has_list and not crew.has(person) { fail row.bad_cell("crew", "isn't on the crew list") }
   duty = read_duty(row, clock, log)
   crew.get_or_insert_by(person, () => Member { name: single_spaced(name) }).duties.push(duty)
 }

@@ -51,6 +51,33 @@ test "bad limits are refused" {
   expect problems_of(() => { _ = read_limits(sheet(lines[..1])) }) == ["f: there are no limits"]
 }
 
+test "a crew list is read like the other files" {
+  crew =
+    read_crew_list(sheet(["\u{feff}Rank, CREW ", "Cook, Ana  Reyes ", ",", "", `,"Park, Dina"`]))
+  expect crew.values() == [Member { name: "Ana Reyes" }, Member { name: "Park, Dina" }]
+}
+
+test "every bad row of a crew list is listed" {
+  lines = [
+    "crew,rank", "Li Na,Cook", "Lina,Nurse", ",Fitter", "-,Cook", "-,Cook", "Bo,", "LI NA,Cook",
+  ]
+  expect problems_of(() => { _ = read_crew_list(sheet(lines)) }) == [
+    `f:3: crew "Lina" is the same name as line 2`,
+    "f:4: crew is empty",
+    `f:5: crew "-" has no letter or digit`,
+    `f:6: crew "-" has no letter or digit`,
+    `f:8: crew "LI NA" is the same name as line 2`,
+  ]
+}
+
+test "a crew list needs its column, and somebody in it" {
+  expect problems_of(() => { _ = read_crew_list(sheet(["name", "Ana"])) })
+    == ["f: the first line lacks crew"]
+  expect problems_of(() => {
+    _ = read_crew_list(sheet([each("crew", "crew,rank\n,\n\n")]))
+  }) == ["f: there's nobody on the crew list"]
+}
+
 // The clock goes forward on the 2nd, and back on the 3rd.
 fn crew_from(logs: [Sheet]) -> Crew {
   clock = read_clock(sheet([
@@ -61,7 +88,7 @@ fn crew_from(logs: [Sheet]) -> Crew {
   ]))
 
   var crew = Crew()
-  for log in logs { _ = read_duties(log, clock, edit crew) }
+  for log in logs { _ = read_duties(log, clock, edit crew, has_list: false) }
   crew
 }
 
@@ -234,7 +261,8 @@ test "however the clock is changed, duties keep their real times" (
   }
 
   var crew = Crew()
-  expect read_duties(sheet([duty_log]), read_clock(sheet([clock.log])), edit crew) == duties.size
+  expect read_duties(sheet([duty_log]), read_clock(sheet([clock.log])), edit crew, has_list: false)
+    == duties.size
   expect crew.values().flat_map(member => member.duties.map(duty => duty.span))
     == duties.map(duty => duty.span())
 }

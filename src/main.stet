@@ -13,16 +13,19 @@ import ./ship_clock { ShipClock }
 // Checks each crew member's rest in every rolling day and week, while the ship's clock changes.
 // Exits with 0 if nobody fell short, 1 if someone did, and 2 if the input is refused.
 data Options {
-  logs: Logs,        // the departments' duties, as CSV: crew,kind,start,end and maybe note
-  clock: cli.File,   // the ship's clock changes, as CSV: at,utc_offset
-  limits: cli.File,  // the rest that's required, as CSV: window,rest,periods
-  crew: List<Text>,  // check only this person, and may be repeated
-  timeline: Bool,    // also list each person's duties and the rest between them
+  logs: Logs,            // the departments' duties, as CSV: crew,kind,start,end and maybe note
+  clock: cli.File,       // the ship's clock changes, as CSV: at,utc_offset
+  limits: cli.File,      // the rest that's required, as CSV: window,rest,periods
+  crew_list: cli.File?,  // everyone on board, as CSV: crew; any other name is refused
+  crew: List<Text>,      // check only this person, and may be repeated
+  timeline: Bool,        // also list each person's duties and the rest between them
 }
 
 type Logs = List<cli.File> where it.size > 0
 
-Options is cli.Cli { logs as "LOG", crew as "--crew NAME" }
+Options is cli.Cli {
+  logs as "LOG", crew_list as "--crew-list PATH", crew as "--crew NAME"
+}
 
 table Outcome | exit_code: u8 {
   all_rested  | 0
@@ -48,12 +51,19 @@ fn read_voyage(options: Options) -> Voyage {
   claim if succeeds { read_sheet never failed and inputs.read_duties never failed }
 
   // The crew is narrowed just when --crew is given, and to its names.
-  claim before keep_only(_, names) { names == options.crew and names.size > 0 }
+  claim before keep_only(_, names, _) { names == options.crew and names.size > 0 }
   claim if succeeds { options.crew.is_empty() or keep_only returned _ }
 
   clock = inputs.read_clock(read_sheet(options.clock))
   required = inputs.read_limits(read_sheet(options.limits))
-  var crew = Crew(), empty_logs = List<Text>(), problems = List<Text>()
+  has_list = options.crew_list is not none
+  var crew = if options.crew_list is some(list) {
+    inputs.read_crew_list(read_sheet(list))
+  } else {
+    Crew()
+  }
+
+  var empty_logs = List<Text>(), problems = List<Text>()
   for at, log in options.logs {
     invariant if problems.is_empty() {
       inputs.read_duties.calls.size == at
@@ -61,7 +71,7 @@ fn read_voyage(options: Options) -> Voyage {
         and inputs.read_duties never failed
     }
 
-    added = inputs.read_duties(read_sheet(log), clock, edit crew) catch refused {
+    added = inputs.read_duties(read_sheet(log), clock, edit crew, has_list) catch refused {
       problems.append(refused.problems)
       continue
     }
@@ -70,12 +80,12 @@ fn read_voyage(options: Options) -> Voyage {
   }
 
   if not problems.is_empty() { fail Refused { problems } }
-  if crew.is_empty() { fail Refused { problems: ["the logs have no duties"] } }
-  if not options.crew.is_empty() { keep_only(edit crew, options.crew) }
+  if empty_logs.size == options.logs.size { fail Refused { problems: ["the logs have no duties"] } }
+  if not options.crew.is_empty() { keep_only(edit crew, options.crew, has_list) }
   Voyage { clock, limits: required, crew, empty_logs }
 }
 
-fn keep_only(edit crew: Crew, names: [Text]) {
+fn keep_only(edit crew: Crew, names: [Text], has_list: Bool) {
   // Just those who are named are kept, with all of their duties.
   claim succeeds == every name in names { (old crew).has(crew_key(name)) }
   claim if succeeds {
@@ -87,11 +97,15 @@ fn keep_only(edit crew: Crew, names: [Text]) {
 
   unknown = names.filter(name => not crew.has(crew_key(name)))
   if not unknown.is_empty() {
-    fail Refused { problems: unknown.map(name => "no log has a duty for \"{name}\"") }
+    fail Refused { problems: unknown.map(name => unknown_name(name, has_list)) }
   }
 
   wanted = Set.of(names.map(name => crew_key(name)))
   crew.retain((key, _) => wanted.has(key))
+}
+
+fn unknown_name(name: Str, has_list: Bool) -> Text {
+  if has_list { "\"{name}\" isn't on the crew list" } else { "no log has a duty for \"{name}\"" }
 }
 
 spec fn short_count(voyage: Voyage) -> Int {
