@@ -193,6 +193,37 @@ test "however names are typed, each person has all of their own duties and nobod
     == lines_by_person.values()
 }
 
+test "however names are typed, a crew list is refused just for those that it has twice" (
+  rows: List<DrawnSpelling>,
+) {
+  var list = "crew\nDina Park\n", repeats = List<Text>()
+  for at, row in rows {
+    list += "\"{row.name()}\"\n"
+    if rows[..at].find_where(earlier => earlier.person == row.person) is some(first) {
+      repeats.push(
+        "f:{at + 3}: crew \"{unicode.trim(row.name())}\" is the same name as line {first + 3}"
+      )
+    }
+  }
+
+  expect problems_of(() => { _ = read_crew_list(sheet([list])) }) == repeats
+}
+
+test "however names are typed, a log is accepted just if its person is on the crew list" (
+  listed: DrawnSpelling,
+  logged: DrawnSpelling,
+  is_same_person: Bool,
+) {
+  row = if is_same_person { DrawnSpelling { ..logged, person: listed.person } } else { logged }
+  log = sheet(["crew,kind,start,end", "\"{row.name()}\",shift,2027-03-01 08:00,2027-03-01 09:00"])
+  clock = read_clock(sheet(["at,utc_offset", "2027-03-01 00:00,+01:00"]))
+  var crew = read_crew_list(sheet(["crew", "Dina Park", "\"{listed.name()}\""]))
+  problems = problems_of(() => { _ = read_duties(log, clock, edit crew, has_list: true) })
+  is_listed = row.person == listed.person
+  expect problems.is_empty() == is_listed
+  expect crew.values().map(member => member.duties.size) == [0, Int(is_listed)]
+}
+
 fn chars_in(category: Str) -> List<Char> {
   ranges = unicode.category_ranges(category) else panic("that's a category")
   var chars = List<Char>()
@@ -267,7 +298,7 @@ test "however the clock is changed, duties keep their real times" (
     == duties.map(duty => duty.span())
 }
 
-type Input = clock_log | limit_table | duty_log
+type Input = clock_log | limit_table | crew_list | duty_log
 
 // Its first line and three rows, with a column of notes at the given place.
 fn Input.cells(self, note_at: Int, note: Str) -> List<List<Text>> {
@@ -279,6 +310,7 @@ fn Input.cells(self, note_at: Int, note: Str) -> List<List<Text>> {
       "2027-03-03 02:00,+01:00",
     ]
     :limit_table => ["window,rest,periods", "day,10h,2", "week,77h,", "day,6h,1"]
+    :crew_list => ["crew,rank", "Ana,Cook", "山田,", "0042,Nurse"]
     :duty_log => [
       "crew,kind,start,end",
       "Ana,shift,2027-03-05T08:00,2027-03-05T12:00",
@@ -297,13 +329,14 @@ fn Input.cells(self, note_at: Int, note: Str) -> List<List<Text>> {
   rows
 }
 
-// How many settings, limits or duties it gives, or none if it's refused.
+// How many settings, limits, people or duties it gives, or none if it's refused.
 fn Input.rows_read(self, cells: [List<Text>]) -> Int? {
   file = Sheet { name: "f", text: cells.map(row => row.join(",")).join("\n") }
   {
     match self {
       :clock_log => read_clock(file).settings.size
       :limit_table => read_limits(file).size
+      :crew_list => read_crew_list(file).size
       :duty_log => crew_from([file]).values().sum(member => member.duties.size)
     }
   } catch _ {
@@ -335,8 +368,23 @@ test "a note may still have lines, commas, quotes and times" {
     "Logged twice: Ana,shift,2027-03-05 08:00,2027-03-05 12:00,10h",
   )
 
-  input = each(Input.all)
+  input = each(Input.clock_log, :limit_table, :duty_log)
   expect input.rows_read(input.cells(each(0..5), "\"{note}\"")) == 3
+}
+
+test "a note in a crew list may have several lines or a whole row's commas, but not both" {
+  (note, rows): (Str, Int?) = each(
+    ("Joined in Lisbon,\nleaves in Oslo", 3),
+    ("Lisbon, Cadiz, Oslo", 3),
+    ("Lisbon\nBo, Cook, Oslo", none),
+  )
+
+  expect Input.crew_list.rows_read(Input.crew_list.cells(each(0..3), "\"{note}\"")) == rows
+}
+
+test "stray quotes don't join two people in a list of names alone" {
+  expect problems_of(() => { _ = read_crew_list(sheet(["crew", `"Ana`, `Bo"`, "Chidi"])) })
+    == ["f:2: a quote here runs on into another row, which would be lost"]
 }
 
 test "no punctuation mark is a name by itself" {

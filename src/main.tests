@@ -1,6 +1,6 @@
 // These tests run the real main on a simulated machine, which starts with the files in example/.
 import server/scenarios { CommandResult, run_command, start_command, write_file }
-import ./voyages { DrawnVoyage }
+import ./voyages { DrawnVoyage, Person }
 
 const example = embed "../example/"
 const expected_report: [u8] = embed "../example/report.txt"
@@ -32,6 +32,35 @@ test "every row reaches its person's record, and every record is printed as it i
     for (name, contents) in voyage.files() { write_file("./{name}", contents) }
     (exit_code, stdout) = voyage.expected()
     expect run_command(voyage.arguments()) == CommandResult { exit_code, stdout }
+  })
+}
+
+test "whoever is left off the crew list, each of their duties is refused" (drawn: DrawnVoyage)
+    with scenarios {
+  voyage = DrawnVoyage { ..drawn, has_crew_list: true }
+  left_off = voyage.someone_on_duty()
+  scenarios.run(main, autostart: false, () => {
+    for (name, contents) in voyage.files() { write_file("./{name}", contents) }
+    write_file("crew.csv", voyages.crew_list(Person.all.filter(person => person != left_off)))
+    expect run_command(voyage.arguments()) == refusal(voyage.unlisted_rows(left_off))
+  })
+}
+
+// The exit code, and the lines that are under someone's name.
+fn shortfalls_of(voyage: DrawnVoyage) -> (Int?, List<Text>) {
+  outcome = run_command(voyage.arguments())
+  (
+    outcome.exit_code,
+    outcome.stdout.lines().filter(line => line.starts_with(" ")).map(line => copy line),
+  )
+}
+
+test "a crew list that's accepted changes nobody's shortfalls" (drawn: DrawnVoyage) with scenarios {
+  voyage = DrawnVoyage { ..drawn, has_timeline: false }
+  scenarios.run(main, autostart: false, () => {
+    for (name, contents) in voyage.files() { write_file("./{name}", contents) }
+    expect shortfalls_of(DrawnVoyage { ..voyage, has_crew_list: true })
+      == shortfalls_of(DrawnVoyage { ..voyage, has_crew_list: false })
   })
 }
 

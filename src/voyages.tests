@@ -9,10 +9,10 @@ import ./records { Duty, Kind, Record, Shortfall }
 import ./timeline { Span }
 
 // In the report's order, which isn't the order of their spellings.
-table Person | usual: Str   | other: Str {
-  ana        | "ana cruz"   | "Ana Cruz"
-  ana_2      | "Ana Cruz 2" | "ANA CRUZ 2"
-  bo         | "Bo Yılmaz"  | "BO YILMAZ"
+pub table Person | usual: Str   | other: Str   | listed: Str {
+  ana            | "ana cruz"   | "Ana Cruz"   | "ANA cruz"
+  ana_2          | "Ana Cruz 2" | "ANA CRUZ 2" | "ana Cruz 2"
+  bo             | "Bo Yılmaz"  | "BO YILMAZ"  | "Bo Yilmaz"
 }
 
 table Department | log: Str        | columns: Str {
@@ -40,6 +40,7 @@ pub data DrawnVoyage {
   first_limit: DrawnLimit,
   more_limits: [DrawnLimit?; 2],
   has_timeline: Bool,
+  has_crew_list: Bool,
   chosen: Person?,  // is asked for by --crew, with whoever is in the first row
 }
 
@@ -75,12 +76,35 @@ pub fn DrawnVoyage.files(self) -> List<(Text, Text)> {
     files.push((department.log, log))
   }
 
+  files.push(("crew.csv", crew_list(Person.all)))
   files
+}
+
+// It's in neither the report's order nor any log's spelling.
+pub fn crew_list(people: [Person]) -> Text {
+  "rank,crew\n" + people.reversed().map(person => "Cook,{person.listed}\n").join("")
+}
+
+pub fn DrawnVoyage.someone_on_duty(self) -> Person { @rows[0].person }
+
+// What's said of each of this person's rows, if the crew list leaves them off.
+pub fn DrawnVoyage.unlisted_rows(self, person: Person) -> Text {
+  var problems = ""
+  for department in Department.all {
+    for at, row in @rows_of(department) {
+      if row.person != person { continue }
+      name = if department is :hotel { row.name().replace(" ", "  ") } else { row.name() }
+      problems += "restcheck: {department.log}:{at + 2}: crew \"{name}\" isn't on the crew list\n"
+    }
+  }
+
+  problems
 }
 
 pub fn DrawnVoyage.arguments(self) -> Text {
   var arguments = "--clock clock.csv --limits limits.csv technical.csv hotel.csv safety.csv"
   if @has_timeline { arguments += " --timeline" }
+  if @has_crew_list { arguments += " --crew-list crew.csv" }
   if @chosen is not none {
     for person in @reported() { arguments += " --crew '{person.other}'" }
   }
@@ -90,7 +114,7 @@ pub fn DrawnVoyage.arguments(self) -> Text {
 
 fn DrawnVoyage.reported(self) -> List<Person> {
   Person.all
-    .filter(person => @rows.any(row => row.person == person))
+    .filter(person => @has_crew_list or @rows.any(row => row.person == person))
     .filter(person => @chosen is none or @chosen == person or @rows[0].person == person)
 }
 
@@ -113,7 +137,7 @@ fn DrawnVoyage.record(self, person: Person) -> Record {
   }
 
   for limit in @limits() { required.push_unique(limit) }
-  Record.of(names[0], duties, required)
+  Record.of(if @has_crew_list { person.listed } else { names[0] }, duties, required)
 }
 
 // Returns the exit code and the report.
@@ -187,6 +211,8 @@ fn shortfall_lines(shortfall: Shortfall, rest: [Span], clock: DrawnClock) -> Lis
 }
 
 fn timeline_lines(duties: [Duty], rest: [Span], clock: DrawnClock) -> List<Text> {
+  if duties.is_empty() { return ["  Timeline"] }
+
   // The model's first and last rests are those before and after all the duties.
   between = rest[1..rest.size - 1]
   entries = duties.map(duty => (duty.span, label(duty))) + between.map(span => (span, copy "rest"))
