@@ -19,7 +19,7 @@ fn logged_time(row: Row, column: Str) -> LoggedTime {
 // The first row sets the clock, and each later one changes it.
 pub fn read_clock(sheet: Sheet) -> ShipClock {
   var clock: ShipClock? = none
-  sheet.each_row(["at", "utc_offset"], is_time, row => {
+  _ = sheet.each_row(["at", "utc_offset"], is_time, row => {
     at = logged_time(row, "at")
     if at.offset is not none {
       fail row.bad_cell("at", "should be the clock's time, with no offset")
@@ -44,7 +44,11 @@ pub fn read_limits(sheet: Sheet) -> List<Limit> {
   var all = List<Limit>()
 
   // The periods column is required, or misspelling it would quietly loosen the limits.
-  sheet.each_row(["window", "rest", "periods"], is_length, row => all.push_unique(read_limit(row)))
+  _ = sheet.each_row(
+    ["window", "rest", "periods"],
+    is_length,
+    row => all.push_unique(read_limit(row)),
+  )
   if all.is_empty() { fail sheet.refusal("there are no limits") }
   all
 }
@@ -76,6 +80,10 @@ pub spec fn duties_of(crew: Crew, key: Str) -> [Duty] {
   if crew.get(key) is some(member) { member.duties } else { [] }
 }
 
+pub spec fn are_same_people(a: Crew, b: Crew) -> Bool {
+  every key: Text { a.get(key)?.name == b.get(key)?.name }
+}
+
 pub spec fn duty_count(crew: Crew) -> Int { crew.values().sum(member => member.duties.size) }
 
 // Returns the key of the person whom a row names.
@@ -88,19 +96,52 @@ fn named_person(row: Row) -> Text {
 
 // Returns everyone on the list, with no duties yet.
 pub fn read_crew_list(sheet: Sheet) -> Crew {
-  var crew = Crew(), lines = Map<Text, Int>()
-  sheet.each_row(["crew"], can_name_someone, row => {
-    person = named_person(row)
-    if lines.get(person) is some(first) {
-      fail row.bad_cell("crew", "is the same name as line {first}")
-    }
+  // Each row that isn't blank adds a person of its own, and a bad one refuses the list.
+  claim if succeeds { sheets.hand_over.calls.size == sheets.row_count(sheet) }
+  claim add_member.calls.size == sheets.hand_over.calls.size
+  claim add_member never failed or sheets.hand_over failed _
+  claim if sheets.hand_over failed _ { fails }
+  claim if succeeds and add_member never failed { result.size == add_member.calls.size }
+  claim if succeeds { result.size > 0 }
 
-    lines[person] = row.line
-    crew[person] = Member { name: single_spaced(row.cell("crew")) }
+  // The list gives nobody a duty.
+  claim if succeeds {
+    every _, member in result { member.duties.is_empty() }
+  }
+
+  var crew = Crew(), lines = Map<Text, Int>()
+  _ = sheet.each_row(["crew"], can_name_someone, row => {
+    invariant every _, member in crew { member.duties.is_empty() }
+
+    add_member(edit crew, edit lines, row)
   })
 
   if crew.is_empty() { fail sheet.refusal("there's nobody on the crew list") }
   crew
+}
+
+// `lines` says where each of the crew was listed.
+fn add_member(edit crew: Crew, edit lines: Map<Text, Int>, row: Row) {
+  spec key = crew_key(row.cell("crew"))
+
+  // The person is new, and nobody else is replaced.
+  claim if succeeds {
+    not (old crew).has(key) and crew.has(key) and crew[key].duties.is_empty()
+  }
+
+  claim every other: Text {
+    (succeeds and other == key) or crew.get(other) == (old crew).get(other)
+  }
+
+  claim crew.size == (old crew).size + Int(succeeds)
+
+  person = named_person(row)
+  if crew.has(person) {
+    fail row.bad_cell("crew", "is the same name as line {lines[person]}")
+  }
+
+  lines[person] = row.line
+  crew[person] = Member { name: single_spaced(row.cell("crew")) }
 }
 
 // Adds one department's log to the crew's duties, and returns how many it had. If the crew came
@@ -116,20 +157,21 @@ pub fn read_duties(sheet: Sheet, clock: ShipClock, edit crew: Crew, has_list: Bo
     duty_count(crew) == duty_count(old crew) + add_row.calls.size
   }
 
+  claim if succeeds { result == sheets.row_count(sheet) }
   claim if fails Refused(refused) { refused.problems.size > 0 }
 
   // No duty from an earlier log is lost.
   claim every key: Text { duties_of(old crew, key).is_prefix_of(duties_of(crew, key)) }
 
-  var added = 0
+  // So with a list, those duties all went to people who were on it.
+  claim if has_list { are_same_people(crew, old crew) }
+
   sheet.each_row(["crew", "kind", "start", "end"], is_time, row => {
     invariant every key: Text { duties_of(old crew, key).is_prefix_of(duties_of(crew, key)) }
+    invariant if has_list { are_same_people(crew, old crew) }
 
     add_row(edit crew, row, clock, sheet.name, has_list)
-    added += 1
   })
-
-  added
 }
 
 fn add_row(edit crew: Crew, row: Row, clock: ShipClock, log: Str, has_list: Bool) {
@@ -142,6 +184,10 @@ fn add_row(edit crew: Crew, row: Row, clock: ShipClock, log: Str, has_list: Bool
 
   claim every other: Text { other == key or crew.get(other) == (old crew).get(other) }
   claim duty_count(crew) == duty_count(old crew) + Int(succeeds)
+
+  // A list decides whether a row is accepted, and has no say in what's added.
+  claim if has_list { are_same_people(crew, old crew) }
+  claim if has_list and succeeds { (old crew).has(key) }
 
   name = row.cell("crew")
   person = named_person(row)

@@ -44,6 +44,10 @@ fn read_sheet(file: cli.File) -> Sheet {
   Sheet { name: file.text(), text }
 }
 
+spec fn is_wanted(key: Str, names: [Text]) -> Bool {
+  names.is_empty() or any name in names { crew_key(name) == key }
+}
+
 // A missing duty would pass for rest, so one bad row refuses the whole run.
 fn read_voyage(options: Options) -> Voyage {
   // Every log is read, and none of them was refused.
@@ -53,6 +57,35 @@ fn read_voyage(options: Options) -> Voyage {
   // The crew is narrowed just when --crew is given, and to its names.
   claim before keep_only(_, names, _) { names == options.crew and names.size > 0 }
   claim if succeeds { options.crew.is_empty() or keep_only returned _ }
+
+  // With a list, every log is checked against it, and the crew is just those on it whom --crew
+  // keeps.
+  claim before inputs.read_duties(_, _, _, has_list) { has_list == (options.crew_list is not none) }
+  claim if succeeds and options.crew_list is not none {
+    any inputs.read_crew_list(_) returned listed {
+      every key: Text {
+        result.crew.get(key)?.name
+          == if is_wanted(key, options.crew) { listed.get(key)?.name } else { none }
+      }
+    }
+  }
+
+  // The logs that are called empty are just those with no rows, and they aren't all of them.
+  claim if succeeds {
+    every inputs.read_duties(sheet) returned _ {
+      sheets.row_count(sheet) > 0 or result.empty_logs.has(sheet.name)
+    }
+  }
+
+  claim if succeeds {
+    every name in result.empty_logs {
+      any inputs.read_duties(sheet) returned _ {
+        sheet.name == name and sheets.row_count(sheet) == 0
+      }
+    }
+  }
+
+  claim if succeeds { result.empty_logs.size < options.logs.size }
 
   clock = inputs.read_clock(read_sheet(options.clock))
   required = inputs.read_limits(read_sheet(options.limits))
@@ -69,6 +102,20 @@ fn read_voyage(options: Options) -> Voyage {
       inputs.read_duties.calls.size == at
         and read_sheet never failed
         and inputs.read_duties never failed
+    }
+
+    invariant if has_list {
+      any inputs.read_crew_list(_) returned listed { inputs.are_same_people(crew, listed) }
+    }
+
+    invariant every inputs.read_duties(sheet) returned _ {
+      sheets.row_count(sheet) > 0 or empty_logs.has(sheet.name)
+    }
+
+    invariant every name in empty_logs {
+      any inputs.read_duties(sheet) returned _ {
+        sheet.name == name and sheets.row_count(sheet) == 0
+      }
     }
 
     added = inputs.read_duties(read_sheet(log), clock, edit crew, has_list) catch refused {
@@ -119,6 +166,8 @@ fn write_report(voyage: Voyage, with_timeline: Bool, print: fn([u8]) fails io.Er
   claim before report.summary_text(empty_logs, crew, short) {
     empty_logs == voyage.empty_logs and crew == voyage.crew.size and short == short_count(voyage)
   }
+
+  claim if succeeds { report.summary_text called }
 
   var short = 0
   keys = voyage.crew.keys().sorted_by(key => plain_spelling(voyage.crew[key].name))

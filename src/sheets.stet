@@ -52,18 +52,20 @@ fn hides_a_row(cells: [Text], is_value: fn(Str) -> Bool) -> Bool {
 }
 
 // Goes on past a bad row, so that one run reports them all, and fails at the end. `is_value` knows
-// some cell that every row has, such as a time.
+// some cell that every row has, such as a time. Returns how many rows there were.
 pub fn Sheet.each_row(
   self,
   required: [Str],
   is_value: fn(Str) -> Bool,
   handle: fn(Row) fails BadRow,
-) {
+) -> Int {
   claim if succeeds {
     hand_over.calls.size == row_count(self) and hand_over never failed
   } except [is_value, handle]
 
-  var problems = List<Text>()
+  claim if succeeds { result == row_count(self) }
+
+  var problems = List<Text>(), rows = 0
   {
     var reader = csv.named_reader(@text, ',')
     if hides_a_row(reader.names, is_value) { problems.push("{@name}:{reader.line}: {runs_on}") }
@@ -74,6 +76,7 @@ pub fn Sheet.each_row(
     while reader.next() {
       invariant problems.size > 0
         or hand_over.calls.size + filled_rows(reader.remaining()) == row_count(self)
+      invariant problems.size > 0 or rows + filled_rows(reader.remaining()) == row_count(self)
       invariant problems.size > 0 or hand_over never failed
       invariant reader.separator_byte() == ',' and not reader.is_exact()
 
@@ -83,6 +86,7 @@ pub fn Sheet.each_row(
         continue
       }
 
+      rows += 1
       hand_over(
         Row { line: reader.line, names: reader.names, cells: reader.row },
         handle,
@@ -95,4 +99,5 @@ pub fn Sheet.each_row(
   }
 
   if not problems.is_empty() { fail Refused { problems } }
+  rows
 }

@@ -1,7 +1,7 @@
 // Lists the column `a`, and refuses a cell that says "bad".
 fn column_a(text: Str) -> List<Text> {
   var cells = List<Text>()
-  Sheet { name: "f.csv", text }.each_row(
+  _ = Sheet { name: "f.csv", text }.each_row(
     ["a", "b"],
     cell => cell.to_int() is not none,
     row => {
