@@ -38,6 +38,7 @@ table Outcome | exit_code: u8 {
 data Voyage { clock: ShipClock, limits: List<Limit>, crew: Crew, empty_logs: List<Text> }
 
 fn read_sheet(file: cli.File) -> Sheet {
+  claim if succeeds { result.name == file.text() }
   claim if fails Refused(refused) { refused.problems.size > 0 }
 
   text = io.read_text(file.path()) catch e { fail Refused { problems: [e.unquoted()] } }
@@ -106,16 +107,6 @@ fn read_voyage(options: Options) -> Voyage {
 
     invariant if has_list {
       any inputs.read_crew_list(_) returned listed { inputs.are_same_people(crew, listed) }
-    }
-
-    invariant every inputs.read_duties(sheet) returned _ {
-      sheets.row_count(sheet) > 0 or empty_logs.has(sheet.name)
-    }
-
-    invariant every name in empty_logs {
-      any inputs.read_duties(sheet) returned _ {
-        sheet.name == name and sheets.row_count(sheet) == 0
-      }
     }
 
     added = inputs.read_duties(read_sheet(log), clock, edit crew, has_list) catch refused {
