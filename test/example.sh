@@ -18,6 +18,10 @@ diff report.txt out
 expect_exit 0 hotel.csv safety.csv --crew 'chidi okafor' > out
 grep -q '^0 of 1 crew fell short' out
 
+expect_exit 1 --crew-list crew.csv hotel.csv technical.csv safety.csv > out
+grep -q '^Dina Park: 0 duties, no shortfalls$' out
+grep -q '^2 of 4 crew fell short' out
+
 expect_exit 2 hotel.csv missing.csv > out
 [ ! -s out ]
 grep -q 'missing.csv: no such file' err

@@ -24,3 +24,17 @@ code=0
 grep -q '^250 of 2,500 crew fell short' out
 [ "$(grep -c 'Short of 6h of unbroken rest' out)" = 3000 ]
 [ "$(grep -c 'Short of 77h' out)" = 0 ]
+
+# A crew list adds the one person who's in no log, an empty log is named, and nothing else changes.
+awk 'BEGIN { print "crew\nZoe"; for (crew = 0; crew < 2500; crew++) print "Crew " crew }' > crew.csv
+echo crew,kind,start,end > empty.csv
+{
+  sed '$d' out
+  printf 'Zoe: 0 duties, no shortfalls\n\nempty.csv has no duties.\n'
+  tail -n 1 out | sed 's/2,500/2,501/'
+} > expected
+
+code=0
+"$PROGRAM" --clock clock.csv --limits limits.csv --crew-list crew.csv duties.csv empty.csv > out || code=$?
+[ "$code" = 1 ]
+cmp expected out
