@@ -39,6 +39,10 @@ the clock showed just before, and its new offset. Crossing the date line is a ch
     2027-03-02 02:00,+02:00
     2027-03-04 02:00,+01:00
 
+The last offset holds from then on, and nothing in the input can show that the log is out of date.
+So always use the latest copy: an old one misplaces the later duties, with no warning. A night on
+which the clock went forward would seem an hour longer than it was.
+
 **The limits.** Each row asks for some rest in any `day` (24 real hours) or `week` (168). If it has
 `periods`, only that many of the longest rest periods count. These ask for 10 hours a day in at most
 two periods, of which one is 6 hours, and for 77 hours a week.
@@ -56,8 +60,36 @@ offset, and is refused without it, as is one that the clock skipped.
     Ben Larsen,shift,2027-03-03 08:00,2027-03-03 20:00,Engine room
     Ben Larsen,callout,2027-03-04 01:40 +02:00,2027-03-04 01:10 +01:00,Bilge alarm
 
-Time that no log mentions counts as rest, so to check a month, include the week before it. Case and
-spacing don't matter in a name, but José and Jose are two people, so every log has to spell it alike.
+Time that no log mentions counts as rest, so to check a month, include the week before it. A log
+with no duties is accepted if another has some, but a failed export looks the same. So the report
+says `technical.csv has no duties.` just above its last line.
+
+**The crew list** is optional. It has one row for each person, and only its `crew` column is used.
+
+    crew,rank
+    Ana Reyes,Cook
+    Ben Larsen,Fitter
+    Chidi Okafor,Receptionist
+    Dina Park,Nurse
+
+Give it with `--crew-list`:
+
+    ../out/restcheck --clock clock.csv --limits limits.csv --crew-list crew.csv \
+      hotel.csv technical.csv safety.csv
+
+A duty whose name isn't on the list then refuses the run, as do two rows of the list that are one
+name. Everyone on it gets a record, so `Dina Park: 0 duties, no shortfalls` shows who was left out of
+the logs.
+
+Case and spacing don't matter in a name, but accents and the order of its words do. **Without a
+list, these go unnoticed:**
+- José Cruz and Jose Cruz, or any typing slip, are two people. A 17-hour day that's split between
+  them passes.
+- A drill for "All crew" breaks nobody's rest.
+- Li Na and Lina are one person, so their duties are mixed.
+- Someone who's in no log gets no record.
+
+Even with a list, a duty that's logged under another listed name counts toward that person.
 [NOTES.md](NOTES.md) has the finer rules.
 
 ## What's proved
@@ -86,10 +118,17 @@ spacing don't matter in a name, but José and Jose are two people, so every log 
   goes to the person whom it names, and changes nobody else's.
 - If any log is refused, no record is printed. `--crew` keeps just those who are named, with all of
   their duties.
+- A crew list is only accepted if it has somebody on it, and each row that isn't blank is a different
+  person. It gives nobody a duty.
+- With a list, a log is only accepted if each of its rows names someone on the list, whose duty it
+  then is, just as it would be without one. The people who are checked are just those on the list,
+  or those of them whom `--crew` names.
+- The logs that are found to be empty are just those with no row that isn't blank. If they all are,
+  no record is printed.
 
-**On the way out:** the two counts that the last line is given are the people who were checked, and
-those whose duties leave them short. A check that exits with 0 had none of those, and one that exits
-with 1 had some.
+**On the way out:** the report's last lines are given those empty logs, and two counts: the people who
+were checked, and those whose duties leave them short. A check that exits with 0 had none of those,
+and one that exits with 1 had some.
 
 ## What's only tested
 The proofs stop at text. They take on trust where a row ends, which cell is in which column, how it's
@@ -98,12 +137,14 @@ they cover which files are opened, that every clock change and limit in them is 
 limit is dropped, that good input is accepted, that what was read is what's handed on to be checked,
 or what's printed.
 - The whole report and the exit code are compared with a second version, on generated voyages with
-  clock changes, three logs and several spellings of each name. That version shares only the proved
-  code that builds a record.
+  clock changes, three logs that may be empty, several spellings of each name, and a crew list or
+  none. That version shares only the proved code that builds a record.
+- That an accepted crew list changes nobody's shortfalls is tested by running such voyages with it
+  and without it.
 - Matching names is tested on generated spellings, and on every space and cased letter in Unicode.
 - That two stray quotes can't hide a row is tested with them in each pair of a small file's cells.
-- Other refusals and their messages are tested by example. So is a year for 2,500 crew, which takes
-  a few seconds.
+- Other refusals and their messages are tested by example. So is a year for 2,500 crew, with a list
+  and without, which takes a few seconds.
 
 As a check on the claims themselves, records are also compared with a slow model that tries every
 minute, on scattered duties and on rosters of up to three weeks.
