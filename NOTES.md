@@ -55,8 +55,8 @@
 - One bad row refuses the whole run, since a missing duty would pass for rest. Every bad duty row is
   listed, up to any damage to a file's CSV. If no log has a duty, the run is refused, even with a
   crew list. So is a `--crew` name that isn't on the list, or with no list, that's in no log.
-- `--crew-list` may be given once at most. With it, a duty whose name isn't on the list is a bad row,
-  even if `--crew` asks for someone else.
+- `--crew-list` may be given once at most. With it, a duty whose name isn't on the list is a bad
+  row, even if `--crew` asks for someone else.
 - A row of the crew list is bad if a log would refuse its name, or if it's the same name as an
   earlier row, of which the first is cited. Every bad row of the list is listed, up to any damage to
   its CSV, and then the logs aren't read. A list with nobody on it is refused.

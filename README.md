@@ -126,9 +126,9 @@ Even with a list, a duty that's logged under another listed name counts toward t
 - The logs that are found to be empty are just those with no row that isn't blank. If they all are,
   no record is printed.
 
-**On the way out:** the report's last lines are given those empty logs, and two counts: the people who
-were checked, and those whose duties leave them short. A check that exits with 0 had none of those,
-and one that exits with 1 had some.
+**On the way out:** the report's last lines are given the empty logs' names, and two counts: the
+people who were checked, and those whose duties leave them short. A check that exits with 0 had nobody
+short, and one that exits with 1 had somebody.
 
 ## What's only tested
 The proofs stop at text. They take on trust where a row ends, which cell is in which column, how it's

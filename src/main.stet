@@ -87,6 +87,9 @@ fn read_voyage(options: Options) -> Voyage {
   }
 
   claim if succeeds { result.empty_logs.size < options.logs.size }
+  claim if succeeds {
+    any inputs.read_duties(sheet) returned _ { sheets.row_count(sheet) > 0 }
+  }
 
   clock = inputs.read_clock(read_sheet(options.clock))
   required = inputs.read_limits(read_sheet(options.limits))
@@ -107,6 +110,11 @@ fn read_voyage(options: Options) -> Voyage {
 
     invariant if has_list {
       any inputs.read_crew_list(_) returned listed { inputs.are_same_people(crew, listed) }
+    }
+
+    invariant if problems.is_empty() {
+      empty_logs.size == at
+        or any inputs.read_duties(sheet) returned _ { sheets.row_count(sheet) > 0 }
     }
 
     added = inputs.read_duties(read_sheet(log), clock, edit crew, has_list) catch refused {
