@@ -1,10 +1,7 @@
 # Notes
 
 ## Open questions for the owner
-1. **Will a crew list have cells of several lines, such as addresses?** Two ditto marks under `rank`
-   would join their rows into one cell, and take someone off the list without a word. A list has no
-   times by which to tell that from a real note. So a cell with several lines and a whole row's
-   commas is refused, even in a column that's ignored. Putting it on one line gets it through.
+None.
 
 ## Rules that must always hold
 1. Changing the ship's clock never gives me a minute of rest, and never takes one away.
@@ -19,6 +16,10 @@
    on the list.
 10. A crew list that's accepted never changes anyone's shortfalls.
 11. A log that gave no duties is always named in the report.
+12. If I'm told that I can work certain hours, logging them gives me no new shortfall, and makes none
+    longer or deeper.
+13. I'm never turned down for a duty that I can take, and the times I'm offered are exact to the
+    minute.
 
 ## Other rules
 - A shortfall is an unbroken run of short windows under one limit, so a long one is listed once.
@@ -68,6 +69,21 @@
   lacks even its first line is refused.
 - Two stray quotes, such as ditto marks, would join their rows into one cell. So a cell is refused
   if it has several lines, a whole row's commas, and a time between them (in the limits, a length,
-  and in the crew list, anything that could be a name).
+  and in the crew list, anything that could be a name). That goes for a column that's ignored too.
 - A name has to have a letter or a digit, so a ditto mark or a dash in its place is refused.
 - No two columns may have the same name, even if they're ignored.
+- Someone can take an extra duty just if it clashes with none of their logged duties, and with it
+  added to them all, no window that holds a minute of it is in a shortfall. A duty clashes if it
+  starts before the extra one ends, and ends after it starts.
+- `--cover-from` and `--cover-to` come together, once each, and never with `--timeline`. They're read
+  as a log's times are, once the files have been accepted, and the first that's bad is named. The end
+  has to be after the start.
+- Those who can take it are listed first, by who can stay latest. Ties, and then those who can't, are
+  in the report's order.
+- A clash is the reason if there is one: of several, the one that began first, and then the first
+  logged. Otherwise it's the first shortfall with a window that holds a minute of the duty, though it
+  may begin before the duty or after it. Ties go to the limit that's listed first.
+- "Stay until" and "Could work until" are the latest end that could be taken from the same start. The
+  latter is left out if not even a minute could be.
+- "Could do it all from" is the first later start for a duty of the same real length, up to and
+  including 168 real hours after the start that was given.
