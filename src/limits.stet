@@ -56,6 +56,11 @@ pub fn Limit.window_ending(self, end: Instant) -> Span {
   Span { start: end - @window.minutes, end }
 }
 
+// The ends of the windows that hold a minute of a duty.
+pub fn Limit.windows_holding(self, duty: Span) -> Span {
+  Span { start: duty.start + 1, end: duty.end + @window.minutes }
+}
+
 pub fn Limit.counted_rest(self, timeline: Timeline, end: Instant) -> Int {
   claim result == window_rest(self, timeline.stretches, end)
 

@@ -91,3 +91,24 @@ pub fn first_rested(duties: [Span], required: [Limit], from: Int) -> Int {
   while required.any(limit => counted_rest(periods, limit, time) < limit.rest) { time += 1 }
   time
 }
+
+pub fn clashes(duty: Span, extra: Span) -> Bool {
+  duty.start < extra.end and duty.end > extra.start
+}
+
+// With an extra duty, the limit and the start of the first shortfall that has a window with a
+// minute of that duty in it.
+pub fn shortfall_with(duties: [Span], required: [Limit], extra: Span) -> (Limit, Int)? {
+  var first: (Limit, Int)? = none
+  for limit in required {
+    for ends in shortfalls(duties + [extra], limit) {
+      for end in ends.start..ends.end {
+        held = min(end, extra.end) - max(end - limit.window.minutes, extra.start)
+        if held <= 0 or (first is some((_, from)) and from <= ends.start) { continue }
+        first = (limit, ends.start)
+      }
+    }
+  }
+
+  first
+}

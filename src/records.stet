@@ -30,7 +30,7 @@ pub data Shortfall {
 pub data Record { name: Text, duties: List<Duty>, timeline: Timeline, shortfalls: List<Shortfall> }
 
 // A shortfall, before it's explained.
-data Breach { limit: Limit, ends: Span }
+pub data Breach { limit: Limit, ends: Span }
 
 pub fn Shortfall.holds(self, time: Instant) -> Bool { @ends.start <= time < @ends.end }
 

@@ -12,6 +12,9 @@ pub data Span { start: Instant, end: Instant } where start <= end
 
 pub fn Span.minutes(self) -> Int { @end - @start }
 
+// Spans that only meet don't clash, but an empty one clashes with a span that it's inside.
+pub fn Span.clashes_with(self, other: Span) -> Bool { @start < other.end and @end > other.start }
+
 pub spec fn covers(spans: [Span], minute: Int) -> Bool {
   any span in spans { span.start <= minute < span.end }
 }
