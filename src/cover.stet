@@ -1,8 +1,8 @@
-// Whether one person can take an extra duty, and if not, why.
-import ./limits { Limit }
+// Whether one person can take an extra duty, why not, and what they could do instead.
+import ./limits { Limit, Window }
 import ./records { Breach, Duty }
 import ./shortfalls
-import ./timeline { Span, Timeline }
+import ./timeline { Instant, Span, Timeline }
 
 pub type Reason = clash(Duty) | shortfall(Breach)
 
@@ -28,4 +28,50 @@ fn first_breach_of(with_extra: Timeline, limit: Limit, extra: Span) -> Breach? {
   holding = limit.windows_holding(extra)
   ends = try shortfalls.find(with_extra, limit).first_where(ends => ends.clashes_with(holding))
   Breach { limit, ends }
+}
+
+// The latest end of a duty that they could take from `start`, or `start` if there's none.
+pub fn latest_end(logged: Timeline, limits: [Limit], start: Instant) -> Instant {
+  require not limits.is_empty()
+
+  // Whoever can take a duty can take the first part of it, and nobody can take a whole week.
+  start + Window.week.minutes.partition_point(minute => fits(logged, limits, Span {
+    start,
+    end: start + minute + 1,
+  }))
+}
+
+// Decides as `reason` does, but from just a few windows, since the searches ask it often.
+fn fits(logged: Timeline, limits: [Limit], extra: Span) -> Bool {
+  clashing_stretch(logged, extra) is none and find_obstacle(logged, limits, extra) is none
+}
+
+fn clashing_stretch(logged: Timeline, extra: Span) -> Span? {
+  logged.stretches_touching(extra).last_where(stretch => stretch.clashes_with(extra))
+}
+
+// A limit that an extra duty may leave unmet by the time that they come off some run of duty.
+data Obstacle { limit: Limit, off_duty: Instant }
+
+// A shortfall begins on duty and isn't made up there, so it shows as that run of duty ends.
+fn find_obstacle(logged: Timeline, limits: [Limit], extra: Span) -> Obstacle? {
+  for limit in limits {
+    own = Obstacle { limit, off_duty: extra.end }
+    if own.blocks(logged, extra) { return own }
+
+    ahead = Span { start: extra.end, end: limit.windows_holding(extra).end - 1 }
+    for stretch in logged.stretches_touching(ahead) {
+      later = Obstacle { limit, off_duty: stretch.end }
+      if later.blocks(logged, extra) { return later }
+    }
+  }
+
+  none
+}
+
+// Of the windows that hold the extra duty's last minute, the nearest to `off_duty` is short.
+fn Obstacle.blocks(self, logged: Timeline, extra: Span) -> Bool {
+  end = @off_duty.clamp(extra.end, @limit.windows_holding(extra).end - 1)
+  nearby = logged.stretches_touching(@limit.window_ending(end))
+  not @limit.is_met(Timeline.of(nearby + [extra]), end)
 }

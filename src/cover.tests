@@ -72,3 +72,28 @@ test "the reason agrees with the model" (
   spans = duties.map(duty => duty.span()).filter(span => not model.clashes(span, extra))
   expect short_from(spans, both, extra) == model.shortfall_with(spans, both, extra)
 }
+
+test "the latest end is set by a limit, by a later watch, or by the next duty" {
+  expect latest_end(Timeline.of([]), [ten_hours], 0) == 14 * 60
+  expect latest_end(Timeline.of([hours(12, 24)]), [ten_hours], 0) == 2 * 60
+  expect latest_end(Timeline.of([hours(1, 1)]), [ten_hours], 0) == 60
+  expect latest_end(Timeline.of([hours(-14, 0)]), [ten_hours], 0) == 0
+}
+
+test "the laxest limit allows a minute under a week, and the harshest nothing" {
+  expect latest_end(Timeline.of([]), [Limit { window: :week, rest: 1 }], 0) == 168 * 60 - 1
+  expect latest_end(Timeline.of([]), [Limit { window: :day, rest: 24 * 60 }], 0) == 0
+}
+
+test "the model can take the latest end, and not a minute more" (
+  duties: List<DrawnDuty>,
+  drawn: DrawnExtra,
+  a: DrawnLimit,
+  b: DrawnLimit,
+) {
+  (spans, extra, both) = (duties.map(duty => duty.span()), drawn.span(), [a.limit(), b.limit()])
+  end = latest_end(Timeline.of(spans), both, extra.start)
+  expect end == extra.start or model.can_take(spans, both, Span { ..extra, end })
+  expect not model.can_take(spans, both, Span { ..extra, end: end + 1 })
+  expect (end >= extra.end) == (reason(logged(spans), both, extra) is none)
+}

@@ -112,3 +112,7 @@ pub fn shortfall_with(duties: [Span], required: [Limit], extra: Span) -> (Limit,
 
   first
 }
+
+pub fn can_take(duties: [Span], required: [Limit], extra: Span) -> Bool {
+  not duties.any(duty => clashes(duty, extra)) and shortfall_with(duties, required, extra) is none
+}
