@@ -4,6 +4,9 @@ import ./records { Breach, Duty }
 import ./shortfalls
 import ./timeline { Instant, Span, Timeline }
 
+// How long after the given start another may be offered.
+const longest_delay = 168 * 60
+
 pub type Reason = clash(Duty) | shortfall(Breach)
 
 // Why they can't take the extra duty, or none if they can.
@@ -41,6 +44,22 @@ pub fn latest_end(logged: Timeline, limits: [Limit], start: Instant) -> Instant 
   }))
 }
 
+// The first later minute at which they could start a duty as long as the extra one.
+pub fn next_start(logged: Timeline, limits: [Limit], extra: Span) -> Instant? {
+  var delay = 1
+  while delay <= longest_delay {
+    trial = extra.delayed(delay)
+    if clashing_stretch(logged, trial) is some(stretch) {
+      delay += stretch.end - trial.start
+    } else {
+      obstacle = find_obstacle(logged, limits, trial) else return trial.start
+      delay += obstacle.starts_blocked(logged, trial, longest_delay + 1 - delay)
+    }
+  }
+
+  none
+}
+
 // Decides as `reason` does, but from just a few windows, since the searches ask it often.
 fn fits(logged: Timeline, limits: [Limit], extra: Span) -> Bool {
   clashing_stretch(logged, extra) is none and find_obstacle(logged, limits, extra) is none
@@ -74,4 +93,16 @@ fn Obstacle.blocks(self, logged: Timeline, extra: Span) -> Bool {
   end = @off_duty.clamp(extra.end, @limit.windows_holding(extra).end - 1)
   nearby = logged.stretches_touching(@limit.window_ending(end))
   not @limit.is_met(Timeline.of(nearby + [extra]), end)
+}
+
+// Counts the starts in a row, from this duty's own and up to `most`, that the obstacle blocks
+// before the duty runs into a logged one.
+//
+// As a duty slides through one rest period, the counted rest in the obstacle's window may fall and
+// then rise, but never the other way around. So the starts that it blocks have no gap among them.
+fn Obstacle.starts_blocked(self, logged: Timeline, extra: Span, most: Int) -> Int {
+  most.partition_point(delay => {
+    swept = Span { start: extra.start, end: extra.end + delay }
+    clashing_stretch(logged, swept) is none and @blocks(logged, extra.delayed(delay))
+  })
 }

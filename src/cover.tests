@@ -1,3 +1,4 @@
+import random
 import ./model { DrawnDuty, DrawnLimit }
 
 const ten_hours = Limit { window: :day, rest: 10 * 60 }
@@ -96,4 +97,75 @@ test "the model can take the latest end, and not a minute more" (
   expect end == extra.start or model.can_take(spans, both, Span { ..extra, end })
   expect not model.can_take(spans, both, Span { ..extra, end: end + 1 })
   expect (end >= extra.end) == (reason(logged(spans), both, extra) is none)
+}
+
+test "a later start may be 168 hours on, and no more" {
+  until = each(168 * 60, 168 * 60 + 1)
+  callouts = List.filled_by(169, n => Span { start: until - n * 60, end: until - n * 60 })
+  expect next_start(Timeline.of(callouts), [ten_hours], hours(0, 2))
+    == if until == 168 * 60 { some(until) } else { none }
+}
+
+test "a start is found when it's the only minute of a rest that would do" {
+  // An hour at 06:00 leaves 6 hours unbroken on either side.
+  spans = [hours(-18, 0), hours(13, 31)]
+  expect next_start(Timeline.of(spans), [six_unbroken], hours(0, 1)) == 6 * 60
+  expect next_start(Timeline.of(spans), [six_unbroken], hours(6, 7)) == 37 * 60
+}
+
+data Roster { spans: List<Span>, required: List<Limit>, extra: Span }
+
+// Up to twelve days of duty, and limits that it's close to, so that a few starts would do.
+fn tight_roster(seed: u64) -> Roster {
+  var rng = random.new(seed), spans = List<Span>(), start = 0
+
+  // Whole hours make for ties.
+  unit = if rng.below(2) == 0 { 60 } else { 1 }
+  days = 2 + rng.below(11)
+  while start < days * 24 * 60 {
+    end = start + if rng.below(5) == 0 { 0 } else { rng.below(12 * 60).round_up(unit) }
+    spans.push(Span { start, end })
+    start = end + rng.below(16 * 60).round_up(unit)
+  }
+
+  var required: List<Limit> = [
+    Limit { window: :day, rest: (6 + rng.below(6)) * 60 },
+    Limit { window: :day, rest: (4 + rng.below(5)) * 60, periods: 1 },
+    Limit { window: :day, rest: (6 + rng.below(6)) * 60, periods: 2 },
+    Limit { window: :week, rest: (95 + rng.below(20)) * 60 },
+    Limit { window: :week, rest: (45 + rng.below(20)) * 60, periods: 5 },
+  ]
+
+  rng.shuffle(edit required)
+  required.truncate(1 + rng.below(3))
+  extra = Span { start: 0, end: (1 + rng.below(8 * 60)).round_up(unit) }
+  Roster { spans, required, extra: extra.delayed(rng.below(4 * 24 * 60).round_up(unit)) }
+}
+
+test "the next start agrees with trying every minute" (seed: u64) {
+  Roster { spans, required, extra } = tight_roster(seed)
+  duties = logged(spans)
+  var expected: Int? = none
+  for start in extra.start + 1..=extra.start + 168 * 60 {
+    if reason(duties, required, Span { start, end: start + extra.minutes() }) is none {
+      expected = start
+      break
+    }
+  }
+
+  expect next_start(Timeline.of(spans), required, extra) == expected
+}
+
+test "tight rosters have next starts in mid-rest, as a duty ends, and not at all" {
+  var mid_rest = 0, after_duty = 0, no_start = 0
+  for seed in 0..100 {
+    Roster { spans, required, extra } = tight_roster(u64(seed))
+    match next_start(Timeline.of(spans), required, extra) {
+      none => no_start += 1
+      some(start) if spans.any(span => span.end == start) => after_duty += 1
+      some(start) => mid_rest += Int(start > extra.start + 1)
+    }
+  }
+
+  expect mid_rest >= 20 and after_duty >= 10 and no_start >= 5
 }

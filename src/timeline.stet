@@ -12,6 +12,10 @@ pub data Span { start: Instant, end: Instant } where start <= end
 
 pub fn Span.minutes(self) -> Int { @end - @start }
 
+pub fn Span.delayed(self, minutes: Int) -> Span {
+  Span { start: @start + minutes, end: @end + minutes }
+}
+
 // Spans that only meet don't clash, but an empty one clashes with a span that it's inside.
 pub fn Span.clashes_with(self, other: Span) -> Bool { @start < other.end and @end > other.start }
 
