@@ -1,26 +1,28 @@
-// Reads the inputs: the clock log, the limits, the crew list and the departments' duty logs.
+// Reads the inputs: the clock log, the limits, the crew list, the duty logs and any duty to cover.
 import time { Offset }
+import unicode
 import ./limits { Limit, Periods, Window }
 import ./names { can_name_someone, crew_key, single_spaced }
 import ./notation { LoggedTime }
 import ./records { Duty, Kind }
-import ./sheets { BadRow, Refused, Row, Sheet }
+import ./sheets { BadRow, Refused, Row, Sheet, bad_value }
 import ./ship_clock { ShipClock, is_in_force }
 import ./timeline { Instant, Span }
 
 fn is_time(cell: Str) -> Bool { notation.parse_time(cell) is not none }
 fn is_length(cell: Str) -> Bool { notation.parse_length(cell) is not none }
 
-fn logged_time(row: Row, column: Str) -> LoggedTime {
-  notation.parse_time(row.cell(column))
-    else fail row.bad_cell(column, "isn't a time such as 2027-03-01 08:00, in the years 1 to 9998")
+// `name` is the column or the option that the text came from.
+fn logged_time(name: Str, text: Str) -> LoggedTime {
+  notation.parse_time(text)
+    else fail bad_value(name, text, "isn't a time such as 2027-03-01 08:00, in the years 1 to 9998")
 }
 
 // The first row sets the clock, and each later one changes it.
 pub fn read_clock(sheet: Sheet) -> ShipClock {
   var clock: ShipClock? = none
   _ = sheet.each_row(["at", "utc_offset"], is_time, row => {
-    at = logged_time(row, "at")
+    at = logged_time("at", row.cell("at"))
     if at.offset is not none {
       fail row.bad_cell("at", "should be the clock's time, with no offset")
     }
@@ -222,8 +224,8 @@ fn read_duty(row: Row, clock: ShipClock, log: Str) -> Duty {
 
   kind = Kind.from_name(row.cell("kind").lower_ascii())
     else fail row.bad_cell("kind", "isn't shift, drill or callout")
-  start = placed_time(row, "start", clock)
-  end = placed_time(row, "end", clock)
+  start = placed_time("start", row.cell("start"), clock)
+  end = placed_time("end", row.cell("end"), clock)
   if end < start { fail row.bad_cell("end", "is before the start") }
 
   // A shift from 08:00 to 08:00 is likelier to be a day's work with the wrong date than no work.
@@ -234,10 +236,27 @@ fn read_duty(row: Row, clock: ShipClock, log: Str) -> Duty {
   Duty { kind, span: Span { start, end }, note: row.cell("note"), log, line: row.line }
 }
 
-fn placed_time(row: Row, column: Str, clock: ShipClock) -> Instant {
-  logged = logged_time(row, column)
+// Reads the values of --cover-from and --cover-to.
+pub fn read_extra_duty(from: Str, to: Str, clock: ShipClock) -> Span {
+  start = option_time("--cover-from", from, clock)
+  end = option_time("--cover-to", to, clock)
+  if end <= start {
+    fail Refused { problems: ["--cover-to \"{to}\" isn't after --cover-from"] }
+  }
+
+  Span { start, end }
+}
+
+fn option_time(option: Str, text: Str, clock: ShipClock) -> Instant {
+  placed_time(option, unicode.trim(text), clock) catch bad {
+    fail Refused { problems: [bad.message] }
+  }
+}
+
+fn placed_time(name: Str, text: Str, clock: ShipClock) -> Instant {
+  logged = logged_time(name, text)
   clock.place(logged.reading, logged.offset) catch unplaced {
-    fail row.bad_cell(column, match unplaced {
+    fail bad_value(name, text, match unplaced {
       :too_early => "is before the clock log begins"
       :skipped => "never happened, as the clock was put forward over it"
       :repeated(offsets) =>

@@ -393,3 +393,49 @@ test "no punctuation mark is a name by itself" {
     expect problems_of(() => { _ = duty_counts("Ana", name) }).size == 1
   }
 }
+
+// It goes forward at 02:00 on the 2nd, and back at 02:00 on the 4th.
+fn extra_duty(from: Str, to: Str) -> Span {
+  text = "at,utc_offset\n2027-03-01 00:00,+01:00\n2027-03-02 02:00,+02:00\n2027-03-04 02:00,+01:00"
+  read_extra_duty(from, to, read_clock(Sheet { name: "clock.csv", text }))
+}
+
+test "an extra duty's times are read as a log's are" {
+  expect extra_duty(" 2027-03-01 24:00\u{a0}", "2027-03-02T04:00").minutes() == 3 * 60
+  expect extra_duty("2027-03-04 01:40 +02:00", "2027-03-04 01:10 +01:00").minutes() == 30
+}
+
+test "and they're refused as a log's are, by the option's name" {
+  (bad, why): (Str, Str) = each(
+    ("", "isn't a time such as 2027-03-01 08:00, in the years 1 to 9998"),
+    ("9999-01-01 00:00", "isn't a time such as 2027-03-01 08:00, in the years 1 to 9998"),
+    ("2027-02-28 23:59", "is before the clock log begins"),
+    ("2027-03-02 02:30", "never happened, as the clock was put forward over it"),
+    (
+      "2027-03-04 01:30",
+      "happened more than once, as the clock was put back: add +02:00 or +01:00",
+    ),
+    ("2027-03-03 08:00 +01:00", "has the wrong offset: the ship's was +02:00"),
+  )
+
+  expect extra_duty(bad, "2027-03-05 00:00") fails Refused {
+    problems: ["--cover-from \"{bad}\" {why}"],
+  }
+
+  expect extra_duty("2027-03-01 00:00", bad) fails Refused {
+    problems: ["--cover-to \"{bad}\" {why}"],
+  }
+}
+
+test "an extra duty has to end after it starts, in real time" {
+  (from, to): (Str, Str) = each(
+    ("2027-03-03 08:00", "2027-03-03 08:00"),
+    ("2027-03-03 08:00", "2027-03-03 07:59"),
+    ("2027-03-02 02:00", "2027-03-02 03:00"),
+    ("2027-03-04 01:10 +01:00", "2027-03-04 01:40 +02:00"),
+  )
+
+  expect extra_duty(from, to) fails Refused {
+    problems: ["--cover-to \"{to}\" isn't after --cover-from"],
+  }
+}

@@ -16,8 +16,12 @@ pub fn Row.cell(self, column: Str) -> Str {
   unicode.trim(@cells[at])
 }
 
+pub fn bad_value(name: Str, value: Str, reason: Str) -> BadRow {
+  BadRow { message: "{name} \"{value}\" {reason}" }
+}
+
 pub fn Row.bad_cell(self, column: Str, reason: Str) -> BadRow {
-  BadRow { message: "{column} \"{@cell(column)}\" {reason}" }
+  bad_value(column, @cell(column), reason)
 }
 
 pub fn Sheet.refusal(self, reason: Str) -> Refused { Refused { problems: ["{@name}: {reason}"] } }
