@@ -9,8 +9,36 @@ const longest_delay = 168 * 60
 
 pub type Reason = clash(Duty) | shortfall(Breach)
 
+// `work_until` is none if they can't take even a minute, and `next_start` if no later one would do.
+pub data TurnedDown { reason: Reason, work_until: Instant?, next_start: Instant? }
+
+pub type Answer = can_take(stay_until: Instant) | turned_down(TurnedDown)
+
+pub data Candidate { name: Text, has_duties: Bool, answer: Answer }
+
+// Those who can take it come first, by who can stay latest. Otherwise they keep their order.
+pub fn ranked(candidates: [Candidate]) -> List<Candidate> {
+  candidates.sorted_by(candidate => match candidate.answer {
+    :can_take(stay_until) => (0, -stay_until)
+    :turned_down(_) => (1, 0)
+  })
+}
+
+pub fn answer(duties: [Duty], limits: [Limit], extra: Span) -> Answer {
+  require extra.start < extra.end, not limits.is_empty()
+
+  logged = Timeline.of(duties.map(duty => duty.span))
+  until = latest_end(logged, limits, extra.start)
+  why = reason(duties, limits, extra) else return :can_take(until)
+  :turned_down(TurnedDown {
+    reason: why,
+    work_until: if until > extra.start { until } else { none },
+    next_start: next_start(logged, limits, extra),
+  })
+}
+
 // Why they can't take the extra duty, or none if they can.
-pub fn reason(duties: [Duty], limits: [Limit], extra: Span) -> Reason? {
+fn reason(duties: [Duty], limits: [Limit], extra: Span) -> Reason? {
   if first_clash(duties, extra) is some(duty) { return :clash(duty) }
   with_extra = Timeline.of(duties.map(duty => duty.span) + [extra])
   :shortfall(try first_breach(with_extra, limits, extra))
@@ -34,7 +62,7 @@ fn first_breach_of(with_extra: Timeline, limit: Limit, extra: Span) -> Breach? {
 }
 
 // The latest end of a duty that they could take from `start`, or `start` if there's none.
-pub fn latest_end(logged: Timeline, limits: [Limit], start: Instant) -> Instant {
+fn latest_end(logged: Timeline, limits: [Limit], start: Instant) -> Instant {
   require not limits.is_empty()
 
   // Whoever can take a duty can take the first part of it, and nobody can take a whole week.
@@ -45,7 +73,7 @@ pub fn latest_end(logged: Timeline, limits: [Limit], start: Instant) -> Instant 
 }
 
 // The first later minute at which they could start a duty as long as the extra one.
-pub fn next_start(logged: Timeline, limits: [Limit], extra: Span) -> Instant? {
+fn next_start(logged: Timeline, limits: [Limit], extra: Span) -> Instant? {
   var delay = 1
   while delay <= longest_delay {
     trial = extra.delayed(delay)

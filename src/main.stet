@@ -1,7 +1,8 @@
-// The command: reads the files, and prints each person's record.
+// The command: reads the files, and prints each person's record, or who can cover a duty.
 import cli
 import io
 import system
+import ./cover { Candidate }
 import ./inputs { Crew }
 import ./limits { Limit }
 import ./names { crew_key, plain_spelling }
@@ -9,9 +10,11 @@ import ./records { Record, falls_short }
 import ./report
 import ./sheets { Refused, Sheet }
 import ./ship_clock { ShipClock }
+import ./timeline { Span }
 
 // Checks each crew member's rest in every rolling day and week, while the ship's clock changes.
 // Exits with 0 if nobody fell short, 1 if someone did, and 2 if the input is refused.
+// With a duty to cover, it exits with 0 if somebody can take it, and 1 if nobody can.
 data Options {
   logs: Logs,            // the departments' duties, as CSV: crew,kind,start,end and maybe note
   clock: cli.File,       // the ship's clock changes, as CSV: at,utc_offset
@@ -19,23 +22,40 @@ data Options {
   crew_list: cli.File?,  // everyone on board, as CSV: crew; any other name is refused
   crew: List<Text>,      // check only this person, and may be repeated
   timeline: Bool,        // also list each person's duties and the rest between them
+  cover_from: Text?,     // in place of the records, say who can take a duty that starts then
+  cover_to: Text?,       // when that duty ends; both are written as a log's times are
 }
+  where (cover_from is none) == (cover_to is none),
+    "--cover-from and --cover-to have to be given together",
+    cover_from is none or not timeline, "--timeline can't be given with --cover-from and --cover-to"
 
 type Logs = List<cli.File> where it.size > 0
 
 Options is cli.Cli {
-  logs as "LOG", crew_list as "--crew-list PATH", crew as "--crew NAME"
+  logs as "LOG",
+  crew_list as "--crew-list PATH",
+  crew as "--crew NAME",
+  cover_from as "--cover-from TIME",
+  cover_to as "--cover-to TIME"
 }
 
 table Outcome | exit_code: u8 {
   all_rested  | 0
   fell_short  | 1
+  covered     | 0
+  uncovered   | 1
   refused     | 2
   output_lost | 3
 }
 
 // `empty_logs` names the logs that have no duties, since a failed export would pass for rest.
-data Voyage { clock: ShipClock, limits: List<Limit>, crew: Crew, empty_logs: List<Text> }
+data Voyage {
+  clock: ShipClock,
+  limits: List<Limit>,
+  crew: Crew,
+  empty_logs: List<Text>,
+  to_cover: Span?,
+}
 
 fn read_sheet(file: cli.File) -> Sheet {
   claim if succeeds { result.name == file.text() }
@@ -128,7 +148,12 @@ fn read_voyage(options: Options) -> Voyage {
   if not problems.is_empty() { fail Refused { problems } }
   if empty_logs.size == options.logs.size { fail Refused { problems: ["the logs have no duties"] } }
   if not options.crew.is_empty() { keep_only(edit crew, options.crew, has_list) }
-  Voyage { clock, limits: required, crew, empty_logs }
+  to_cover = duty_to_cover(options, clock)
+  Voyage { clock, limits: required, crew, empty_logs, to_cover }
+}
+
+fn duty_to_cover(options: Options, clock: ShipClock) -> Span? {
+  inputs.read_extra_duty(try options.cover_from, try options.cover_to, clock)
 }
 
 fn keep_only(edit crew: Crew, names: [Text], has_list: Bool) {
@@ -154,6 +179,10 @@ fn unknown_name(name: Str, has_list: Bool) -> Text {
   if has_list { "\"{name}\" isn't on the crew list" } else { "no log has a duty for \"{name}\"" }
 }
 
+fn keys_by_name(crew: Crew) -> List<Text> {
+  crew.keys().sorted_by(key => plain_spelling(crew[key].name))
+}
+
 spec fn short_count(voyage: Voyage) -> Int {
   voyage.crew.values().count(member => falls_short(member.duties, voyage.limits))
 }
@@ -169,7 +198,7 @@ fn write_report(voyage: Voyage, with_timeline: Bool, print: fn([u8]) fails io.Er
   claim if succeeds { report.summary_text called }
 
   var short = 0
-  keys = voyage.crew.keys().sorted_by(key => plain_spelling(voyage.crew[key].name))
+  keys = keys_by_name(voyage.crew)
   for at, key in keys {
     invariant short
       == keys[..at].count(done => falls_short(inputs.duties_of(voyage.crew, done), voyage.limits))
@@ -194,6 +223,26 @@ fn print_records(voyage: Voyage, with_timeline: Bool) -> Outcome {
   if short == 0 { :all_rested } else { :fell_short }
 }
 
+fn print_cover(voyage: Voyage, extra: Span) -> Outcome {
+  candidates = keys_by_name(voyage.crew).map(key => {
+    member = voyage.crew[key]
+    answer = cover.answer(member.duties, voyage.limits, extra)
+    Candidate { name: member.name, has_duties: not member.duties.is_empty(), answer }
+  })
+
+  able = candidates.count(candidate => candidate.answer is :can_take(_))
+  text = report.cover_text(extra, cover.ranked(candidates), able, voyage.empty_logs, voyage.clock)
+  io.with_stdout(print => print(text))
+  if able > 0 { :covered } else { :uncovered }
+}
+
+fn print_report(voyage: Voyage, with_timeline: Bool) -> Outcome {
+  match voyage.to_cover {
+    some(extra) => print_cover(voyage, extra)
+    none => print_records(voyage, with_timeline)
+  }
+}
+
 fn complain(message: Str) { Log.line("restcheck: {system.unquoted_line(message)}") }
 
 fn run(options: Options) -> Outcome {
@@ -212,7 +261,7 @@ fn run(options: Options) -> Outcome {
     return :refused
   }
 
-  print_records(voyage, options.timeline) catch e {
+  print_report(voyage, options.timeline) catch e {
     complain("the report is incomplete: {e.unquoted()}")
     :output_lost
   }

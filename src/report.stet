@@ -1,5 +1,6 @@
-// Writes records for people to read, in ship's time.
+// Writes records, and who can cover a duty, for people to read, in ship's time.
 import printf
+import ./cover { Candidate, TurnedDown }
 import ./limits { Limit }
 import ./notation { length_text, time_text }
 import ./records { Duty, Record, Shortfall }
@@ -31,13 +32,53 @@ pub fn timeline_text(record: Record, clock: ShipClock) -> Text {
 }
 
 pub fn summary_text(empty_logs: [Text], crew: Int, short: Int) -> Text {
+  last_lines(empty_logs, "{short.with_commas()} of {crew.with_commas()} crew fell short")
+}
+
+// `able` is how many of the candidates can take it.
+pub fn cover_text(
+  extra: Span,
+  candidates: [Candidate],
+  able: Int,
+  empty_logs: [Text],
+  clock: ShipClock,
+) -> Text {
+  var text = "Cover for {span_text(extra, clock)} ({length_text(extra.minutes())})\n\n"
+  for candidate in candidates { text += candidate_text(candidate, clock) }
+  tally = "{able.with_commas()} of {candidates.size.with_commas()} crew can take it"
+  text + "\n" + last_lines(empty_logs, tally)
+}
+
+fn candidate_text(candidate: Candidate, clock: ShipClock) -> Text {
+  var who = printf.replace_control_chars(candidate.name)
+  if not candidate.has_duties { who += " (no duties logged)" }
+  match candidate.answer {
+    :can_take(until) => "{who}: can take it, and stay until {time_text(clock, until)}\n"
+    :turned_down(turned_down) => "{who}: can't take it\n{turned_down_text(turned_down, clock)}"
+  }
+}
+
+fn turned_down_text(turned_down: TurnedDown, clock: ShipClock) -> Text {
+  var text = match turned_down.reason {
+    :clash(duty) => "  Clashes with {duty_text(duty)}\n"
+    :shortfall(breach) =>
+      "  Short of {limit_text(breach.limit)}, from {time_text(clock, breach.ends.start)}\n"
+  }
+
+  if turned_down.work_until is some(end) { text += "  Could work until {time_text(clock, end)}\n" }
+  text + match turned_down.next_start {
+    some(start) => "  Could do it all from {time_text(clock, start)}\n"
+    none => "  No start in the next week would do\n"
+  }
+}
+
+fn last_lines(empty_logs: [Text], tally: Str) -> Text {
   var text = ""
   for log in empty_logs {
     text += "{printf.replace_control_chars(log)} has no duties.\n"
   }
 
-  text += "{short.with_commas()} of {crew.with_commas()} crew fell short. "
-  text + "Time that isn't logged counts as rest.\n"
+  text + "{tally}. Time that isn't logged counts as rest.\n"
 }
 
 fn shortfall_count(count: Int) -> Text {
