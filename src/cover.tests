@@ -1,5 +1,6 @@
 import random
-import ./model { DrawnDuty, DrawnLimit }
+import ./model { DrawnDuty, DrawnExtra, DrawnLimit }
+import ./records { Record }
 
 const ten_hours = Limit { window: :day, rest: 10 * 60 }
 const in_two_periods = Limit { window: :day, rest: 10 * 60, periods: 2 }
@@ -27,8 +28,6 @@ fn short_from(spans: [Span], required: [Limit], extra: Span) -> (Limit, Int)? {
   some(:shortfall(breach)) = reason(logged(spans), required, extra) else return none
   (breach.limit, breach.ends.start)
 }
-
-type DrawnExtra = DrawnDuty where it.span().minutes() > 0
 
 test "touching is fine, but a callout of no length inside the duty clashes" {
   touching = [hours(8, 12), hours(12, 12), hours(14, 14), hours(14, 18)]
@@ -168,4 +167,29 @@ test "tight rosters have next starts in mid-rest, as a duty ends, and not at all
   }
 
   expect mid_rest >= 20 and after_duty >= 10 and no_start >= 5
+}
+
+fn offered_hours(given: Answer, extra: Span) -> List<Span> {
+  match given {
+    :can_take(end) => [extra, Span { ..extra, end }]
+    :turned_down(turned_down) => [
+      turned_down.work_until.map(end => Span { ..extra, end }),
+      turned_down.next_start.map(start => Span { start, end: start + extra.minutes() }),
+    ].filter_map(offer => offer)
+  }
+}
+
+// Each shortfall's limit, its extent and the rest in its worst window.
+fn reported(spans: [Span], required: [Limit]) -> List<(Limit, Span, Int)> {
+  record = Record.of("Ana", logged(spans), required)
+  record.shortfalls.map(
+    short => (short.limit, short.ends, short.limit.counted_rest(record.timeline, short.worst.end))
+  )
+}
+
+test "logging the hours that are offered leaves the shortfalls as they were" (seed: u64) {
+  Roster { spans, required, extra } = tight_roster(seed)
+  for offer in offered_hours(answer(logged(spans), required, extra), extra) {
+    expect reported(spans + [offer], required) == reported(spans, required)
+  }
 }

@@ -1,5 +1,6 @@
 // These tests run the real main on a simulated machine, which starts with the files in example/.
 import server/scenarios { CommandResult, run_command, start_command, write_file }
+import ./model { DrawnExtra }
 import ./voyages { DrawnVoyage, Person }
 
 const example = embed "../example/"
@@ -809,5 +810,16 @@ test "a duty to cover may run from the first date to the last" with scenarios {
       .contains("Could work until 0001-01-01 14:00 +00:00\n  No start")
     expect run_command("{until_last} '9998-12-31 23:00'").stdout
       .contains("Could do it all from 9999-01-01 10:00 +00:00")
+  })
+}
+
+test "everyone's answer on cover is printed as it is, and in its place" (
+  voyage: DrawnVoyage,
+  extra: DrawnExtra,
+) with scenarios {
+  scenarios.run(main, autostart: false, () => {
+    for (name, contents) in voyage.files() { write_file("./{name}", contents) }
+    (exit_code, stdout) = voyage.expected_cover(extra.span())
+    expect run_command(voyage.cover_arguments(extra.span())) == CommandResult { exit_code, stdout }
   })
 }

@@ -23,6 +23,9 @@ pub fn DrawnDuty.span(self) -> Span {
   Span { start, end: start + minutes }
 }
 
+// A duty to cover is refused unless it ends after it starts.
+pub type DrawnExtra = DrawnDuty where it.span().minutes() > 0
+
 table Strictness | percent: Int {
   lax            | 25
   usual          | 42

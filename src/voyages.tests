@@ -1,8 +1,9 @@
 // A generated voyage: the files that describe it, and the report that they should give.
 //
-// The records come from `Record.of`, which is proved. Everything on the way to it and from it is
-// worked out here without the real code.
+// The records come from `Record.of`, and the answers on cover from `cover.answer`. Everything on
+// the way to them and from them is worked out here without the real code.
 import ./clocks { DrawnChange, DrawnClock }
+import ./cover { TurnedDown }
 import ./limits { Limit }
 import ./model { DrawnDuty, DrawnLimit }
 import ./records { Duty, Kind, Record, Shortfall }
@@ -153,13 +154,71 @@ pub fn DrawnVoyage.expected(self) -> (u8, Text) {
     lines.push("")
   }
 
-  for department in Department.all {
-    if @rows_of(department).is_empty() { lines.push("{department.log} has no duties.") }
-  }
-
+  lines += @empty_log_lines()
   short = crew.count(record => record.shortfalls.size > 0)
   lines.push("{short} of {crew.size} crew fell short. Time that isn't logged counts as rest.\n")
   (if short > 0 { 1 } else { 0 }, lines.join("\n"))
+}
+
+fn DrawnVoyage.empty_log_lines(self) -> List<Text> {
+  Department.all
+    .filter(department => @rows_of(department).is_empty())
+    .map(department => "{department.log} has no duties.")
+}
+
+pub fn DrawnVoyage.cover_arguments(self, extra: Span) -> Text {
+  clock = DrawnClock(@changes)
+  DrawnVoyage { ..self, has_timeline: false }.arguments()
+    + " --cover-from '{clock.as_logged(extra.start)}' --cover-to '{clock.as_logged(extra.end)}'"
+}
+
+// Returns the exit code and the report.
+pub fn DrawnVoyage.expected_cover(self, extra: Span) -> (u8, Text) {
+  clock = DrawnClock(@changes)
+  crew = @reported().map(person => @record(person))
+  var able = List<(Int, Text)>(), others = List<Text>()
+  for record in crew {
+    who = if record.duties.is_empty() { "{record.name} (no duties logged)" } else { record.name }
+    match cover.answer(record.duties, @limits(), extra) {
+      :can_take(until) => able.insert(
+        able.count(((other, _)) => other >= until),
+        (until, "{who}: can take it, and stay until {clock.as_reported(until)}"),
+      )
+      :turned_down(turned_down) => others += turned_down_lines(who, turned_down, clock)
+    }
+  }
+
+  var lines: List<Text> = [
+    "Cover for {times(extra, clock)} ({length(extra.end - extra.start)})",
+    "",
+  ]
+  lines += able.map(((_, line)) => line) + others
+  lines.push("")
+  lines += @empty_log_lines()
+  lines.push(
+    "{able.size} of {crew.size} crew can take it. Time that isn't logged counts as rest.\n"
+  )
+  (if able.is_empty() { 1 } else { 0 }, lines.join("\n"))
+}
+
+fn turned_down_lines(who: Str, turned_down: TurnedDown, clock: DrawnClock) -> List<Text> {
+  var lines: List<Text> = ["{who}: can't take it"]
+  lines.push(match turned_down.reason {
+    :clash(duty) => "  Clashes with {label(duty)}"
+    :shortfall(breach) =>
+      "  Short of {asked(breach.limit)}, from {clock.as_reported(breach.ends.start)}"
+  })
+
+  if turned_down.work_until is some(end) {
+    lines.push("  Could work until {clock.as_reported(end)}")
+  }
+
+  lines.push(match turned_down.next_start {
+    some(start) => "  Could do it all from {clock.as_reported(start)}"
+    none => "  No start in the next week would do"
+  })
+
+  lines
 }
 
 fn heading(record: Record) -> Text {
@@ -173,12 +232,6 @@ fn heading(record: Record) -> Text {
 
 fn shortfall_lines(shortfall: Shortfall, rest: [Span], clock: DrawnClock) -> List<Text> {
   (limit, worst) = (shortfall.limit, shortfall.worst)
-  asked = match limit.periods {
-    none => "rest in any {limit.window.name}"
-    some(1) => "unbroken rest in any {limit.window.name}"
-    some(most) => "rest in any {limit.window.name}, in at most {most} periods"
-  }
-
   counted = model.counted_rest(rest, limit, worst.end)
   parts = rest
     .map(span => min(span.end, worst.end) - max(span.start, worst.start))
@@ -194,7 +247,7 @@ fn shortfall_lines(shortfall: Shortfall, rest: [Span], clock: DrawnClock) -> Lis
     clock.as_reported(shortfall.rested_as_logged),
   )
   var lines: List<Text> = [
-    "  Short of {length(limit.rest)} of {asked}",
+    "  Short of {asked(limit)}",
     "    Fell short    {clock.as_reported(shortfall.ends.start)}",
     "    Tipped by     {label(shortfall.tipped_by)}",
     "                  {times(shortfall.tipped_by.span, clock)}",
@@ -222,6 +275,14 @@ fn timeline_lines(duties: [Duty], rest: [Span], clock: DrawnClock) -> List<Text>
   }
 
   lines
+}
+
+fn asked(limit: Limit) -> Text {
+  "{length(limit.rest)} of " + match limit.periods {
+    none => "rest in any {limit.window.name}"
+    some(1) => "unbroken rest in any {limit.window.name}"
+    some(most) => "rest in any {limit.window.name}, in at most {most} periods"
+  }
 }
 
 fn label(duty: Duty) -> Text {
