@@ -22,6 +22,10 @@ expect_exit 1 --crew-list crew.csv hotel.csv technical.csv safety.csv > out
 grep -q '^Dina Park: 0 duties, no shortfalls$' out
 grep -q '^2 of 4 crew fell short' out
 
+expect_exit 0 --crew-list crew.csv hotel.csv technical.csv safety.csv \
+  --cover-from '2027-03-03 06:00' --cover-to '2027-03-03 10:00' > out
+diff cover.txt out
+
 expect_exit 2 hotel.csv missing.csv > out
 [ ! -s out ]
 grep -q 'missing.csv: no such file' err
@@ -29,4 +33,5 @@ grep -q 'missing.csv: no such file' err
 if [ -e /dev/full ]; then
   expect_exit 3 hotel.csv > /dev/full
   grep -q 'the report is incomplete' err
+  expect_exit 3 hotel.csv --cover-from '2027-03-03 06:00' --cover-to '2027-03-03 10:00' > /dev/full
 fi
