@@ -28,6 +28,43 @@ Add `--crew "Ben Larsen"` for one person, and `--timeline` to list each duty and
 exits with 0 if nobody fell short, 1 if someone did, 2 if the input is refused, and 3 if the report
 can't be written.
 
+## Who can take this duty?
+Describe one extra duty with `--cover-from` and `--cover-to`, which are written as a log's times are:
+
+    ../out/restcheck --clock clock.csv --limits limits.csv --crew-list crew.csv \
+      --cover-from "2027-03-03 06:00" --cover-to "2027-03-03 10:00" \
+      hotel.csv technical.csv safety.csv
+
+The answer replaces the records:
+
+    Cover for 2027-03-03 06:00 +02:00 to 2027-03-03 10:00 +02:00 (4h)
+
+    Dina Park (no duties logged): can take it, and stay until 2027-03-03 20:00 +02:00
+    Chidi Okafor: can take it, and stay until 2027-03-03 10:00 +02:00
+    Ana Reyes: can't take it
+      Short of 10h of rest in any day, in at most 2 periods, from 2027-03-03 07:01 +02:00
+      Could work until 2027-03-03 07:00 +02:00
+      Could do it all from 2027-03-03 07:00 +02:00
+    Ben Larsen: can't take it
+      Clashes with shift "Engine room" (technical.csv:2)
+      Could do it all from 2027-03-04 18:00 +01:00
+
+    2 of 4 crew can take it. Time that isn't logged counts as rest.
+
+Someone can take a duty if it clashes with none of theirs, and with it added, no window that holds a
+minute of it is in a shortfall. Their later duties count too, so include what's planned for the two
+weeks after it, as well as the week before.
+- **Stay until** and **Could work until** are the latest end that they could take, from the same
+  start. The latter is left out if they can't take even a minute.
+- **Could do it all from** is the first later start, up to 168 hours on, for a duty of the same real
+  length. Each offer stands alone: Ana could work until 07:00, or from 07:00, but not both.
+- **The reason** is a clash, or else the first such shortfall, which may begin before the duty or
+  after it.
+- **(no duties logged)** marks someone who may look fresh only because the logs left them out.
+
+`--crew` and the crew list work as usual, and `--timeline` is refused. It exits with 0 if somebody can
+take it, 1 if nobody can, and 2 or 3 as above.
+
 ## The inputs
 They're UTF-8 CSV files. The first line names the columns, in any order, and others are ignored.
 
@@ -80,6 +117,9 @@ Give it with `--crew-list`:
 A duty whose name isn't on the list then refuses the run, as do two rows of the list that are one
 name. Everyone on it gets a record, so `Dina Park: 0 duties, no shortfalls` shows who was left out of
 the logs.
+
+Put each of the list's cells on one line, even an address in a column that's ignored. One with several
+lines and a whole row's commas is refused, since it looks just like a row that stray quotes swallowed.
 
 Case and spacing don't matter in a name, but accents and the order of its words do. **Without a
 list, these go unnoticed:**
