@@ -1,8 +1,8 @@
 // Whether one person can take an extra duty, why not, and what they could do instead.
 import ./limits { Limit, Window }
-import ./records { Breach, Duty }
-import ./shortfalls
-import ./timeline { Instant, Span, Timeline }
+import ./records { Breach, Duty, same_duty_same_shortfalls }
+import ./shortfalls { found_are_shortfalls, is_in_shortfall }
+import ./timeline { Instant, Span, Timeline, are_apart, covers }
 
 // How long after the given start another may be offered.
 const longest_delay = 168 * 60
@@ -16,6 +16,63 @@ pub type Answer = can_take(stay_until: Instant) | turned_down(TurnedDown)
 
 pub data Candidate { name: Text, has_duties: Bool, answer: Answer }
 
+spec fn is_clear(logged: [Span], from: Int, to: Int) -> Bool {
+  every span in logged { span.end <= from or to <= span.start }
+}
+
+// With the duty added, no window that holds a minute of it is in a shortfall.
+spec fn keeps_to(limit: Limit, logged: [Span], extra: Span) -> Bool {
+  opaque
+  every end in extra.start + 1..extra.end + limit.window.minutes {
+    not is_in_shortfall(limit, logged + [extra], end)
+  }
+}
+
+pub spec fn can_take(limits: [Limit], logged: [Span], extra: Span) -> Bool {
+  opaque
+  is_clear(logged, extra.start, extra.end)
+    and every limit in limits { keeps_to(limit, logged, extra) }
+}
+
+// Of the duties that clash, it's the one that began first, and among those the first logged.
+spec fn is_first_clash(named: Duty, duties: [Duty], extra: Span) -> Bool {
+  clashing = duties.filter(duty => duty.span.start < extra.end and duty.span.end > extra.start)
+  (every duty in clashing { named.span.start <= duty.span.start })
+    and clashing.first_where(duty => duty.span.start == named.span.start) == named
+}
+
+// With the duty added, a shortfall begins at `from`, and has a window that holds a minute of it.
+spec fn falls_short_at(limit: Limit, logged: [Span], extra: Span, from: Int) -> Bool {
+  opaque
+  not is_in_shortfall(limit, logged + [extra], from - 1)
+    and from < extra.end + limit.window.minutes
+    and every end in from..=max(from, extra.start + 1) {
+      is_in_shortfall(limit, logged + [extra], end)
+    }
+}
+
+// No such shortfall begins sooner, or as soon under a limit that's listed earlier.
+spec fn is_first_breach(breach: Breach, limits: [Limit], logged: [Span], extra: Span) -> Bool {
+  falls_short_at(breach.limit, logged, extra, breach.ends.start)
+    and (every limit in limits {
+      every from: Int {
+        if falls_short_at(limit, logged, extra, from) { breach.ends.start <= from }
+      }
+    })
+    and limits.first_where(limit => falls_short_at(limit, logged, extra, breach.ends.start))
+      == breach.limit
+}
+
+spec fn is_the_reason(why: Reason, duties: [Duty], limits: [Limit], extra: Span) -> Bool {
+  opaque
+  logged = duties.map(duty => duty.span)
+  match why {
+    :clash(duty) => is_first_clash(duty, duties, extra)
+    :shortfall(breach) =>
+      is_clear(logged, extra.start, extra.end) and is_first_breach(breach, limits, logged, extra)
+  }
+}
+
 // Those who can take it come first, by who can stay latest. Otherwise they keep their order.
 pub fn ranked(candidates: [Candidate]) -> List<Candidate> {
   candidates.sorted_by(candidate => match candidate.answer {
@@ -25,7 +82,15 @@ pub fn ranked(candidates: [Candidate]) -> List<Candidate> {
 }
 
 pub fn answer(duties: [Duty], limits: [Limit], extra: Span) -> Answer {
+  spec spans = duties.map(duty => duty.span)
+
   require extra.start < extra.end, not limits.is_empty()
+
+  // I'm turned down just if I can't take it, and for the right reason.
+  claim (result is :can_take(_)) == can_take(limits, spans, extra)
+  claim if result is :turned_down(turned_down) {
+    is_the_reason(turned_down.reason, duties, limits, extra)
+  }
 
   logged = Timeline.of(duties.map(duty => duty.span))
   until = latest_end(logged, limits, extra.start)
@@ -39,25 +104,78 @@ pub fn answer(duties: [Duty], limits: [Limit], extra: Span) -> Answer {
 
 // Why they can't take the extra duty, or none if they can.
 fn reason(duties: [Duty], limits: [Limit], extra: Span) -> Reason? {
+  proved require extra.start < extra.end
+  claim (result is none) == can_take(limits, duties.map(duty => duty.span), extra)
+  claim if result is some(why) { is_the_reason(why, duties, limits, extra) }
+
   if first_clash(duties, extra) is some(duty) { return :clash(duty) }
-  with_extra = Timeline.of(duties.map(duty => duty.span) + [extra])
-  :shortfall(try first_breach(with_extra, limits, extra))
+  :shortfall(try first_breach(duties.map(duty => duty.span), limits, extra))
 }
 
 fn first_clash(duties: [Duty], extra: Span) -> Duty? {
+  claim (result is none) == is_clear(duties.map(duty => duty.span), extra.start, extra.end)
+  claim if result is some(named) { is_first_clash(named, duties, extra) }
+
   duties.filter(duty => duty.span.clashes_with(extra)).min_by(duty => duty.span.start)
 }
 
-// Of the shortfalls with a window that holds a minute of the extra duty, the one that began first.
-fn first_breach(with_extra: Timeline, limits: [Limit], extra: Span) -> Breach? {
-  limits
-    .filter_map(limit => first_breach_of(with_extra, limit, extra))
-    .min_by(breach => breach.ends.start)
+fn first_breach(logged: [Span], limits: [Limit], extra: Span) -> Breach? {
+  proved require extra.start < extra.end
+  claim (result is none) == every limit in limits { keeps_to(limit, logged, extra) }
+  claim if result is some(breach) { is_first_breach(breach, limits, logged, extra) }
+
+  var first: Breach? = none
+  for at, limit in limits {
+    invariant (first is none) == every done in limits[..at] { keeps_to(done, logged, extra) }
+    invariant match first {
+      some(so_far) => is_first_breach(so_far, limits[..at], logged, extra)
+      none => every done in limits[..at] {
+        every from: Int { not falls_short_at(done, logged, extra, from) }
+      }
+    }
+
+    breach = first_breach_of(logged, limit, extra) else continue
+    if first is some(earlier) and earlier.ends.start <= breach.ends.start { continue }
+    first = breach
+  }
+
+  first
 }
 
-fn first_breach_of(with_extra: Timeline, limit: Limit, extra: Span) -> Breach? {
+fn first_breach_of(logged: [Span], limit: Limit, extra: Span) -> Breach? {
+  proved require extra.start < extra.end
+  claim (result is none) == keeps_to(limit, logged, extra)
+  claim if result is some(breach) {
+    breach.limit == limit and falls_short_at(limit, logged, extra, breach.ends.start)
+  }
+
+  claim every from: Int {
+    if falls_short_at(limit, logged, extra, from) {
+      result is some(breach) and breach.ends.start <= from
+    }
+  }
+
+  with_extra = Timeline.of(logged + [extra])
+  found = shortfalls.find(with_extra, limit)
+  proof same_duty_same_shortfalls(with_extra.stretches, logged + [extra])
+  prove every end: Int {
+    covers(found, end) == is_in_shortfall(limit, logged + [extra], end)
+  } by {
+    found_are_shortfalls(limit, logged + [extra], found, end)
+  }
+
   holding = limit.windows_holding(extra)
-  ends = try shortfalls.find(with_extra, limit).first_where(ends => ends.clashes_with(holding))
+  ends = try found.first_where(shortfall => shortfall.clashes_with(holding))
+  prove is_in_shortfall(limit, logged + [extra], max(ends.start, holding.start))
+  prove every end in holding.start..ends.start { not covers(found, end) }
+  prove not is_in_shortfall(limit, logged + [extra], ends.start - 1)
+  prove every from: Int {
+    if falls_short_at(limit, logged, extra, from) { ends.start <= from }
+  } by {
+    unfold falls_short_at(limit, logged, extra, from)
+    prove covers(found, max(from, holding.start))
+  }
+
   Breach { limit, ends }
 }
 

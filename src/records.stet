@@ -34,7 +34,7 @@ pub data Breach { limit: Limit, ends: Span }
 
 pub fn Shortfall.holds(self, time: Instant) -> Bool { @ends.start <= time < @ends.end }
 
-spec fn is_same_duty(a: [Span], b: [Span]) -> Bool {
+pub spec fn is_same_duty(a: [Span], b: [Span]) -> Bool {
   (every time: Int { covers(a, time) == covers(b, time) })
     and every time: Int { touches(a, time) == touches(b, time) }
 }

@@ -25,6 +25,18 @@ pub spec fn is_excused(limit: Limit, spans: [Span], end: Int) -> Bool {
     and not touches(spans, end - limit.window.minutes)
 }
 
+pub spec fn is_short_since(limit: Limit, spans: [Span], began: Int, end: Int) -> Bool {
+  began <= end and every time in began..=end { is_short(limit, spans, time) }
+}
+
+// The window is in an unbroken run of short ones that began on duty.
+pub spec fn is_in_shortfall(limit: Limit, spans: [Span], end: Int) -> Bool {
+  opaque
+  any began: Int {
+    touches(spans, began) and is_short_since(limit, spans, began, end)
+  }
+}
+
 pub spec fn is_rested(limits: [Limit], spans: [Span], time: Int) -> Bool {
   every limit in limits { not is_short(limit, spans, time) }
 }

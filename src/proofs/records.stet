@@ -73,7 +73,7 @@ proof fn same_window(a: [Span], b: [Span], end: Int) {
   }
 }
 
-proof fn same_duty_same_shortfalls(a: [Span], b: [Span]) {
+pub proof fn same_duty_same_shortfalls(a: [Span], b: [Span]) {
   require is_same_duty(a, b)
   claim every end: Int {
     every limit: Limit { is_short(limit, a, end) == is_short(limit, b, end) }

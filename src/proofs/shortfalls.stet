@@ -280,3 +280,20 @@ proof fn duty_is_enough(limit: Limit, spans: [Span], found: [Span]) {
     if not touches(spans, end) { short_since_duty(limit, spans, end) }
   }
 }
+
+// What `find` claims leaves just one answer for each window.
+pub proof fn found_are_shortfalls(limit: Limit, spans: [Span], found: [Span], end: Int) {
+  require every shortfall in found {
+    touches(spans, shortfall.start)
+      and is_short_throughout(limit, spans, shortfall)
+      and not is_short(limit, spans, shortfall.end)
+  }
+
+  require every time: Int {
+    if is_short(limit, spans, time) and not is_excused(limit, spans, time) { covers(found, time) }
+  }
+
+  claim covers(found, end) == is_in_shortfall(limit, spans, end)
+
+  unfold is_in_shortfall(limit, spans, end)
+}
