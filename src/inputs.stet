@@ -238,6 +238,12 @@ fn read_duty(row: Row, clock: ShipClock, log: Str) -> Duty {
 
 // Reads the values of --cover-from and --cover-to.
 pub fn read_extra_duty(from: Str, to: Str, clock: ShipClock) -> Span {
+  claim if succeeds {
+    was_shown(unicode.trim(from), clock, result.start)
+      and was_shown(unicode.trim(to), clock, result.end)
+      and result.start < result.end
+  }
+
   start = option_time("--cover-from", from, clock)
   end = option_time("--cover-to", to, clock)
   if end <= start {

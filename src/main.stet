@@ -2,11 +2,11 @@
 import cli
 import io
 import system
-import ./cover { Candidate }
+import ./cover { Candidate, can_take }
 import ./inputs { Crew }
 import ./limits { Limit }
 import ./names { crew_key, plain_spelling }
-import ./records { Record, falls_short }
+import ./records { Duty, Record, falls_short }
 import ./report
 import ./sheets { Refused, Sheet }
 import ./ship_clock { ShipClock }
@@ -110,6 +110,9 @@ fn read_voyage(options: Options) -> Voyage {
   claim if succeeds {
     any inputs.read_duties(sheet) returned _ { sheets.row_count(sheet) > 0 }
   }
+
+  // The records are replaced just when cover is asked for.
+  claim if succeeds { (result.to_cover is none) == (options.cover_from is none) }
 
   clock = inputs.read_clock(read_sheet(options.clock))
   required = inputs.read_limits(read_sheet(options.limits))
@@ -223,20 +226,67 @@ fn print_records(voyage: Voyage, with_timeline: Bool) -> Outcome {
   if short == 0 { :all_rested } else { :fell_short }
 }
 
-fn print_cover(voyage: Voyage, extra: Span) -> Outcome {
-  candidates = keys_by_name(voyage.crew).map(key => {
+spec fn can_cover(duties: [Duty], required: [Limit], extra: Span) -> Bool {
+  opaque
+  can_take(required, duties.map(duty => duty.span), extra)
+}
+
+spec fn able_count(voyage: Voyage, extra: Span) -> Int {
+  voyage.crew.values().count(member => can_cover(member.duties, voyage.limits, extra))
+}
+
+fn candidates_for(voyage: Voyage, extra: Span) -> List<Candidate> {
+  claim result.size == voyage.crew.size
+  claim result.count(candidate => candidate.answer is :can_take(_)) == able_count(voyage, extra)
+
+  var candidates = List<Candidate>()
+  keys = keys_by_name(voyage.crew)
+  for at, key in keys {
+    invariant candidates.count(candidate => candidate.answer is :can_take(_)) == keys[..at].count(
+      done => can_cover(inputs.duties_of(voyage.crew, done), voyage.limits, extra)
+    )
+
     member = voyage.crew[key]
     answer = cover.answer(member.duties, voyage.limits, extra)
-    Candidate { name: member.name, has_duties: not member.duties.is_empty(), answer }
-  })
+    candidates.push(Candidate {
+      name: member.name,
+      has_duties: not member.duties.is_empty(),
+      answer,
+    })
+  }
 
+  candidates
+}
+
+fn print_cover(voyage: Voyage, extra: Span) -> Outcome {
+  // The last line counts just the people who can take it, and the exit code says if there are any.
+  claim before report.cover_text(_, listed, counted, empty_logs, _) {
+    listed.size == voyage.crew.size
+      and counted == able_count(voyage, extra)
+      and empty_logs == voyage.empty_logs
+  }
+
+  claim if succeeds { result.exit_code == Int(able_count(voyage, extra) == 0) }
+
+  candidates = candidates_for(voyage, extra)
   able = candidates.count(candidate => candidate.answer is :can_take(_))
   text = report.cover_text(extra, cover.ranked(candidates), able, voyage.empty_logs, voyage.clock)
   io.with_stdout(print => print(text))
   if able > 0 { :covered } else { :uncovered }
 }
 
+// Nobody can take the duty to cover, or if there's none, somebody fell short.
+spec fn is_bad_news(voyage: Voyage) -> Bool {
+  if voyage.to_cover is some(extra) {
+    able_count(voyage, extra) == 0
+  } else {
+    short_count(voyage) > 0
+  }
+}
+
 fn print_report(voyage: Voyage, with_timeline: Bool) -> Outcome {
+  claim if succeeds { result.exit_code == Int(is_bad_news(voyage)) }
+
   match voyage.to_cover {
     some(extra) => print_cover(voyage, extra)
     none => print_records(voyage, with_timeline)
@@ -251,9 +301,14 @@ fn run(options: Options) -> Outcome {
     any read_voyage(_) returned read { identical(read, voyage) }
   }
 
+  // Nor is anyone told that they can take a duty.
+  claim before print_cover(voyage, _) {
+    any read_voyage(_) returned read { identical(read, voyage) }
+  }
+
   claim (result.exit_code == 2) == (read_voyage failed _)
   claim if result.exit_code <= 1 {
-    any read_voyage(_) returned voyage { result.exit_code == Int(short_count(voyage) > 0) }
+    any read_voyage(_) returned voyage { result.exit_code == Int(is_bad_news(voyage)) }
   }
 
   voyage = read_voyage(options) catch refused {
