@@ -1,8 +1,12 @@
 // Whether one person can take an extra duty, why not, and what they could do instead.
-import ./limits { Limit, Window }
+part proofs/cover
+
+import ./limits { Limit, Window, more_duty_less_rest, window_rest }
 import ./records { Breach, Duty, same_duty_same_shortfalls }
-import ./shortfalls { found_are_shortfalls, is_in_shortfall }
-import ./timeline { Instant, Span, Timeline, are_apart, covers }
+import ./shortfalls {
+  begins_shortfall, found_are_shortfalls, is_in_shortfall, is_short, is_short_since, short_on_duty,
+}
+import ./timeline { Instant, Span, Timeline, covers, touches }
 
 // How long after the given start another may be offered.
 const longest_delay = 168 * 60
@@ -100,6 +104,27 @@ pub fn answer(duties: [Duty], limits: [Limit], extra: Span) -> Answer {
     work_until: if until > extra.start { until } else { none },
     next_start: next_start(logged, limits, extra),
   })
+}
+
+// Logging a duty that I can take gives me no new shortfall, and makes none longer or deeper.
+pub proof fn taking_does_no_harm(
+  limits: [Limit],
+  logged: [Span],
+  extra: Span,
+  limit: Limit,
+  end: Int,
+) {
+  require extra.start < extra.end, can_take(limits, logged, extra), limits.has(limit)
+
+  claim is_in_shortfall(limit, logged + [extra], end) == is_in_shortfall(limit, logged, end)
+  claim if is_in_shortfall(limit, logged, end) {
+    window_rest(limit, logged + [extra], end) == window_rest(limit, logged, end)
+  }
+
+  prove keeps_to(limit, logged, extra)
+
+  more_duty_keeps_shortfall(limit, logged, logged + [extra], end)
+  if is_in_shortfall(limit, logged + [extra], end) { is_old_shortfall(limit, logged, extra, end) }
 }
 
 // Why they can't take the extra duty, or none if they can.

@@ -3,7 +3,7 @@ part proofs/limits
 
 import ./timeline {
   Instant, Span, Timeline, best_of, best_rest, covers, free_minutes, touches, unbroken_minutes,
-  ends_sooner,
+  ends_sooner, is_within, more_duty_holds_less,
 }
 
 // These are real minutes, so a day is 24 hours long whatever is done to the ship's clock.

@@ -4,7 +4,7 @@ part proofs/records
 import ./limits { Limit, Window, had_the_rest, met_by_real_rest, window_rest }
 import ./shortfalls {
   falls_on_duty, is_excused, is_first_rested, no_less_than_at_last_duty, is_rested, is_short,
-  is_short_throughout, short_on_duty,
+  is_short_throughout, short_on_duty, begins_shortfall, is_in_shortfall,
 }
 import ./timeline {
   Instant, Span, Timeline, are_apart, best_rest, covers, free_minutes, touches, unbroken_minutes,
@@ -222,6 +222,30 @@ pub fn Record.of(name: Str, duties: [Duty], limits: [Limit]) -> Record {
   }
 
   Record { name, duties: in_order, timeline, shortfalls: explained }
+}
+
+// Cover is judged by `is_in_shortfall`, which is just what a record reports.
+pub proof fn reports_each_shortfall(
+  name: Str,
+  duties: [Duty],
+  limits: [Limit],
+  limit: Limit,
+  end: Instant,
+) {
+  spec logged = duties.map(duty => duty.span)
+
+  require limits.has(limit)
+
+  claim is_in_shortfall(limit, logged, end)
+    == any shortfall in Record.of(name, duties, limits).shortfalls {
+      shortfall.limit == limit and shortfall.holds(end)
+    }
+
+  prove every shortfall in Record.of(name, duties, limits).shortfalls {
+    if shortfall.limit == limit and shortfall.holds(end) { is_in_shortfall(limit, logged, end) }
+  } by {
+    begins_shortfall(limit, logged, shortfall.ends.start, end)
+  }
 }
 
 spec fn is_breached(breaches: [Breach], limit: Limit, end: Int) -> Bool {

@@ -147,3 +147,22 @@ pub proof fn met_by_real_rest(limit: Limit, spans: [Span], end: Int) {
     )
   }
 }
+
+// A limit on total rest is one that allows as many periods as there could be.
+pub spec fn most_periods(limit: Limit) -> Int { limit.periods else limit.window.minutes }
+
+pub proof fn as_periods(limit: Limit, spans: [Span], end: Int) {
+  claim window_rest(limit, spans, end)
+    == best_rest(spans, end - limit.window.minutes, end, most_periods(limit))
+
+  all_periods_are_total(spans, end - limit.window.minutes, end, limit.window.minutes)
+}
+
+pub proof fn more_duty_less_rest(limit: Limit, less: [Span], more: [Span], end: Int) {
+  require is_within(less, more, end - limit.window.minutes, end)
+  claim window_rest(limit, more, end) <= window_rest(limit, less, end)
+
+  as_periods(limit, less, end)
+  as_periods(limit, more, end)
+  more_duty_holds_less(less, more, end - limit.window.minutes, end, most_periods(limit))
+}

@@ -297,3 +297,10 @@ pub proof fn found_are_shortfalls(limit: Limit, spans: [Span], found: [Span], en
 
   unfold is_in_shortfall(limit, spans, end)
 }
+
+pub proof fn begins_shortfall(limit: Limit, spans: [Span], began: Int, end: Int) {
+  require touches(spans, began), is_short_since(limit, spans, began, end)
+  claim is_in_shortfall(limit, spans, end)
+
+  unfold is_in_shortfall(limit, spans, end)
+}

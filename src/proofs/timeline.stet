@@ -59,3 +59,35 @@ pub proof fn ends_sooner(spans: [Span], from: Int, sooner: Int, to: Int, most: I
 
   if began < sooner { unbroken_ends_sooner(spans, from, sooner, to) }
 }
+
+// Inside `from..to`, `more` has all the duty that `less` has.
+pub spec fn is_within(less: [Span], more: [Span], from: Int, to: Int) -> Bool {
+  (every minute in from..to {
+    if covers(less, minute) { covers(more, minute) }
+  })
+    and every time in from + 1..to {
+      if touches(less, time) { touches(more, time) }
+    }
+}
+
+proof fn more_duty_breaks_sooner(less: [Span], more: [Span], from: Int, to: Int) {
+  require is_within(less, more, from, to)
+  claim unbroken_minutes(more, from, to) <= unbroken_minutes(less, from, to)
+  decreases to - from
+
+  if from < to { more_duty_breaks_sooner(less, more, from, to - 1) }
+}
+
+pub proof fn more_duty_holds_less(less: [Span], more: [Span], from: Int, to: Int, most: Int) {
+  require is_within(less, more, from, to)
+  claim best_rest(more, from, to, most) <= best_rest(less, from, to, most)
+  decreases to - from
+
+  if from < to and most > 0 {
+    before = to - max(unbroken_minutes(more, from, to), 1)
+    more_duty_breaks_sooner(less, more, from, to)
+    more_duty_holds_less(less, more, from, before, most)
+    more_duty_holds_less(less, more, from, before, most - 1)
+    if unbroken_minutes(less, from, to) > 0 { ends_sooner(less, from, before, to, most) }
+  }
+}
