@@ -1,12 +1,12 @@
 // Whether one person can take an extra duty, why not, and what they could do instead.
 part proofs/cover
 
-import ./limits { Limit, Window, more_duty_less_rest, window_rest }
-import ./records { Breach, Duty, same_duty_same_shortfalls }
+import ./limits { Limit, Window, as_periods, more_duty_less_rest, window_rest }
+import ./records { Breach, Duty, is_same_duty, same_duty_same_shortfalls }
 import ./shortfalls {
   begins_shortfall, found_are_shortfalls, is_in_shortfall, is_short, is_short_since, short_on_duty,
 }
-import ./timeline { Instant, Span, Timeline, covers, touches }
+import ./timeline { Instant, Span, Timeline, covers, passes_duty, touches }
 
 // How long after the given start another may be offered.
 const longest_delay = 168 * 60
@@ -77,6 +77,16 @@ spec fn is_the_reason(why: Reason, duties: [Duty], limits: [Limit], extra: Span)
   }
 }
 
+// From this start, they can take every duty that ends by `latest`, and no other.
+spec fn is_latest_end(latest: Int, limits: [Limit], logged: [Span], start: Int) -> Bool {
+  opaque
+  start <= latest and every other: Span {
+    if other.start == start and start < other.end {
+      can_take(limits, logged, other) == (other.end <= latest)
+    }
+  }
+}
+
 // Those who can take it come first, by who can stay latest. Otherwise they keep their order.
 pub fn ranked(candidates: [Candidate]) -> List<Candidate> {
   candidates.sorted_by(candidate => match candidate.answer {
@@ -96,8 +106,18 @@ pub fn answer(duties: [Duty], limits: [Limit], extra: Span) -> Answer {
     is_the_reason(turned_down.reason, duties, limits, extra)
   }
 
+  // The times that I'm offered are exact to the minute.
+  claim match result {
+    :can_take(stay_until) =>
+      stay_until >= extra.end and is_latest_end(stay_until, limits, spans, extra.start)
+    :turned_down(turned_down) => turned_down.work_until != extra.start
+      and is_latest_end(turned_down.work_until else extra.start, limits, spans, extra.start)
+  }
+
   logged = Timeline.of(duties.map(duty => duty.span))
+  proof same_duty_same_answers(limits, logged.stretches, spans)
   until = latest_end(logged, limits, extra.start)
+  prove is_latest_end(until, limits, spans, extra.start)
   why = reason(duties, limits, extra) else return :can_take(until)
   :turned_down(TurnedDown {
     reason: why,
@@ -207,16 +227,29 @@ fn first_breach_of(logged: [Span], limit: Limit, extra: Span) -> Breach? {
 // The latest end of a duty that they could take from `start`, or `start` if there's none.
 fn latest_end(logged: Timeline, limits: [Limit], start: Instant) -> Instant {
   require not limits.is_empty()
+  claim is_latest_end(result, limits, logged.stretches, start)
 
   // Whoever can take a duty can take the first part of it, and nobody can take a whole week.
-  start + Window.week.minutes.partition_point(minute => fits(logged, limits, Span {
-    start,
-    end: start + minute + 1,
-  }))
+  var taken = Span { start, end: start }
+  var too_long = Span { start, end: start + Window.week.minutes }
+  proof nobody_takes_a_week(limits, logged.stretches, too_long)
+  while too_long.end - taken.end > 1 {
+    invariant taken.start == start, too_long.start == start, taken.end < too_long.end
+    invariant taken.end == start or can_take(limits, logged.stretches, taken)
+    invariant not can_take(limits, logged.stretches, too_long)
+
+    trial = Span { start, end: taken.end + (too_long.end - taken.end) / 2 }
+    if fits(logged, limits, trial) { taken = trial } else { too_long = trial }
+  }
+
+  proof is_the_edge(limits, logged.stretches, taken, too_long)
+  taken.end
 }
 
 // The first later minute at which they could start a duty as long as the extra one.
 fn next_start(logged: Timeline, limits: [Limit], extra: Span) -> Instant? {
+  proved require extra.start < extra.end
+
   var delay = 1
   while delay <= longest_delay {
     trial = extra.delayed(delay)
@@ -233,37 +266,77 @@ fn next_start(logged: Timeline, limits: [Limit], extra: Span) -> Instant? {
 
 // Decides as `reason` does, but from just a few windows, since the searches ask it often.
 fn fits(logged: Timeline, limits: [Limit], extra: Span) -> Bool {
+  proved require extra.start < extra.end
+  claim result == can_take(limits, logged.stretches, extra)
+
   clashing_stretch(logged, extra) is none and find_obstacle(logged, limits, extra) is none
 }
 
 fn clashing_stretch(logged: Timeline, extra: Span) -> Span? {
+  claim (result is none) == is_clear(logged.stretches, extra.start, extra.end)
+  claim if result is some(stretch) {
+    logged.stretches.has(stretch) and stretch.clashes_with(extra)
+  }
+
   logged.stretches_touching(extra).last_where(stretch => stretch.clashes_with(extra))
 }
 
 // A limit that an extra duty may leave unmet by the time that they come off some run of duty.
 data Obstacle { limit: Limit, off_duty: Instant }
 
-// A shortfall begins on duty and isn't made up there, so it shows as that run of duty ends.
 fn find_obstacle(logged: Timeline, limits: [Limit], extra: Span) -> Obstacle? {
-  for limit in limits {
-    own = Obstacle { limit, off_duty: extra.end }
-    if own.blocks(logged, extra) { return own }
+  proved require extra.start < extra.end, is_clear(logged.stretches, extra.start, extra.end)
+  claim (result is none) == can_take(limits, logged.stretches, extra)
+  claim if result is some(obstacle) {
+    limits.has(obstacle.limit) and is_in_the_way(obstacle, logged.stretches, extra)
+  }
 
-    ahead = Span { start: extra.end, end: limit.windows_holding(extra).end - 1 }
-    for stretch in logged.stretches_touching(ahead) {
-      later = Obstacle { limit, off_duty: stretch.end }
-      if later.blocks(logged, extra) { return later }
-    }
+  for at, limit in limits {
+    invariant every done in limits[..at] { keeps_to(done, logged.stretches, extra) }
+
+    obstacle = obstacle_under(logged, limit, extra) else continue
+    proof is_turned_down(limits, obstacle, logged.stretches, extra)
+    return obstacle
   }
 
   none
 }
 
+// A shortfall begins on duty and isn't made up there, so it shows as that run of duty ends.
+fn obstacle_under(logged: Timeline, limit: Limit, extra: Span) -> Obstacle? {
+  proved require extra.start < extra.end, is_clear(logged.stretches, extra.start, extra.end)
+  claim if result is none { keeps_to(limit, logged.stretches, extra) }
+  claim if result is some(obstacle) {
+    obstacle.limit == limit and is_in_the_way(obstacle, logged.stretches, extra)
+  }
+
+  own = Obstacle { limit, off_duty: extra.end }
+  if own.blocks(logged, extra) { return own }
+
+  reach = Span { start: extra.end, end: limit.windows_holding(extra).end - 1 }
+  ahead = logged.stretches_touching(reach)
+  for at, stretch in ahead {
+    invariant every done in ahead[..at] {
+      not is_short_near(limit, logged.stretches, extra, done.end)
+    }
+
+    later = Obstacle { limit, off_duty: stretch.end }
+    if later.blocks(logged, extra) { return later }
+  }
+
+  proof run_ends_are_enough(limit, logged.stretches, extra)
+  none
+}
+
 // Of the windows that hold the extra duty's last minute, the nearest to `off_duty` is short.
 fn Obstacle.blocks(self, logged: Timeline, extra: Span) -> Bool {
+  claim result == is_short_near(@limit, logged.stretches, extra, @off_duty)
+
   end = @off_duty.clamp(extra.end, @limit.windows_holding(extra).end - 1)
   nearby = logged.stretches_touching(@limit.window_ending(end))
-  not @limit.is_met(Timeline.of(nearby + [extra]), end)
+  with_extra = Timeline.of(nearby + [extra])
+  proof nearby_is_enough(@limit, logged.stretches, nearby, with_extra.stretches, extra, end)
+  not @limit.is_met(with_extra, end)
 }
 
 // Counts the starts in a row, from this duty's own and up to `most`, that the obstacle blocks

@@ -29,7 +29,7 @@ proof fn adds_rest(spans: [Span], rests: [Span], start: Int, rest: Span) {
   is_unbroken(spans, start, rest.start, rest.end)
 }
 
-proof fn passes_duty(spans: [Span], start: Int, from: Int, to: Int) {
+pub proof fn passes_duty(spans: [Span], start: Int, from: Int, to: Int) {
   require start <= from <= to, every minute in from..to { covers(spans, minute) }
   claim every most: Int {
     best_rest(spans, start, to, most) == best_rest(spans, start, from, most)
