@@ -1,12 +1,16 @@
 // Whether one person can take an extra duty, why not, and what they could do instead.
-part proofs/cover
+part proofs/cover, proofs/sliding
 
-import ./limits { Limit, Window, as_periods, more_duty_less_rest, window_rest }
+import ./limits { Limit, Window, as_periods, more_duty_less_rest, most_periods, window_rest }
 import ./records { Breach, Duty, is_same_duty, same_duty_same_shortfalls }
 import ./shortfalls {
-  begins_shortfall, found_are_shortfalls, is_in_shortfall, is_short, is_short_since, short_on_duty,
+  begins_shortfall, duty_breaks_rest, more_periods_hold_more, starts_later, unbroken_is_cut,
+  found_are_shortfalls, is_in_shortfall, is_short, is_short_since, short_on_duty,
 }
-import ./timeline { Instant, Span, Timeline, covers, passes_duty, touches }
+import ./timeline {
+  Instant, Span, Timeline, best_rest, covers, ends_sooner, is_unbroken, unbroken_ends_sooner,
+  more_duty_holds_less, passes_duty, touches, unbroken_minutes,
+}
 
 // How long after the given start another may be offered.
 const longest_delay = 168 * 60
@@ -87,6 +91,18 @@ spec fn is_latest_end(latest: Int, limits: [Limit], logged: [Span], start: Int) 
   }
 }
 
+// Of the duties as long that start up to 168 hours later, the first that they can take is at
+// `next`.
+spec fn is_next_start(next: Instant?, limits: [Limit], logged: [Span], extra: Span) -> Bool {
+  opaque
+  last = next else (extra.start + 168 * 60)
+  extra.start < last <= extra.start + 168 * 60 and every other: Span {
+    if other.end - other.start == extra.end - extra.start and extra.start < other.start <= last {
+      can_take(limits, logged, other) == (next == other.start)
+    }
+  }
+}
+
 // Those who can take it come first, by who can stay latest. Otherwise they keep their order.
 pub fn ranked(candidates: [Candidate]) -> List<Candidate> {
   candidates.sorted_by(candidate => match candidate.answer {
@@ -100,6 +116,8 @@ pub fn answer(duties: [Duty], limits: [Limit], extra: Span) -> Answer {
 
   require extra.start < extra.end, not limits.is_empty()
 
+  claim terminates
+
   // I'm turned down just if I can't take it, and for the right reason.
   claim (result is :can_take(_)) == can_take(limits, spans, extra)
   claim if result is :turned_down(turned_down) {
@@ -112,6 +130,7 @@ pub fn answer(duties: [Duty], limits: [Limit], extra: Span) -> Answer {
       stay_until >= extra.end and is_latest_end(stay_until, limits, spans, extra.start)
     :turned_down(turned_down) => turned_down.work_until != extra.start
       and is_latest_end(turned_down.work_until else extra.start, limits, spans, extra.start)
+      and is_next_start(turned_down.next_start, limits, spans, extra)
   }
 
   logged = Timeline.of(duties.map(duty => duty.span))
@@ -249,15 +268,22 @@ fn latest_end(logged: Timeline, limits: [Limit], start: Instant) -> Instant {
 // The first later minute at which they could start a duty as long as the extra one.
 fn next_start(logged: Timeline, limits: [Limit], extra: Span) -> Instant? {
   proved require extra.start < extra.end
+  claim is_next_start(result, limits, logged.stretches, extra)
 
   var delay = 1
   while delay <= longest_delay {
+    invariant delay >= 1,
+      none_would_do(limits, logged.stretches, extra, extra.start + 1, extra.start + delay)
+
     trial = extra.delayed(delay)
     if clashing_stretch(logged, trial) is some(stretch) {
+      prove none_would_do(limits, logged.stretches, trial, trial.start, stretch.end)
       delay += stretch.end - trial.start
     } else {
       obstacle = find_obstacle(logged, limits, trial) else return trial.start
-      delay += obstacle.starts_blocked(logged, trial, longest_delay + 1 - delay)
+      last = obstacle.last_blocked(logged, trial, longest_delay - delay)
+      proof blocks_all_between(limits, obstacle, logged.stretches, trial, last)
+      delay += last.start + 1 - trial.start
     }
   }
 
@@ -339,14 +365,30 @@ fn Obstacle.blocks(self, logged: Timeline, extra: Span) -> Bool {
   not @limit.is_met(with_extra, end)
 }
 
-// Counts the starts in a row, from this duty's own and up to `most`, that the obstacle blocks
-// before the duty runs into a logged one.
+// Puts off a duty that the obstacle blocks, by up to `most` minutes, for as long as it stays
+// blocked and doesn't run into a logged one.
 //
 // As a duty slides through one rest period, the counted rest in the obstacle's window may fall and
 // then rise, but never the other way around. So the starts that it blocks have no gap among them.
-fn Obstacle.starts_blocked(self, logged: Timeline, extra: Span, most: Int) -> Int {
-  most.partition_point(delay => {
-    swept = Span { start: extra.start, end: extra.end + delay }
-    clashing_stretch(logged, swept) is none and @blocks(logged, extra.delayed(delay))
-  })
+fn Obstacle.last_blocked(self, logged: Timeline, extra: Span, most: Int) -> Span {
+  proved require is_clear(logged.stretches, extra.start, extra.end)
+  proved require is_short_near(@limit, logged.stretches, extra, @off_duty)
+  claim slides_to(logged.stretches, extra, result)
+  claim is_short_near(@limit, logged.stretches, result, @off_duty)
+
+  var blocked = extra, too_late = extra.start + most + 1
+  while too_late - blocked.start > 1 {
+    invariant slides_to(logged.stretches, extra, blocked)
+    invariant is_short_near(@limit, logged.stretches, blocked, @off_duty)
+
+    trial = blocked.delayed((too_late - blocked.start) / 2)
+    swept = Span { start: extra.start, end: trial.end }
+    if clashing_stretch(logged, swept) is none and @blocks(logged, trial) {
+      blocked = trial
+    } else {
+      too_late = trial.start
+    }
+  }
+
+  blocked
 }

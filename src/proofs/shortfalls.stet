@@ -11,7 +11,7 @@ spec fn is_complete_to(limit: Limit, stretches: [Span], found: [Span], checked_t
     }
 }
 
-proof fn more_periods_hold_more(spans: [Span], from: Int, to: Int, most: Int) {
+pub proof fn more_periods_hold_more(spans: [Span], from: Int, to: Int, most: Int) {
   claim best_rest(spans, from, to, most - 1) <= best_rest(spans, from, to, most)
   decreases to - from
 
@@ -22,12 +22,12 @@ proof fn more_periods_hold_more(spans: [Span], from: Int, to: Int, most: Int) {
   }
 }
 
-proof fn unbroken_is_cut(spans: [Span], from: Int, later: Int, to: Int) {
+pub proof fn unbroken_is_cut(spans: [Span], from: Int, later: Int, to: Int) {
   require from <= later <= to
   claim unbroken_minutes(spans, later, to) == min(unbroken_minutes(spans, from, to), to - later)
 }
 
-proof fn starts_later(spans: [Span], from: Int, later: Int, to: Int, most: Int) {
+pub proof fn starts_later(spans: [Span], from: Int, later: Int, to: Int, most: Int) {
   require from <= later
   claim best_rest(spans, later, to, most) <= best_rest(spans, from, to, most)
   decreases to - later
@@ -186,7 +186,7 @@ proof fn rested_in_the_end(limits: [Limit], stretches: [Span], time: Int) {
   }
 }
 
-proof fn duty_breaks_rest(spans: [Span], from: Int, duty: Int, to: Int) {
+pub proof fn duty_breaks_rest(spans: [Span], from: Int, duty: Int, to: Int) {
   require duty < to, touches(spans, duty)
   claim unbroken_minutes(spans, from, to) <= to - duty
   decreases to - duty

@@ -11,7 +11,7 @@ spec fn are_rests_to(spans: [Span], rests: [Span], start: Int, to: Int) -> Bool 
   every most: Int { best_of(rests, most) == best_rest(spans, start, to, most) }
 }
 
-proof fn is_unbroken(spans: [Span], start: Int, from: Int, to: Int) {
+pub proof fn is_unbroken(spans: [Span], start: Int, from: Int, to: Int) {
   require start <= from < to, from == start or touches(spans, from)
   require every span in spans { span.end <= from or to <= span.start }
   claim unbroken_minutes(spans, start, to) == to - from
@@ -40,7 +40,7 @@ pub proof fn passes_duty(spans: [Span], start: Int, from: Int, to: Int) {
   if from < to { passes_duty(spans, start, from, to - 1) }
 }
 
-proof fn unbroken_ends_sooner(spans: [Span], from: Int, sooner: Int, to: Int) {
+pub proof fn unbroken_ends_sooner(spans: [Span], from: Int, sooner: Int, to: Int) {
   require to - unbroken_minutes(spans, from, to) < sooner <= to
   claim unbroken_minutes(spans, from, sooner) == unbroken_minutes(spans, from, to) - (to - sooner)
   decreases to - sooner
