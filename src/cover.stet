@@ -105,6 +105,13 @@ spec fn is_next_start(next: Instant?, limits: [Limit], logged: [Span], extra: Sp
 
 // Those who can take it come first, by who can stay latest. Otherwise they keep their order.
 pub fn ranked(candidates: [Candidate]) -> List<Candidate> {
+  claim is_permutation(result, candidates)
+  claim every j, later in result {
+    if later.answer is :can_take(until) {
+      every earlier in result[..j] { earlier.answer is :can_take(other) and other >= until }
+    }
+  }
+
   candidates.sorted_by(candidate => match candidate.answer {
     :can_take(stay_until) => (0, -stay_until)
     :turned_down(_) => (1, 0)
