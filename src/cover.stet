@@ -91,8 +91,7 @@ spec fn is_latest_end(latest: Int, limits: [Limit], logged: [Span], start: Int) 
   }
 }
 
-// Of the duties as long that start up to 168 hours later, the first that they can take is at
-// `next`.
+// Of the starts up to 168 hours later, `next` is the first from which they can take as long a duty.
 spec fn is_next_start(next: Instant?, limits: [Limit], logged: [Span], extra: Span) -> Bool {
   opaque
   last = next else (extra.start + 168 * 60)
@@ -143,7 +142,6 @@ pub fn answer(duties: [Duty], limits: [Limit], extra: Span) -> Answer {
   logged = Timeline.of(duties.map(duty => duty.span))
   proof same_duty_same_answers(limits, logged.stretches, spans)
   until = latest_end(logged, limits, extra.start)
-  prove is_latest_end(until, limits, spans, extra.start)
   why = reason(duties, limits, extra) else return :can_take(until)
   :turned_down(TurnedDown {
     reason: why,
@@ -166,8 +164,6 @@ pub proof fn taking_does_no_harm(
   claim if is_in_shortfall(limit, logged, end) {
     window_rest(limit, logged + [extra], end) == window_rest(limit, logged, end)
   }
-
-  prove keeps_to(limit, logged, extra)
 
   more_duty_keeps_shortfall(limit, logged, logged + [extra], end)
   if is_in_shortfall(limit, logged + [extra], end) { is_old_shortfall(limit, logged, extra, end) }
@@ -197,7 +193,6 @@ fn first_breach(logged: [Span], limits: [Limit], extra: Span) -> Breach? {
 
   var first: Breach? = none
   for at, limit in limits {
-    invariant (first is none) == every done in limits[..at] { keeps_to(done, logged, extra) }
     invariant match first {
       some(so_far) => is_first_breach(so_far, limits[..at], logged, extra)
       none => every done in limits[..at] {
@@ -238,12 +233,10 @@ fn first_breach_of(logged: [Span], limit: Limit, extra: Span) -> Breach? {
   holding = limit.windows_holding(extra)
   ends = try found.first_where(shortfall => shortfall.clashes_with(holding))
   prove is_in_shortfall(limit, logged + [extra], max(ends.start, holding.start))
-  prove every end in holding.start..ends.start { not covers(found, end) }
   prove not is_in_shortfall(limit, logged + [extra], ends.start - 1)
   prove every from: Int {
     if falls_short_at(limit, logged, extra, from) { ends.start <= from }
   } by {
-    unfold falls_short_at(limit, logged, extra, from)
     prove covers(found, max(from, holding.start))
   }
 
@@ -261,8 +254,10 @@ fn latest_end(logged: Timeline, limits: [Limit], start: Instant) -> Instant {
   proof nobody_takes_a_week(limits, logged.stretches, too_long)
   while too_long.end - taken.end > 1 {
     invariant taken.start == start, too_long.start == start, taken.end < too_long.end
-    invariant taken.end == start or can_take(limits, logged.stretches, taken)
-    invariant not can_take(limits, logged.stretches, too_long)
+
+    // The answer stays between the two.
+    invariant taken.end == start or can_take(limits, logged.stretches, taken),
+      not can_take(limits, logged.stretches, too_long)
 
     trial = Span { start, end: taken.end + (too_long.end - taken.end) / 2 }
     if fits(logged, limits, trial) { taken = trial } else { too_long = trial }
@@ -284,7 +279,6 @@ fn next_start(logged: Timeline, limits: [Limit], extra: Span) -> Instant? {
 
     trial = extra.delayed(delay)
     if clashing_stretch(logged, trial) is some(stretch) {
-      prove none_would_do(limits, logged.stretches, trial, trial.start, stretch.end)
       delay += stretch.end - trial.start
     } else {
       obstacle = find_obstacle(logged, limits, trial) else return trial.start
@@ -324,9 +318,7 @@ fn find_obstacle(logged: Timeline, limits: [Limit], extra: Span) -> Obstacle? {
     limits.has(obstacle.limit) and is_in_the_way(obstacle, logged.stretches, extra)
   }
 
-  for at, limit in limits {
-    invariant every done in limits[..at] { keeps_to(done, logged.stretches, extra) }
-
+  for limit in limits {
     obstacle = obstacle_under(logged, limit, extra) else continue
     proof is_turned_down(limits, obstacle, logged.stretches, extra)
     return obstacle
@@ -347,12 +339,7 @@ fn obstacle_under(logged: Timeline, limit: Limit, extra: Span) -> Obstacle? {
   if own.blocks(logged, extra) { return own }
 
   reach = Span { start: extra.end, end: limit.windows_holding(extra).end - 1 }
-  ahead = logged.stretches_touching(reach)
-  for at, stretch in ahead {
-    invariant every done in ahead[..at] {
-      not is_short_near(limit, logged.stretches, extra, done.end)
-    }
-
+  for stretch in logged.stretches_touching(reach) {
     later = Obstacle { limit, off_duty: stretch.end }
     if later.blocks(logged, extra) { return later }
   }
@@ -385,9 +372,6 @@ fn Obstacle.last_blocked(self, logged: Timeline, extra: Span, most: Int) -> Span
 
   var blocked = extra, too_late = extra.start + most + 1
   while too_late - blocked.start > 1 {
-    invariant slides_to(logged.stretches, extra, blocked)
-    invariant is_short_near(@limit, logged.stretches, blocked, @off_duty)
-
     trial = blocked.delayed((too_late - blocked.start) / 2)
     swept = Span { start: extra.start, end: trial.end }
     if clashing_stretch(logged, swept) is none and @blocks(logged, trial) {

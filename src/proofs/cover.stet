@@ -18,9 +18,6 @@ proof fn more_duty_keeps_shortfall(limit: Limit, less: [Span], more: [Span], end
   } by {
     more_duty_less_rest(limit, less, more, time)
   }
-
-  unfold is_in_shortfall(limit, less, end)
-  unfold is_in_shortfall(limit, more, end)
 }
 
 // A duty makes no difference to a window that holds none of it, even one that it meets.
@@ -37,9 +34,7 @@ proof fn is_old_run(limit: Limit, logged: [Span], extra: Span, began: Int, end: 
   require touches(logged + [extra], began), is_short_since(limit, logged + [extra], began, end)
   claim is_in_shortfall(limit, logged, end)
 
-  unfold keeps_to(limit, logged, extra)
   prove every time in began..=end { is_short(limit, logged, time) } by {
-    begins_shortfall(limit, logged + [extra], began, time)
     misses_window(limit, logged, extra, time)
   }
 
@@ -83,13 +78,11 @@ proof fn takes_first_part(limits: [Limit], a: [Span], b: [Span], whole: Span, fi
   claim can_take(limits, b, first)
 
   is_clear_by_minute(a, first.start, first.end)
-  is_clear_by_minute(b, first.start, first.end)
   prove every limit in limits {
     every end in first.start + 1..first.end + limit.window.minutes {
       not is_in_shortfall(limit, b + [first], end)
     }
   } by {
-    prove keeps_to(limit, a, whole)
     more_duty_keeps_shortfall(limit, b + [first], a + [whole], end)
   }
 }
@@ -100,7 +93,6 @@ proof fn same_duty_same_answers(limits: [Limit], a: [Span], b: [Span]) {
     if extra.start < extra.end { can_take(limits, a, extra) == can_take(limits, b, extra) }
   } by {
     if can_take(limits, a, extra) { takes_first_part(limits, a, b, extra, extra) }
-    if can_take(limits, b, extra) { takes_first_part(limits, b, a, extra, extra) }
   }
 }
 
@@ -115,6 +107,7 @@ proof fn is_the_edge(limits: [Limit], logged: [Span], taken: Span, too_long: Spa
       can_take(limits, logged, other) == (other.end <= taken.end)
     }
   } by {
+    // Either it's the first part of one that they can take, or its own first part is too long.
     if other.end <= taken.end {
       takes_first_part(limits, logged, logged, taken, other)
     } else {
@@ -150,7 +143,6 @@ proof fn is_turned_down(limits: [Limit], obstacle: Obstacle, logged: [Span], ext
 
   end = nearest_end(obstacle.limit, extra, obstacle.off_duty)
   begins_shortfall(obstacle.limit, logged + [extra], end, end)
-  prove not keeps_to(obstacle.limit, logged, extra)
 }
 
 proof fn nobody_takes_a_week(limits: [Limit], logged: [Span], extra: Span) {
@@ -158,7 +150,6 @@ proof fn nobody_takes_a_week(limits: [Limit], logged: [Span], extra: Span) {
   claim not can_take(limits, logged, extra)
 
   from = extra.end - limits[0].window.minutes
-  as_periods(limits[0], logged + [extra], extra.end)
   passes_duty(logged + [extra], from, from, extra.end)
   is_turned_down(limits, Obstacle { limit: limits[0], off_duty: extra.end }, logged, extra)
 }
@@ -206,12 +197,5 @@ proof fn run_ends_are_enough(limit: Limit, logged: [Span], extra: Span) {
         short_on_duty(limit, logged + [extra], time, nearest_end(limit, extra, span.end))
       }
     }
-  }
-
-  prove every end in extra.start + 1..beyond {
-    not is_in_shortfall(limit, logged + [extra], end)
-  } by {
-    prove not is_short(limit, logged + [extra], extra.start + 1)
-    unfold is_in_shortfall(limit, logged + [extra], end)
   }
 }

@@ -162,7 +162,5 @@ pub proof fn more_duty_less_rest(limit: Limit, less: [Span], more: [Span], end: 
   require is_within(less, more, end - limit.window.minutes, end)
   claim window_rest(limit, more, end) <= window_rest(limit, less, end)
 
-  as_periods(limit, less, end)
-  as_periods(limit, more, end)
   more_duty_holds_less(less, more, end - limit.window.minutes, end, most_periods(limit))
 }

@@ -294,13 +294,9 @@ pub proof fn found_are_shortfalls(limit: Limit, spans: [Span], found: [Span], en
   }
 
   claim covers(found, end) == is_in_shortfall(limit, spans, end)
-
-  unfold is_in_shortfall(limit, spans, end)
 }
 
 pub proof fn begins_shortfall(limit: Limit, spans: [Span], began: Int, end: Int) {
   require touches(spans, began), is_short_since(limit, spans, began, end)
   claim is_in_shortfall(limit, spans, end)
-
-  unfold is_in_shortfall(limit, spans, end)
 }

@@ -38,14 +38,6 @@ proof fn loses_no_more_than_is_cut(spans: [Span], from: Int, later: Int, to: Int
   }
 }
 
-proof fn unbroken_grows(spans: [Span], from: Int, first: Int, to: Int) {
-  require from <= to, first <= to, is_clear(spans, first, to)
-  claim unbroken_minutes(spans, from, to) >= to - max(from, first)
-  decreases to - first
-
-  if max(from, first) < to { unbroken_grows(spans, from, first, to - 1) }
-}
-
 // A growing rest adds nothing until it's among those that count, and from then on it adds it all.
 proof fn counts_from_then_on(
   spans: [Span],
@@ -64,7 +56,6 @@ proof fn counts_from_then_on(
 
   if max(from, first) < middle and most > 0 {
     began = last - unbroken_minutes(spans, from, last)
-    unbroken_grows(spans, from, first, last)
     unbroken_ends_sooner(spans, from, middle, last)
     if began < first { unbroken_ends_sooner(spans, from, first, last) }
   }
@@ -95,7 +86,6 @@ proof fn rest_around(logged: [Span], extra: Span, from: Int, to: Int, most: Int)
   )
 
   rest_before(logged, extra, from, most)
-  rest_before(logged, extra, from, most - 1)
   more_periods_hold_more(logged, from, extra.start, most)
   if extra.end < to { is_unbroken(logged + [extra], from, extra.end, to) }
 }
@@ -133,7 +123,6 @@ proof fn no_peak_in_place(
     no_peak_in_place(logged, first, middle, last, from, before, most)
     no_peak_in_place(logged, first, middle, last, from, before, most - 1)
   } else {
-    prove is_clear(logged, first.start, to)
     rest_around(logged, first, from, to, most)
     rest_around(logged, middle, from, to, most)
     rest_around(logged, last, from, to, most)
@@ -156,8 +145,6 @@ proof fn stays_short_in_place(
   claim is_short(limit, logged + [middle], end)
 
   as_periods(limit, logged + [first], end)
-  as_periods(limit, logged + [middle], end)
-  as_periods(limit, logged + [last], end)
   no_peak_in_place(
     logged,
     first,
@@ -177,8 +164,6 @@ proof fn stays_short_behind(limit: Limit, logged: [Span], first: Span, middle: S
 
   (length, most) = (limit.window.minutes, most_periods(limit))
   as_periods(limit, logged + [first], first.end)
-  as_periods(limit, logged + [middle], middle.end)
-  as_periods(limit, logged + [last], last.end)
   rest_before(logged, first, first.end - length, most)
   rest_before(logged, middle, middle.end - length, most)
   rest_before(logged, last, last.end - length, most)
