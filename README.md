@@ -151,13 +151,27 @@ Even with a list, a duty that's logged under another listed name counts toward t
 - There's always a duty to name and a worst window, and every search ends. That arithmetic on times
   doesn't overflow is checked at run time, and tested on the first and last dates.
 
+**Of a person's answer on cover,** for any duties and limits:
+- They're turned down just if the duty clashes with one of theirs, or with it added, a window that
+  holds a minute of it is in a shortfall. Those shortfalls are just the ones that a record reports.
+- From the same start, they can take every end up to "stay until" or "could work until", and no later
+  one. If neither is given, they can't take a minute.
+- They can take it from "could do it all from", and from no minute between the given start and that.
+  If there's no such time, no start in the next 168 hours would do.
+- Logging any one duty that they can take, and so any one offer, leaves the same windows in a
+  shortfall, each with the same rest. So no shortfall is new, longer or deeper.
+- The reason is the clash that began first, and among those the first logged. With no clash, it's the
+  first shortfall that has such a window, and among those the one whose limit is listed first.
+- Every search ends. Ranking the answers loses nobody, and puts first those who can stay latest.
+
 **On the way in:**
 - A ship's time that's accepted is placed at the one instant when the clock showed it, or with an
-  offset, at the instant when it showed it with that offset. A duty's start and end are such times.
+  offset, at the instant when it showed it with that offset. A duty's start and end are such times,
+  and so are those of a duty to cover, which is only accepted if it ends after it starts.
 - A log is only accepted if it added as many duties as it has rows that aren't blank. A row's duty
   goes to the person whom it names, and changes nobody else's.
-- If any log is refused, no record is printed. `--crew` keeps just those who are named, with all of
-  their duties.
+- If any log is refused, no record is printed, and no answer on cover. `--crew` keeps just those who
+  are named, with all of their duties.
 - A crew list is only accepted if it has somebody on it, and each row that isn't blank is a different
   person. It gives nobody a duty.
 - With a list, a log is only accepted if each of its rows names someone on the list, whose duty it
@@ -168,7 +182,8 @@ Even with a list, a duty that's logged under another listed name counts toward t
 
 **On the way out:** the report's last lines are given the empty logs' names, and two counts: the
 people who were checked, and those whose duties leave them short. A check that exits with 0 had nobody
-short, and one that exits with 1 had somebody.
+short, and one that exits with 1 had somebody. With a duty to cover, the second count is of those who
+can take it, and 0 means that somebody can, and 1 that nobody can.
 
 ## What's only tested
 The proofs stop at text. They take on trust where a row ends, which cell is in which column, how it's
@@ -178,13 +193,16 @@ limit is dropped, that good input is accepted, that what was read is what's hand
 or what's printed.
 - The whole report and the exit code are compared with a second version, on generated voyages with
   clock changes, three logs that may be empty, several spellings of each name, and a crew list or
-  none. That version shares only the proved code that builds a record.
+  none. That version shares only the proved code that builds a record or an answer on cover. This is
+  what checks that each answer is printed under the right name, and that ties are alphabetical.
 - That an accepted crew list changes nobody's shortfalls is tested by running such voyages with it
   and without it.
 - Matching names is tested on generated spellings, and on every space and cased letter in Unicode.
 - That two stray quotes can't hide a row is tested with them in each pair of a small file's cells.
 - Other refusals and their messages are tested by example. So is a year for 2,500 crew, with a list
-  and without, which takes a few seconds.
+  and without, which takes a few seconds, and cover for 1,500 crew with two months logged, which takes
+  under a second at two duties a day.
 
 As a check on the claims themselves, records are also compared with a slow model that tries every
-minute, on scattered duties and on rosters of up to three weeks.
+minute, on scattered duties and on rosters of up to three weeks. So are the reasons and the latest
+ends for cover, on scattered duties. Its later starts are compared with trying each minute in turn.
