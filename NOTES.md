@@ -16,8 +16,8 @@ None.
    on the list.
 10. A crew list that's accepted never changes anyone's shortfalls.
 11. A log that gave no duties is always named in the report.
-12. If I'm told that I can work certain hours, logging them gives me no new shortfall, and makes none
-    longer or deeper.
+12. If I'm told that I can work certain hours, logging them gives me no new shortfall, and makes
+    none longer or deeper.
 13. I'm never turned down for a duty that I can take, and the times I'm offered are exact to the
     minute.
 
@@ -75,15 +75,15 @@ None.
 - Someone can take an extra duty just if it clashes with none of their logged duties, and with it
   added to them all, no window that holds a minute of it is in a shortfall. A duty clashes if it
   starts before the extra one ends, and ends after it starts.
-- `--cover-from` and `--cover-to` come together, once each, and never with `--timeline`. They're read
-  as a log's times are, once the files have been accepted, and the first that's bad is named. The end
-  has to be after the start.
-- Those who can take it are listed first, by who can stay latest. Ties, and then those who can't, are
-  in the report's order.
+- `--cover-from` and `--cover-to` come together, once each, and never with `--timeline`. They're
+  read as a log's times are, once the files have been accepted, and the first that's bad is named.
+  The end has to be after the start.
+- Those who can take it are listed first, by who can stay latest. Ties, and then those who can't,
+  are in the report's order.
 - A clash is the reason if there is one: of several, the one that began first, and then the first
-  logged. Otherwise it's the first shortfall with a window that holds a minute of the duty, though it
-  may begin before the duty or after it. Ties go to the limit that's listed first.
-- "Stay until" and "Could work until" are the latest end that could be taken from the same start. The
-  latter is left out if not even a minute could be.
+  logged. Otherwise it's the first shortfall with a window that holds a minute of the duty, though
+  it may begin before the duty or after it. Ties go to the limit that's listed first.
+- "Stay until" and "Could work until" are the latest end that could be taken from the same start.
+  The latter is left out if not even a minute could be.
 - "Could do it all from" is the first later start for a duty of the same real length, up to and
   including 168 real hours after the start that was given.

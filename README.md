@@ -29,7 +29,8 @@ exits with 0 if nobody fell short, 1 if someone did, 2 if the input is refused, 
 can't be written.
 
 ## Who can take this duty?
-Describe one extra duty with `--cover-from` and `--cover-to`, which are written as a log's times are:
+Describe one extra duty with `--cover-from` and `--cover-to`, which are written as a log's times
+are:
 
     ../out/restcheck --clock clock.csv --limits limits.csv --crew-list crew.csv \
       --cover-from "2027-03-03 06:00" --cover-to "2027-03-03 10:00" \
@@ -62,8 +63,8 @@ weeks after it, as well as the week before.
   after it.
 - **(no duties logged)** marks someone who may look fresh only because the logs left them out.
 
-`--crew` and the crew list work as usual, and `--timeline` is refused. It exits with 0 if somebody can
-take it, 1 if nobody can, and 2 or 3 as above.
+`--crew` and the crew list work as usual, and `--timeline` is refused. It exits with 0 if somebody
+can take it, 1 if nobody can, and 2 or 3 as above.
 
 ## The inputs
 They're UTF-8 CSV files. The first line names the columns, in any order, and others are ignored.
@@ -118,8 +119,9 @@ A duty whose name isn't on the list then refuses the run, as do two rows of the 
 name. Everyone on it gets a record, so `Dina Park: 0 duties, no shortfalls` shows who was left out of
 the logs.
 
-Put each of the list's cells on one line, even an address in a column that's ignored. One with several
-lines and a whole row's commas is refused, since it looks just like a row that stray quotes swallowed.
+Put each of the list's cells on one line, even an address in a column that's ignored. One with
+several lines and a whole row's commas is refused, since it looks just like a row that stray quotes
+swallowed.
 
 Case and spacing don't matter in a name, but accents and the order of its words do. **Without a
 list, these go unnoticed:**
@@ -154,14 +156,14 @@ Even with a list, a duty that's logged under another listed name counts toward t
 **Of a person's answer on cover,** for any duties and limits:
 - They're turned down just if the duty clashes with one of theirs, or with it added, a window that
   holds a minute of it is in a shortfall. Those shortfalls are just the ones that a record reports.
-- From the same start, they can take every end up to "stay until" or "could work until", and no later
-  one. If neither is given, they can't take a minute.
+- From the same start, they can take every end up to "stay until" or "could work until", and no
+  later one. If neither is given, they can't take a minute.
 - They can take it from "could do it all from", and from no minute between the given start and that.
   If there's no such time, no start in the next 168 hours would do.
 - Logging any one duty that they can take, and so any one offer, leaves the same windows in a
   shortfall, each with the same rest. So no shortfall is new, longer or deeper.
-- The reason is the clash that began first, and among those the first logged. With no clash, it's the
-  first shortfall that has such a window, and among those the one whose limit is listed first.
+- The reason is the clash that began first, and among those the first logged. With no clash, it's
+  the first shortfall that has such a window, and among those the one whose limit is listed first.
 - Every search ends. Ranking the answers loses nobody, and puts first those who can stay latest.
 
 **On the way in:**
@@ -181,9 +183,9 @@ Even with a list, a duty that's logged under another listed name counts toward t
   no record is printed.
 
 **On the way out:** the report's last lines are given the empty logs' names, and two counts: the
-people who were checked, and those whose duties leave them short. A check that exits with 0 had nobody
-short, and one that exits with 1 had somebody. With a duty to cover, the second count is of those who
-can take it, and 0 means that somebody can, and 1 that nobody can.
+people who were checked, and those whose duties leave them short. A check that exits with 0 had
+nobody short, and one that exits with 1 had somebody. With a duty to cover, the second count is of
+those who can take it, and 0 means that somebody can, and 1 that nobody can.
 
 ## What's only tested
 The proofs stop at text. They take on trust where a row ends, which cell is in which column, how it's
@@ -200,8 +202,8 @@ or what's printed.
 - Matching names is tested on generated spellings, and on every space and cased letter in Unicode.
 - That two stray quotes can't hide a row is tested with them in each pair of a small file's cells.
 - Other refusals and their messages are tested by example. So is a year for 2,500 crew, with a list
-  and without, which takes a few seconds, and cover for 1,500 crew with two months logged, which takes
-  under a second at two duties a day.
+  and without, which takes a few seconds, and cover for 1,500 crew with two months logged, which
+  takes under a second at two duties a day.
 
 As a check on the claims themselves, records are also compared with a slow model that tries every
 minute, on scattered duties and on rosters of up to three weeks. So are the reasons and the latest
