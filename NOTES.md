@@ -1,7 +1,9 @@
 # Notes
 
 ## Open questions for the owner
-None.
+- Should `--ignore-under` leave out a short callout? Its ticket says "a logged duty", but SPEC.md
+  and rule 3 say that a callout always breaks rest, and the ticket doesn't take that back. So only
+  shifts and drills are left out. If a badge reader logs its swipes as callouts, they still count.
 
 ## Rules that must always hold
 1. Changing the ship's clock never gives me a minute of rest, and never takes one away.
@@ -13,13 +15,15 @@ None.
 7. At any time that I'm called rested, every limit is met, including those with a number of periods.
 8. There's no earlier minute, since I fell short, at which they were all met.
 9. With a crew list, a report is printed only if every logged duty counts toward exactly one person
-   on the list.
+   on the list, as one of their duties or as one of theirs that was left out.
 10. A crew list that's accepted never changes anyone's shortfalls.
-11. A log that gave no duties is always named in the report.
+11. A log that gave no duties, not even one that was left out, is always named in the report.
 12. If I'm told that I can work certain hours, logging them gives me no new shortfall, and makes
     none longer or deeper.
 13. I'm never turned down for a duty that I can take, and the times I'm offered are exact to the
     minute.
+14. A duty that really lasted as long as the length that I give `--ignore-under` is never left out.
+15. The report's count of duties that were left out is just how many of these people's were.
 
 ## Other rules
 - A shortfall is an unbroken run of short windows under one limit, so a long one is listed once.
@@ -29,7 +33,8 @@ None.
   A limit on total rest excuses nothing.
 - Time that no log mentions is rest, before the first duty and after the last too.
 - Rest that equals the limit is enough. Only the part of a rest period inside a window counts.
-- Every kind of duty breaks rest alike, and any gap of a minute or more is a rest period.
+- Every kind of duty breaks rest alike, unless it's left out, and any gap of a minute or more is a
+  rest period.
 - The tipping duty is the one under way when the first short window ends, even if an earlier callout
   used up the slack. If there are several, it's the one that began first, and among those the first
   logged.
@@ -87,3 +92,12 @@ None.
   The latter is left out if not even a minute could be.
 - "Could do it all from" is the first later start for a duty of the same real length, up to and
   including 168 real hours after the start that was given.
+- `--ignore-under` may be given once at most. It's written as a limit's rest is, from 1m to 15m, and
+  anything else is refused before a file is read.
+- It leaves out each shift or drill whose own real length is under that, even if it touches or
+  overlaps another duty. It never leaves out a callout, or the duty to cover.
+- A row that's left out is still read and refused as any other is. So its log isn't empty, its
+  spelling may be the one that's shown, and its person is checked, even with no duties left.
+- With the option, the last paragraph of either report begins with how many duties were left out,
+  even if none were, for just the people who are checked. Each row counts, so a swipe that's logged
+  twice counts twice.
