@@ -1,0 +1,25 @@
+// Leaves out stray badge swipes: the shifts and drills that are too short to have been work.
+import ./inputs { Crew }
+import ./records { Duty }
+
+// In real minutes. A duty of just this length stays.
+pub type Cutoff = Int where 1 <= it <= 15
+
+pub data LeftOut { under: Cutoff, count: Int }
+
+// A callout always breaks rest, however short it is, so it's never taken for a swipe.
+fn is_stray(duty: Duty, under: Cutoff) -> Bool {
+  duty.kind is not :callout and duty.span.minutes() < under
+}
+
+// Everyone stays in the crew, even with no duties left.
+pub fn leave_out(edit crew: Crew, under: Cutoff) -> LeftOut {
+  var count = 0
+  for _, edit member in crew {
+    logged = member.duties.size
+    member.duties.retain(duty => not is_stray(duty, under))
+    count += logged - member.duties.size
+  }
+
+  LeftOut { under, count }
+}

@@ -1,0 +1,36 @@
+import ./inputs { Member }
+import ./records { Kind }
+import ./timeline { Span }
+
+fn duty(kind: Kind, start: Int, end: Int) -> Duty {
+  Duty { kind, span: Span { start, end }, note: "", log: "doors.csv", line: 2 }
+}
+
+fn crew_of(ana: [Duty], ben: [Duty] = []) -> Crew {
+  Map.of_pairs([
+    ("ana", Member { name: "Ana", duties: ana }),
+    ("ben", Member { name: "Ben", duties: ben }),
+  ])
+}
+
+test "a duty of just the length stays, and one that's a minute shorter doesn't" {
+  (kind, under): (Kind, Cutoff) = (each(:shift, :drill), each(2, 5, 15))
+  exact = duty(kind, 100, 100 + under)
+  var crew = crew_of([duty(kind, 0, under - 1), exact])
+  expect leave_out(edit crew, under) == LeftOut { under, count: 1 }
+  expect crew == crew_of([exact])
+}
+
+test "each swipe goes by its own length, whatever it touches, overlaps or repeats" {
+  (watch, swipe) = (duty(:shift, 7, 300), duty(:shift, 0, 4))
+  var crew = crew_of([swipe, duty(:drill, 4, 7), watch, duty(:shift, 20, 21), swipe], [swipe])
+  expect leave_out(edit crew, 5).count == 5
+  expect crew == crew_of([watch])
+}
+
+test "a callout stays, however short it is" {
+  callouts = [duty(:callout, 60, 60 + each(0, 1, 14))]
+  var crew = crew_of(callouts)
+  expect leave_out(edit crew, 15).count == 0
+  expect crew == crew_of(callouts)
+}
