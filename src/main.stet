@@ -10,6 +10,7 @@ import ./records { Duty, Record, falls_short }
 import ./report
 import ./sheets { Refused, Sheet }
 import ./ship_clock { ShipClock }
+import ./swipes { LeftOut }
 import ./timeline { Span }
 
 // Checks each crew member's rest in every rolling day and week, while the ship's clock changes.
@@ -24,6 +25,7 @@ data Options {
   timeline: Bool,        // also list each person's duties and the rest between them
   cover_from: Text?,     // in place of the records, say who can take a duty that starts then
   cover_to: Text?,       // when that duty ends; both are written as a log's times are
+  ignore_under: Text?,   // leave out shifts and drills that are shorter than this, from 1m to 15m
 }
   where (cover_from is none) == (cover_to is none),
     "--cover-from and --cover-to have to be given together",
@@ -36,7 +38,8 @@ Options is cli.Cli {
   crew_list as "--crew-list PATH",
   crew as "--crew NAME",
   cover_from as "--cover-from TIME",
-  cover_to as "--cover-to TIME"
+  cover_to as "--cover-to TIME",
+  ignore_under as "--ignore-under LENGTH"
 }
 
 table Outcome | exit_code: u8 {
@@ -54,6 +57,7 @@ data Voyage {
   limits: List<Limit>,
   crew: Crew,
   empty_logs: List<Text>,
+  left_out: LeftOut?,
   to_cover: Span?,
 }
 
@@ -114,6 +118,7 @@ fn read_voyage(options: Options) -> Voyage {
   // The records are replaced just when cover is asked for.
   claim if succeeds { (result.to_cover is none) == (options.cover_from is none) }
 
+  cutoff = options.ignore_under.map(text => swipes.read_cutoff(text))
   clock = inputs.read_clock(read_sheet(options.clock))
   required = inputs.read_limits(read_sheet(options.limits))
   has_list = options.crew_list is not none
@@ -151,8 +156,11 @@ fn read_voyage(options: Options) -> Voyage {
   if not problems.is_empty() { fail Refused { problems } }
   if empty_logs.size == options.logs.size { fail Refused { problems: ["the logs have no duties"] } }
   if not options.crew.is_empty() { keep_only(edit crew, options.crew, has_list) }
+
+  // This comes after --crew, so that it counts just the people who are checked.
+  left_out = cutoff.map(under => swipes.leave_out(edit crew, under))
   to_cover = duty_to_cover(options, clock)
-  Voyage { clock, limits: required, crew, empty_logs, to_cover }
+  Voyage { clock, limits: required, crew, empty_logs, left_out, to_cover }
 }
 
 fn duty_to_cover(options: Options, clock: ShipClock) -> Span? {
@@ -194,7 +202,7 @@ spec fn short_count(voyage: Voyage) -> Int {
 fn write_report(voyage: Voyage, with_timeline: Bool, print: fn([u8]) fails io.Error) -> Int {
   // It counts just the people whose duties leave them short, and so does the summary.
   claim if succeeds { result == short_count(voyage) }
-  claim before report.summary_text(empty_logs, crew, short) {
+  claim before report.summary_text(_, empty_logs, crew, short) {
     empty_logs == voyage.empty_logs and crew == voyage.crew.size and short == short_count(voyage)
   }
 
@@ -214,7 +222,7 @@ fn write_report(voyage: Voyage, with_timeline: Bool, print: fn([u8]) fails io.Er
     print("\n")
   }
 
-  print(report.summary_text(voyage.empty_logs, voyage.crew.size, short))
+  print(report.summary_text(voyage.left_out, voyage.empty_logs, voyage.crew.size, short))
   short
 }
 
@@ -260,7 +268,7 @@ fn candidates_for(voyage: Voyage, extra: Span) -> List<Candidate> {
 
 fn print_cover(voyage: Voyage, extra: Span) -> Outcome {
   // The last line counts just the people who can take it, and the exit code says if there are any.
-  claim before report.cover_text(_, listed, counted, empty_logs, _) {
+  claim before report.cover_text(_, listed, counted, _, empty_logs, _) {
     listed.size == voyage.crew.size
       and counted == able_count(voyage, extra)
       and empty_logs == voyage.empty_logs
@@ -270,7 +278,8 @@ fn print_cover(voyage: Voyage, extra: Span) -> Outcome {
 
   candidates = candidates_for(voyage, extra)
   able = candidates.count(candidate => candidate.answer is :can_take(_))
-  text = report.cover_text(extra, cover.ranked(candidates), able, voyage.empty_logs, voyage.clock)
+  ranked = cover.ranked(candidates)
+  text = report.cover_text(extra, ranked, able, voyage.left_out, voyage.empty_logs, voyage.clock)
   io.with_stdout(print => print(text))
   if able > 0 { :covered } else { :uncovered }
 }

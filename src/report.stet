@@ -5,6 +5,7 @@ import ./limits { Limit }
 import ./notation { length_text, time_text }
 import ./records { Duty, Record, Shortfall }
 import ./ship_clock { ShipClock }
+import ./swipes { LeftOut }
 import ./timeline { Span }
 
 pub fn record_text(record: Record, clock: ShipClock) -> Text {
@@ -31,8 +32,8 @@ pub fn timeline_text(record: Record, clock: ShipClock) -> Text {
   text
 }
 
-pub fn summary_text(empty_logs: [Text], crew: Int, short: Int) -> Text {
-  last_lines(empty_logs, "{short.with_commas()} of {crew.with_commas()} crew fell short")
+pub fn summary_text(left_out: LeftOut?, empty_logs: [Text], crew: Int, short: Int) -> Text {
+  last_lines(left_out, empty_logs, "{short.with_commas()} of {crew.with_commas()} crew fell short")
 }
 
 // `able` is how many of the candidates can take it.
@@ -40,13 +41,14 @@ pub fn cover_text(
   extra: Span,
   candidates: [Candidate],
   able: Int,
+  left_out: LeftOut?,
   empty_logs: [Text],
   clock: ShipClock,
 ) -> Text {
   var text = "Cover for {span_text(extra, clock)} ({length_text(extra.minutes())})\n\n"
   for candidate in candidates { text += candidate_text(candidate, clock) }
   tally = "{able.with_commas()} of {candidates.size.with_commas()} crew can take it"
-  text + "\n" + last_lines(empty_logs, tally)
+  text + "\n" + last_lines(left_out, empty_logs, tally)
 }
 
 fn candidate_text(candidate: Candidate, clock: ShipClock) -> Text {
@@ -72,8 +74,12 @@ fn turned_down_text(turned_down: TurnedDown, clock: ShipClock) -> Text {
   }
 }
 
-fn last_lines(empty_logs: [Text], tally: Str) -> Text {
+fn last_lines(left_out: LeftOut?, empty_logs: [Text], tally: Str) -> Text {
   var text = ""
+  if left_out is some(LeftOut { under, count }) {
+    text += "Left out {count.with_noun("duty", "duties")} under {length_text(under)}.\n"
+  }
+
   for log in empty_logs {
     text += "{printf.replace_control_chars(log)} has no duties.\n"
   }
