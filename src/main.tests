@@ -1,7 +1,7 @@
 // These tests run the real main on a simulated machine, which starts with the files in example/.
 import server/scenarios { CommandResult, run_command, start_command, write_file }
 import ./model { DrawnExtra }
-import ./voyages { DrawnVoyage, Person }
+import ./voyages { DrawnVoyage, FewMinutes, Person }
 
 const example = embed "../example/"
 const expected_report: [u8] = embed "../example/report.txt"
@@ -1049,5 +1049,22 @@ test "--ignore-under may be given only once" with scenarios {
   with_swipes([], () => {
     expect run_command("{ignoring} --ignore-under 5m hotel.csv")
       == refusal("restcheck: --ignore-under was given twice (see --help)\n")
+  })
+}
+
+test "both reports leave out just the swipes, and count those of the people who are checked" (
+  drawn: DrawnVoyage,
+  under: FewMinutes,
+  extra: DrawnExtra?,
+) with scenarios {
+  voyage = drawn.with_swipes(under)
+  (arguments, (exit_code, stdout)) = match extra {
+    some(duty) => (voyage.cover_arguments(duty.span()), voyage.expected_cover(duty.span()))
+    none => (voyage.arguments(), voyage.expected())
+  }
+
+  scenarios.run(main, autostart: false, () => {
+    for (name, contents) in voyage.files() { write_file("./{name}", contents) }
+    expect run_command(arguments) == CommandResult { exit_code, stdout }
   })
 }

@@ -23,6 +23,11 @@ pub fn DrawnDuty.span(self) -> Span {
   Span { start, end: start + minutes }
 }
 
+// A duty of 1m to 16m that begins in the same hour.
+pub fn DrawnDuty.swipe(self) -> DrawnDuty {
+  DrawnDuty { hour: @hour, minute: 59 - @minute % 16, length: :brief }
+}
+
 // A duty to cover is refused unless it ends after it starts.
 pub type DrawnExtra = DrawnDuty where it.span().minutes() > 0
 

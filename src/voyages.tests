@@ -35,6 +35,8 @@ fn Row.name(self) -> Str {
 
 type Rows = List<Row> where it.size > 0
 
+pub type FewMinutes = Int where 1 <= it <= 15
+
 pub data DrawnVoyage {
   changes: List<DrawnChange>,
   rows: Rows,
@@ -43,6 +45,19 @@ pub data DrawnVoyage {
   has_timeline: Bool,
   has_crew_list: Bool,
   chosen: Person?,  // is asked for by --crew, with whoever is in the first row
+  ignore_under: FewMinutes?,
+}
+
+// Few drawn duties are short enough to leave out. So this adds one of 1m to 16m for each row.
+pub fn DrawnVoyage.with_swipes(self, under: FewMinutes) -> DrawnVoyage {
+  swipes = @rows.map(row => Row { ..row, duty: row.duty.swipe() })
+  DrawnVoyage { ..self, rows: swipes + @rows, ignore_under: under }
+}
+
+fn DrawnVoyage.leaves_out(self, row: Row) -> Bool {
+  under = @ignore_under else return false
+  span = row.duty.span()
+  row.logged_kind() is :shift | :drill and span.end < span.start + under
 }
 
 fn DrawnVoyage.limits(self) -> List<Limit> {
@@ -106,6 +121,7 @@ pub fn DrawnVoyage.arguments(self) -> Text {
   var arguments = "--clock clock.csv --limits limits.csv technical.csv hotel.csv safety.csv"
   if @has_timeline { arguments += " --timeline" }
   if @has_crew_list { arguments += " --crew-list crew.csv" }
+  if @ignore_under is some(minutes) { arguments += " --ignore-under {minutes}m" }
   if @chosen is not none {
     for person in @reported() { arguments += " --crew '{person.other}'" }
   }
@@ -124,6 +140,8 @@ fn DrawnVoyage.record(self, person: Person) -> Record {
   for department in Department.all {
     for at, row in @rows_of(department) {
       if row.person != person { continue }
+      names.push(row.name())
+      if @leaves_out(row) { continue }
       note = if department is :safety { "" } else { "job {at}" }
       duties.push(Duty {
         kind: row.logged_kind(),
@@ -132,8 +150,6 @@ fn DrawnVoyage.record(self, person: Person) -> Record {
         log: department.log,
         line: at + 2,
       })
-
-      names.push(row.name())
     }
   }
 
@@ -154,10 +170,16 @@ pub fn DrawnVoyage.expected(self) -> (u8, Text) {
     lines.push("")
   }
 
-  lines += @empty_log_lines()
+  lines += @left_out_lines() + @empty_log_lines()
   short = crew.count(record => record.shortfalls.size > 0)
   lines.push("{short} of {crew.size} crew fell short. Time that isn't logged counts as rest.\n")
   (if short > 0 { 1 } else { 0 }, lines.join("\n"))
+}
+
+fn DrawnVoyage.left_out_lines(self) -> List<Text> {
+  under = @ignore_under else return []
+  count = @rows.count(row => @reported().has(row.person) and @leaves_out(row))
+  ["Left out {count} {if count == 1 { "duty" } else { "duties" }} under {under}m."]
 }
 
 fn DrawnVoyage.empty_log_lines(self) -> List<Text> {
@@ -194,7 +216,7 @@ pub fn DrawnVoyage.expected_cover(self, extra: Span) -> (u8, Text) {
   ]
   lines += able.map(((_, line)) => line) + others
   lines.push("")
-  lines += @empty_log_lines()
+  lines += @left_out_lines() + @empty_log_lines()
   lines.push(
     "{able.size} of {crew.size} crew can take it. Time that isn't logged counts as rest.\n"
   )
