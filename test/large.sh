@@ -38,3 +38,17 @@ code=0
 "$PROGRAM" --clock clock.csv --limits limits.csv --crew-list crew.csv duties.csv empty.csv > out || code=$?
 [ "$code" = 1 ]
 cmp expected out
+
+# Everyone swipes a door in the middle of every night. Left out, that adds only a line to the report,
+# and the callouts of no length still break the night.
+awk -F, 'NR == 1 { print } $3 ~ /08:00$/ {
+  date = substr($3, 1, 10)
+  print $1 ",shift," date " 04:30," date " 04:34"
+}' duties.csv > doors.csv
+awk '/^empty.csv has no duties/ { print "Left out 840,000 duties under 5m." } { print }' out > expected
+
+code=0
+"$PROGRAM" --clock clock.csv --limits limits.csv --crew-list crew.csv --ignore-under 5m \
+  doors.csv duties.csv empty.csv > out || code=$?
+[ "$code" = 1 ]
+cmp expected out
