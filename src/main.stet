@@ -115,6 +115,23 @@ fn read_voyage(options: Options) -> Voyage {
     any inputs.read_duties(sheet) returned _ { sheets.row_count(sheet) > 0 }
   }
 
+  // Swipes are left out just when that's asked for, by the length that was given, and only once.
+  claim if succeeds { (result.left_out is none) == (options.ignore_under is none) }
+  claim if succeeds {
+    swipes.leave_out.calls.size == Int(options.ignore_under is not none)
+  }
+
+  claim before swipes.leave_out(_, under) {
+    any swipes.read_cutoff(text) returned given { options.ignore_under == text and under == given }
+  }
+
+  // The crew that they were left out of is the one that's checked, so the count is of theirs alone.
+  claim if succeeds {
+    every swipes.leave_out(kept, _) returned counted {
+      identical(result.crew, kept) and result.left_out == counted
+    }
+  }
+
   // The records are replaced just when cover is asked for.
   claim if succeeds { (result.to_cover is none) == (options.cover_from is none) }
 
@@ -202,8 +219,11 @@ spec fn short_count(voyage: Voyage) -> Int {
 fn write_report(voyage: Voyage, with_timeline: Bool, print: fn([u8]) fails io.Error) -> Int {
   // It counts just the people whose duties leave them short, and so does the summary.
   claim if succeeds { result == short_count(voyage) }
-  claim before report.summary_text(_, empty_logs, crew, short) {
-    empty_logs == voyage.empty_logs and crew == voyage.crew.size and short == short_count(voyage)
+  claim before report.summary_text(left_out, empty_logs, crew, short) {
+    left_out == voyage.left_out
+      and empty_logs == voyage.empty_logs
+      and crew == voyage.crew.size
+      and short == short_count(voyage)
   }
 
   claim if succeeds { report.summary_text called }
@@ -268,9 +288,10 @@ fn candidates_for(voyage: Voyage, extra: Span) -> List<Candidate> {
 
 fn print_cover(voyage: Voyage, extra: Span) -> Outcome {
   // The last line counts just the people who can take it, and the exit code says if there are any.
-  claim before report.cover_text(_, listed, counted, _, empty_logs, _) {
+  claim before report.cover_text(_, listed, counted, left_out, empty_logs, _) {
     listed.size == voyage.crew.size
       and counted == able_count(voyage, extra)
+      and left_out == voyage.left_out
       and empty_logs == voyage.empty_logs
   }
 
