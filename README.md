@@ -61,10 +61,26 @@ weeks after it, as well as the week before.
   length. Each offer stands alone: Ana could work until 07:00, or from 07:00, but not both.
 - **The reason** is a clash, or else the first such shortfall, which may begin before the duty or
   after it.
-- **(no duties logged)** marks someone who may look fresh only because the logs left them out.
+- **(no duties logged)** marks someone who may look fresh only because the logs left them out, or
+  `--ignore-under` left out all of their duties.
 
 `--crew` and the crew list work as usual, and `--timeline` is refused. It exits with 0 if somebody
 can take it, 1 if nobody can, and 2 or 3 as above.
+
+## Stray badge swipes
+Someone who swipes in and straight out again is logged for a minute or two, which can cut a night's
+sleep in half. Add `--ignore-under 5m`, or any length from 1m to 15m, to leave each shorter shift or
+drill out of the records, the timeline and the answer on cover. The report's last paragraph then
+begins with how many were left out, for the people who are checked:
+
+    Left out 2 duties under 5m.
+
+- **A callout is never left out,** since it always breaks rest, however short it is. Nor is the duty
+  to cover, or a duty of exactly that length.
+- Each row goes by its own real length, even if it touches or overlaps another. So real work that's
+  logged as a run of short rows is left out too, and counts as rest.
+- Every row is still read, and a bad one refuses the run. A log of nothing but swipes isn't called
+  empty, and someone who has nothing else is checked with no duties.
 
 ## The inputs
 They're UTF-8 CSV files. The first line names the columns, in any order, and others are ignored.
@@ -166,6 +182,13 @@ Even with a list, a duty that's logged under another listed name counts toward t
   the first shortfall that has such a window, and among those the one whose limit is listed first.
 - Every search ends. Ranking the answers loses nobody, and puts first those who can stay latest.
 
+**Of `--ignore-under`,** which decides what duties those records and answers are given:
+- A duty that really lasted as long as the length is never left out, and nor is a callout. Every
+  shorter shift or drill is. The others keep their order and their lines, and nobody is dropped.
+- The count that either report's last lines are given is just how many duties were left out, of the
+  people who are checked.
+- That's done just when the option is given, and by the length that's read from it.
+
 **On the way in:**
 - A ship's time that's accepted is placed at the one instant when the clock showed it, or with an
   offset, at the instant when it showed it with that offset. A duty's start and end are such times,
@@ -195,15 +218,16 @@ limit is dropped, that good input is accepted, that what was read is what's hand
 or what's printed.
 - The whole report and the exit code are compared with a second version, on generated voyages with
   clock changes, three logs that may be empty, several spellings of each name, and a crew list or
-  none. That version shares only the proved code that builds a record or an answer on cover. This is
-  what checks that each answer is printed under the right name, and that ties are alphabetical.
+  none, with `--ignore-under` and without. That version shares only the proved code that builds a
+  record or an answer on cover. This is what checks that each answer is printed under the right
+  name, and that ties are alphabetical.
 - That an accepted crew list changes nobody's shortfalls is tested by running such voyages with it
   and without it.
 - Matching names is tested on generated spellings, and on every space and cased letter in Unicode.
 - That two stray quotes can't hide a row is tested with them in each pair of a small file's cells.
 - Other refusals and their messages are tested by example. So is a year for 2,500 crew, with a list
-  and without, which takes a few seconds, and cover for 1,500 crew with two months logged, which
-  takes under a second at two duties a day.
+  and without, and with a swipe to leave out every night, which takes a few seconds. So is cover for
+  1,500 crew with two months logged, which takes under a second at two duties a day.
 
 As a check on the claims themselves, records are also compared with a slow model that tries every
 minute, on scattered duties and on rosters of up to three weeks. So are the reasons and the latest

@@ -39,8 +39,8 @@ code=0
 [ "$code" = 1 ]
 cmp expected out
 
-# Everyone swipes a door in the middle of every night. Left out, that adds only a line to the report,
-# and the callouts of no length still break the night.
+# Everyone swipes a door in the middle of every night. Left out, that adds only a line to the
+# report, and the callouts of no length still break the night.
 awk -F, 'NR == 1 { print } $3 ~ /08:00$/ {
   date = substr($3, 1, 10)
   print $1 ",shift," date " 04:30," date " 04:34"
