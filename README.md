@@ -151,71 +151,82 @@ Even with a list, a duty that's logged under another listed name counts toward t
 [NOTES.md](NOTES.md) has the finer rules.
 
 ## What's proved
+A *window* is any 24 or 168 real hours. It's *short* if it doesn't meet a limit, and a *shortfall* is
+an unbroken run of short windows. The proofs cover each step below, but not reading the text, passing
+the duties from one step to the next, or printing: see [What's only tested](#whats-only-tested).
+
 **Of a person's record,** for any duties and limits, including those with `periods`:
 - Overlapping duties count once: a window's rest is just its minutes that no duty covers.
-- A window meets a limit just if it has enough rest, in few enough periods, that no duty falls
-  inside. So a callout always breaks rest, even one of no length.
-- Every short window is in a shortfall, wherever it starts. The one exception is that under a limit
-  with `periods`, a window whose edges both cut a rest doesn't begin one.
+- A window meets a limit just if it has enough rest, in few enough periods, with no duty inside any
+  of them. So a callout always breaks rest, even one of no length.
+- Every short window is in a shortfall, wherever it starts, with one exception. Under a limit with
+  `periods`, a window that both starts and ends partway through a rest is *excused*: it can't begin
+  a shortfall. So sleeping from 22:00 to 08:00 every night keeps to 6h unbroken, though the day from
+  03:00 to 03:00 holds only 5h + 5h.
 - Every window in a shortfall is short. A shortfall begins on duty and lasts until its limit is met.
-  They're in order, and each is listed once, provided that no limit is repeated.
-- The duty that's named is the person's own, and was under way when the shortfall began. Of several,
-  it's the one that began first, and among those the first logged.
-- The worst window is the first with the least rest, of the shortfall's windows that end as a run of
-  duty does. No other in the shortfall has less, unless it's a window of that one exception.
-- At both rested times every limit is met, and at no earlier minute since falling short were they
-  all met. The time as logged counts every duty. The stood-down time leaves out those that begin
-  after the person is first off duty.
-- There's always a duty to name and a worst window, and every search ends. That arithmetic on times
-  doesn't overflow is checked at run time, and tested on the first and last dates.
+  Shortfalls are in order, and each is listed once, provided that no limit is repeated.
+- "Tipped by" is the person's own duty, and was under way when the shortfall began. Of several, it's
+  the one that began first, and among those the first logged.
+- No window in a shortfall has less counted rest than its "worst window", unless it's an excused
+  one. Of the windows with that little which end as the person comes off duty, it's the first.
+- At each "rested at" time every limit is met, and at no earlier minute since falling short were
+  they all met. The time "if off duty" leaves out the duties that begin after the person next comes
+  off duty, and the other counts them all. Neither says that the limits stay met after that minute.
+- There's always a duty to name and a worst window, and every search ends.
 
 **Of a person's answer on cover,** for any duties and limits:
 - They're turned down just if the duty clashes with one of theirs, or with it added, a window that
-  holds a minute of it is in a shortfall. Those shortfalls are just the ones that a record reports.
+  holds a minute of it is in a shortfall. A shortfall means the same here as in a record.
 - From the same start, they can take every end up to "stay until" or "could work until", and no
   later one. If neither is given, they can't take a minute.
 - They can take it from "could do it all from", and from no minute between the given start and that.
   If there's no such time, no start in the next 168 hours would do.
-- Logging any one duty that they can take, and so any one offer, leaves the same windows in a
-  shortfall, each with the same rest. So no shortfall is new, longer or deeper.
+- Logging any one duty that they can take, such as one of those offers, gives them no new shortfall,
+  and makes none longer or deeper.
 - The reason is the clash that began first, and among those the first logged. With no clash, it's
-  the first shortfall that has such a window, and among those the one whose limit is listed first.
+  the first shortfall with a window that holds a minute of the duty, and among those the one whose
+  limit is listed first.
 - Every search ends. Ranking the answers loses nobody, and puts first those who can stay latest.
 
-**Of `--ignore-under`,** which decides what duties those records and answers are given:
+**Of `--ignore-under`:**
 - A duty that really lasted as long as the length is never left out, and nor is a callout. Every
   shorter shift or drill is. The others keep their order and their lines, and nobody is dropped.
-- The count that either report's last lines are given is just how many duties were left out, of the
-  people who are checked.
-- That's done just when the option is given, and by the length that's read from it.
+- Duties are left out just when the option is given, and by the length that's read from it.
+- The count is just how many duties were left out, of the people who are checked.
 
-**On the way in:**
-- A ship's time that's accepted is placed at the one instant when the clock showed it, or with an
-  offset, at the instant when it showed it with that offset. A duty's start and end are such times,
-  and so are those of a duty to cover, which is only accepted if it ends after it starts.
+**Of the inputs:**
+- An accepted time is placed at the one instant when the ship's clock showed it. If it has an offset,
+  that's the instant when the clock showed it with that offset. This holds for the start and end of
+  every duty, and of a duty to cover, which also has to end after it starts.
 - A log is only accepted if it added as many duties as it has rows that aren't blank. A row's duty
   goes to the person whom it names, and changes nobody else's.
-- If any log is refused, no record is printed, and no answer on cover. `--crew` keeps just those who
-  are named, with all of their duties.
+- If any log is refused, no record is printed, and no answer on cover.
+- `--crew` keeps just those who are named, with all of their duties.
 - A crew list is only accepted if it has somebody on it, and each row that isn't blank is a different
   person. It gives nobody a duty.
-- With a list, a log is only accepted if each of its rows names someone on the list, whose duty it
-  then is, just as it would be without one. The people who are checked are just those on the list,
-  or those of them whom `--crew` names.
-- The logs that are found to be empty are just those with no row that isn't blank. If they all are,
-  no record is printed.
+- With a list, a log is only accepted if each of its rows names someone on the list. The row's duty
+  is the same as it would be without one. The people who are checked are just those on the list, or
+  those of them whom `--crew` names.
+- A log is called empty just if all of its rows are blank. If every log is, no record is printed.
 
-**On the way out:** the report's last lines are given the empty logs' names, and two counts: the
-people who were checked, and those whose duties leave them short. A check that exits with 0 had
-nobody short, and one that exits with 1 had somebody. With a duty to cover, the second count is of
-those who can take it, and 0 means that somebody can, and 1 that nobody can.
+**Of the summary and the exit code,** for the people who are checked:
+- The summary counts them all, and just those of them who have a shortfall. Exit 0 means that none
+  has a shortfall, and exit 1 that somebody has.
+- With a duty to cover, it counts just those who can take it. Exit 0 means that somebody can, and
+  exit 1 that nobody can.
 
 ## What's only tested
-The proofs stop at text. They take on trust where a row ends, which cell is in which column, how it's
-read as a time, a length or a kind, which spellings are one name, and the standard libraries. Nor do
-they cover which files are opened, that every clock change and limit in them is kept, that a repeated
-limit is dropped, that good input is accepted, that what was read is what's handed on to be checked,
-or what's printed.
+The proofs take the standard libraries on trust, and don't cover:
+- **Reading the text:** which files are opened, where a row ends, which cell is in which column, how
+  it's read as a time, a length or a kind, and which spellings are one name. Nor that good input is
+  accepted, that every clock change and limit is kept, or that a repeated limit is dropped.
+- **Passing it on:** that every duty that was read, and the duty to cover, reaches the check
+  unchanged, apart from what `--crew` and `--ignore-under` take out.
+- **Printing:** every name, time and count as it appears, and the order of the lines.
+- **Overflow** in arithmetic on times, which is checked at run time, and tested on the first and last
+  dates.
+
+What the tests check:
 - The whole report and the exit code are compared with a second version, on generated voyages with
   clock changes, three logs that may be empty, several spellings of each name, and a crew list or
   none, with `--ignore-under` and without. That version shares only the proved code that builds a
