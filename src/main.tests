@@ -9,6 +9,7 @@ const expected_report: [u8] = embed "../example/report.txt"
 const options = "--clock clock.csv --limits limits.csv"
 const all_logs = "hotel.csv technical.csv safety.csv"
 const runs_on = "a quote here runs on into another row, which would be lost"
+const one_line = "a quote isn't closed on this line, and a row has to be on one line"
 
 fn with_example(scene: fn()) {
   scenarios.run(main, autostart: false, () => {
@@ -305,6 +306,61 @@ test "stray quotes in the notes don't hide a duty, a clock change or a limit" wi
   with_example(() => {
     write_file("./{file}", lines.join("\n"))
     expect run_command("{options} hotel.csv") == refusal("restcheck: {file}:2: {runs_on}\n")
+  })
+}
+
+test "ditto marks don't hide a callout, in three columns or beside a mistyped time" with scenarios {
+  log = each(
+    """
+      crew,kind,start,end,note,dept,signed
+      Ana,shift,2027-03-10 08:00,2027-03-10 21:00,Galley,Hotel,JM
+      Ana,shift,2027-03-11 08:00,2027-03-11 21:00,",","
+      Ana,callout,2027-03-11 02:30,2027-03-11 03:00,",","
+      """,
+    """
+      crew,kind,start,end,note
+      Ana,shift,2027-03-10 08:00,2027-03-10 21:00,Galley
+      Ana,shift,2027-03-11 08:00,2027-03-11 21:00,"
+      Ana,callout,2027-03-11 2:30,2027-03-11 3:00,"
+      """,
+  )
+
+  cover = each("", "--cover-from '2027-03-11 02:30' --cover-to '2027-03-11 03:00'")
+  with_example(() => {
+    write_file("duties.csv", "{log}\n")
+    expect run_command("{options} duties.csv {cover}")
+      == refusal("restcheck: duties.csv:3: {one_line}\n")
+  })
+}
+
+test "nor do they hide a clock change, a limit or a listed person" with scenarios {
+  (file, lines): (Str, List<Text>) = each(
+    ("clock.csv", ["at,utc_offset,note", `2027-03-01 00:00,+01:00,"`, `2027-03-02 2:00,+02:00,"`]),
+    ("limits.csv", ["window,rest,periods,source", `day,10h,2,"`, `week,77 h,,"`]),
+    ("crew.csv", ["crew,rank,dept,cabin", `Ana Reyes,",","`, `Bo,",","`, "Chidi Okafor,,,"]),
+  )
+
+  with_example(() => {
+    write_file("./{file}", lines.join("\n") + "\n")
+    expect run_command("{options} --crew-list crew.csv safety.csv")
+      == refusal("restcheck: {file}:2: {one_line}\n")
+  })
+}
+
+test "a real note of two lines is refused too, since it looks the same" with scenarios {
+  with_example(() => {
+    write_file(
+      "duties.csv",
+      """
+        crew,kind,start,end,note
+        Ana,shift,2027-03-10 08:00,2027-03-10 21:00,"Galley
+        and then stores"
+        Ana,shift,2027-03-11 08:00,2027-03-11 21:00,Galley
+
+        """,
+    )
+
+    expect run_command("{options} duties.csv") == refusal("restcheck: duties.csv:2: {one_line}\n")
   })
 }
 
