@@ -329,19 +329,23 @@ fn Input.cells(self, note_at: Int, note: Str) -> List<List<Text>> {
   rows
 }
 
-// How many settings, limits, people or duties it gives, or none if it's refused.
-fn Input.rows_read(self, cells: [List<Text>]) -> Int? {
-  file = Sheet { name: "f", text: cells.map(row => row.join(",")).join("\n") }
-  {
-    match self {
-      :clock_log => read_clock(file).settings.size
-      :limit_table => read_limits(file).size
-      :crew_list => read_crew_list(file).size
-      :duty_log => crew_from([file]).values().sum(member => member.duties.size)
-    }
-  } catch _ {
-    none
+fn csv_of(cells: [List<Text>]) -> Sheet {
+  Sheet { name: "f", text: cells.map(row => row.join(",")).join("\n") }
+}
+
+// How many settings, limits, people or duties it gives.
+fn Input.read(self, file: Sheet) -> Int {
+  match self {
+    :clock_log => read_clock(file).settings.size
+    :limit_table => read_limits(file).size
+    :crew_list => read_crew_list(file).size
+    :duty_log => crew_from([file]).values().sum(member => member.duties.size)
   }
+}
+
+// That, or none if it's refused.
+fn Input.rows_read(self, cells: [List<Text>]) -> Int? {
+  @read(csv_of(cells)) catch _ { none }
 }
 
 test "wherever two stray quotes fall, a file is refused or has every row read" {
@@ -357,6 +361,39 @@ test "wherever two stray quotes fall, a file is refused or has every row read" {
       edit closed = cells[second / width][second % width]
       closed = if is_ditto { "\"" } else { "{closed}\"" }
       expect input.rows_read(cells) is none | some(3)
+    }
+  }
+}
+
+test "with any ditto marks and slips, a file is read whole just if each row is good by itself" {
+  input = each(Input.all)
+  columns = each(1..=3)
+  mistyped: Int? = each(none, 2, 3)
+  for marks in 0..1 << (3 * columns) {
+    var cells = input.cells(0, "Galley")
+    for at, edit row in cells {
+      if at == mistyped { row = row.map(_ => copy "?") }
+      for column in 0..columns {
+        is_ditto = at > 0 and ((marks >> ((at - 1) * columns + column)) & 1) == 1
+        row.push(if is_ditto { "\"" } else { "extra {column}" })
+      }
+    }
+
+    is_good = cells[1..].all(row => input.rows_read([cells[0], row]) == 1)
+    expect input.rows_read(cells) == if is_good { 3 } else { none }
+  }
+}
+
+test "a line break in any cell refuses a file, at the line where its row begins" {
+  input = each(Input.all)
+  whole = input.cells(each(0, 4), "Galley")
+  line_break = each("\n", "\r\n", "\r", "\n\n", "\n\"\"\n")
+  for at, row in whole {
+    for column, cell in row {
+      var cells = copy whole
+      cells[at][column] = "\"{cell}{line_break}\""
+      expect problems_of(() => { _ = input.read(csv_of(cells)) })
+        == ["f:{at + 1}: a quote isn't closed on this line, and a row has to be on one line"]
     }
   }
 }

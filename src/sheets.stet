@@ -26,17 +26,19 @@ pub fn Row.bad_cell(self, column: Str, reason: Str) -> BadRow {
 
 pub fn Sheet.refusal(self, reason: Str) -> Refused { Refused { problems: ["{@name}: {reason}"] } }
 
-spec fn is_filled(cells: [List<u8>]) -> Bool {
-  any cell in cells {
+// Read by itself, the line has a cell with something in it.
+spec fn is_filled(line: Str) -> Bool {
+  not line.is_empty() and any cell in csv.cells_of(line, ',') {
     any char in utf8_chars(cell) { not is_blank_char(char) }
   }
 }
 
-spec fn filled_rows(text: [u8]) -> Int { csv.table_of(text, ',').count(cells => is_filled(cells)) }
-
-// The rows below the first line that aren't blank, by the csv package's own definition of CSV.
+// The lines below the heading that aren't blank. It counts lines, since to CSV, a line that stray
+// quotes have swallowed is no row at all.
 pub spec fn row_count(sheet: Sheet) -> Int {
-  filled_rows(csv.after_records(csv.without_bom(sheet.text, true), ',', false, 1))
+  lines = sheet.text.lines()
+  heading = lines.find_where(line => not line.is_empty()) else return 0
+  lines[heading + 1..].count(line => is_filled(line))
 }
 
 // Claims can't name a callback's calls, so they name this.
@@ -69,6 +71,11 @@ pub fn Sheet.each_row(
 
   claim if succeeds { result == row_count(self) }
 
+  // A row is just the cells of the line that it's said to be on.
+  claim before hand_over(row, _) {
+    row.cells.map(cell => cell.bytes) == csv.cells_of(@text.lines()[row.line - 1], ',')
+  } except [is_value, handle]
+
   var problems = List<Text>(), rows = 0
   {
     var reader = csv.named_reader(@text, ',')
@@ -78,9 +85,7 @@ pub fn Sheet.each_row(
     if not missing.is_empty() { fail @refusal("the first line lacks {missing.join(", ")}") }
 
     while reader.next() {
-      invariant problems.size > 0
-        or hand_over.calls.size + filled_rows(reader.remaining()) == row_count(self)
-      invariant problems.size > 0 or rows + filled_rows(reader.remaining()) == row_count(self)
+      invariant problems.size > 0 or hand_over.calls.size == rows
       invariant problems.size > 0 or hand_over never failed
       invariant reader.separator_byte() == ',' and not reader.is_exact()
 
