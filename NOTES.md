@@ -24,6 +24,8 @@
     minute.
 14. A duty that really lasted as long as the length that I give `--ignore-under` is never left out.
 15. The report's count of duties that were left out is just how many of these people's were.
+16. No row is ever lost. If I get a report, each line below a heading that isn't blank was read as a
+    row of its own.
 
 ## Other rules
 - A shortfall is an unbroken run of short windows under one limit, so a long one is listed once.
@@ -72,9 +74,9 @@
   report's last line, as it was given and in the order given (so twice, if it was given twice).
   Neither `--crew` nor a crew list affects that, and it doesn't change the exit code. A file that
   lacks even its first line is refused.
-- Two stray quotes, such as ditto marks, would join their rows into one cell. So a cell is refused
-  if it has several lines, a whole row's commas, and a time between them (in the limits, a length,
-  and in the crew list, anything that could be a name). That goes for a column that's ignored too.
+- A line break is an LF, a CR LF or a CR by itself. A row with one in a cell is refused even if it's
+  otherwise blank, and a quote that's never closed is refused in the same words. Such a row is
+  listed once, and the bad rows after its closing quote are listed too, unless it's the heading.
 - A name has to have a letter or a digit, so a ditto mark or a dash in its place is refused.
 - No two columns may have the same name, even if they're ignored.
 - Someone can take an extra duty just if it clashes with none of their logged duties, and with it

@@ -85,6 +85,12 @@ begins with how many were left out, for the people who are checked:
 ## The inputs
 They're UTF-8 CSV files. The first line names the columns, in any order, and others are ignored.
 
+**Every row has to be on one line.** A cell that holds a line break refuses the run, in any file and
+any column, even an ignored one or a heading. That goes for a real note of two lines too, since it
+looks just like a row that stray quotes swallowed. Go to the line that's named, and put the note on
+one line, or if there are ditto marks (`"`), write out what they stand for. A quoted cell on one line
+may have commas and doubled quotes.
+
 **The clock.** The first row says how it was set to begin with. Each later row is a change: what
 the clock showed just before, and its new offset. Crossing the date line is a change of 24 hours.
 
@@ -134,10 +140,6 @@ Give it with `--crew-list`:
 A duty whose name isn't on the list then refuses the run, as do two rows of the list that are one
 name. Everyone on it gets a record, so `Dina Park: 0 duties, no shortfalls` shows who was left out of
 the logs.
-
-Put each of the list's cells on one line, even an address in a column that's ignored. One with
-several lines and a whole row's commas is refused, since it looks just like a row that stray quotes
-swallowed.
 
 Case and spacing don't matter in a name, but accents and the order of its words do. **Without a
 list, these go unnoticed:**
@@ -198,8 +200,11 @@ the duties from one step to the next, or printing: see [What's only tested](#wha
 - An accepted time is placed at the one instant when the ship's clock showed it. If it has an offset,
   that's the instant when the clock showed it with that offset. This holds for the start and end of
   every duty, and of a duty to cover, which also has to end after it starts.
-- A log is only accepted if it added as many duties as it has rows that aren't blank. A row's duty
-  goes to the person whom it names, and changes nobody else's.
+- No row is lost. In all four kinds of file, a row is just the cells of one line, and a file is only
+  accepted if as many rows were read as it has lines below its heading that aren't blank. A line
+  whose cells are all blank, such as `,,,`, counts as blank.
+- A log is only accepted if it added a duty for each of those lines. A row's duty goes to the person
+  whom it names, and changes nobody else's.
 - If any log is refused, no record is printed, and no answer on cover.
 - `--crew` keeps just those who are named, with all of their duties.
 - A crew list is only accepted if it has somebody on it, and each row that isn't blank is a different
@@ -217,9 +222,10 @@ the duties from one step to the next, or printing: see [What's only tested](#wha
 
 ## What's only tested
 The proofs take the standard libraries on trust, and don't cover:
-- **Reading the text:** which files are opened, where a row ends, which cell is in which column, how
-  it's read as a time, a length or a kind, and which spellings are one name. Nor that good input is
-  accepted, that every clock change and limit is kept, or that a repeated limit is dropped.
+- **Reading the text:** which files are opened, which cell is in which column, how it's read as a
+  time, a length or a kind, and which spellings are one name. Nor that good input is accepted, that
+  a line break in a cell is refused, that every clock change and limit that was read is kept, or
+  that a repeated limit is dropped.
 - **Passing it on:** that every duty that was read, and the duty to cover, reaches the check
   unchanged, apart from what `--crew` and `--ignore-under` take out.
 - **Printing:** every name, time and count as it appears, and the order of the lines.
@@ -235,7 +241,8 @@ What the tests check:
 - That an accepted crew list changes nobody's shortfalls is tested by running such voyages with it
   and without it.
 - Matching names is tested on generated spellings, and on every space and cased letter in Unicode.
-- That two stray quotes can't hide a row is tested with them in each pair of a small file's cells.
+- A small file of each kind is tried with a line break in each cell, two stray quotes in each pair of
+  cells, and every pattern of ditto marks in up to three columns.
 - Other refusals and their messages are tested by example. So is a year for 2,500 crew, with a list
   and without, and with a swipe to leave out every night, which takes a few seconds. So is cover for
   1,500 crew with two months logged, which takes under a second at two duties a day.

@@ -9,9 +9,6 @@ import ./sheets { BadRow, Refused, Row, Sheet, bad_value }
 import ./ship_clock { ShipClock, is_in_force }
 import ./timeline { Instant, Span }
 
-fn is_time(cell: Str) -> Bool { notation.parse_time(cell) is not none }
-fn is_length(cell: Str) -> Bool { notation.parse_length(cell) is not none }
-
 // `name` is the column or the option that the text came from.
 fn logged_time(name: Str, text: Str) -> LoggedTime {
   notation.parse_time(text)
@@ -21,7 +18,7 @@ fn logged_time(name: Str, text: Str) -> LoggedTime {
 // The first row sets the clock, and each later one changes it.
 pub fn read_clock(sheet: Sheet) -> ShipClock {
   var clock: ShipClock? = none
-  _ = sheet.each_row(["at", "utc_offset"], is_time, row => {
+  _ = sheet.each_row(["at", "utc_offset"], row => {
     at = logged_time("at", row.cell("at"))
     if at.offset is not none {
       fail row.bad_cell("at", "should be the clock's time, with no offset")
@@ -46,11 +43,7 @@ pub fn read_limits(sheet: Sheet) -> List<Limit> {
   var all = List<Limit>()
 
   // The periods column is required, or misspelling it would quietly loosen the limits.
-  _ = sheet.each_row(
-    ["window", "rest", "periods"],
-    is_length,
-    row => all.push_unique(read_limit(row)),
-  )
+  _ = sheet.each_row(["window", "rest", "periods"], row => all.push_unique(read_limit(row)))
   if all.is_empty() { fail sheet.refusal("there are no limits") }
   all
 }
@@ -112,7 +105,7 @@ pub fn read_crew_list(sheet: Sheet) -> Crew {
   }
 
   var crew = Crew(), lines = Map<Text, Int>()
-  _ = sheet.each_row(["crew"], can_name_someone, row => {
+  _ = sheet.each_row(["crew"], row => {
     invariant every _, member in crew { member.duties.is_empty() }
 
     add_member(edit crew, edit lines, row)
@@ -168,7 +161,7 @@ pub fn read_duties(sheet: Sheet, clock: ShipClock, edit crew: Crew, has_list: Bo
   // So with a list, those duties all went to people who were on it.
   claim if has_list { are_same_people(crew, old crew) }
 
-  sheet.each_row(["crew", "kind", "start", "end"], is_time, row => {
+  sheet.each_row(["crew", "kind", "start", "end"], row => {
     invariant every key: Text { duties_of(old crew, key).is_prefix_of(duties_of(crew, key)) }
     invariant if has_list { are_same_people(crew, old crew) }
 

@@ -398,30 +398,21 @@ test "a line break in any cell refuses a file, at the line where its row begins"
   }
 }
 
-test "a note may still have lines, commas, quotes and times" {
+test "a note on one line may have commas, quotes and times" {
   note = each(
-    "Checked:\npumps, valves, seals, hoses, filters, 6\"\" pipe",
-    "Alarm at\n2027-03-04 01:40, reset",
+    "Checked: pumps, valves, seals, hoses, filters, 6\"\" pipe",
+    "Alarm at 2027-03-04 01:40, reset",
     "Logged twice: Ana,shift,2027-03-05 08:00,2027-03-05 12:00,10h",
+    "Lisbon, Cadiz, Oslo",
   )
 
-  input = each(Input.clock_log, :limit_table, :duty_log)
+  input = each(Input.all)
   expect input.rows_read(input.cells(each(0..5), "\"{note}\"")) == 3
-}
-
-test "a note in a crew list may have several lines or a whole row's commas, but not both" {
-  (note, rows): (Str, Int?) = each(
-    ("Joined in Lisbon,\nleaves in Oslo", 3),
-    ("Lisbon, Cadiz, Oslo", 3),
-    ("Lisbon\nBo, Cook, Oslo", none),
-  )
-
-  expect Input.crew_list.rows_read(Input.crew_list.cells(each(0..3), "\"{note}\"")) == rows
 }
 
 test "stray quotes don't join two people in a list of names alone" {
   expect problems_of(() => { _ = read_crew_list(sheet(["crew", `"Ana`, `Bo"`, "Chidi"])) })
-    == ["f:2: a quote here runs on into another row, which would be lost"]
+    == ["f:2: a quote isn't closed on this line, and a row has to be on one line"]
 }
 
 test "no punctuation mark is a name by itself" {

@@ -8,7 +8,6 @@ const expected_report: [u8] = embed "../example/report.txt"
 
 const options = "--clock clock.csv --limits limits.csv"
 const all_logs = "hotel.csv technical.csv safety.csv"
-const runs_on = "a quote here runs on into another row, which would be lost"
 const one_line = "a quote isn't closed on this line, and a row has to be on one line"
 
 fn with_example(scene: fn()) {
@@ -154,7 +153,7 @@ test "a name or a note can't forge a line of the report" with scenarios {
   with_example(() => {
     write_file(
       "odd.csv",
-      "crew,kind,start,end,note\nA\u{1b}b,shift,2027-03-05 00:00,2027-03-05 15:00,\"x\ny\"\n",
+      "crew,kind,start,end,note\nA\u{1b}b,shift,2027-03-05 00:00,2027-03-05 15:00,\"x\u{b}y\"\n",
     )
     report = run_command("{options} odd.csv").stdout
     expect report.starts_with("A\u{fffd}b: 1 duty") and report.contains("\"x\u{fffd}y\"")
@@ -276,7 +275,7 @@ test "ditto marks don't hide the rest of a 17-hour day" with scenarios {
       "Ana,shift,2027-03-02 06:00,2027-03-02 12:00",
       `",shift,2027-03-02 12:00,2027-03-02 18:00`,
       `",shift,2027-03-02 18:00,2027-03-02 23:00`,
-    ]) == refusal("restcheck: duties.csv:3: {runs_on}\n")
+    ]) == refusal("restcheck: duties.csv:3: {one_line}\n")
   })
 }
 
@@ -305,7 +304,7 @@ test "stray quotes in the notes don't hide a duty, a clock change or a limit" wi
 
   with_example(() => {
     write_file("./{file}", lines.join("\n"))
-    expect run_command("{options} hotel.csv") == refusal("restcheck: {file}:2: {runs_on}\n")
+    expect run_command("{options} hotel.csv") == refusal("restcheck: {file}:2: {one_line}\n")
   })
 }
 
@@ -850,7 +849,7 @@ test "input that's refused gives no cover either" with scenarios {
 }
 
 test "a name or a note can't forge a line about cover" with scenarios {
-  rows = "A\u{1b}b,shift,2027-03-05 00:00,2027-03-05 08:00,\"x\ny\""
+  rows = "A\u{1b}b,shift,2027-03-05 00:00,2027-03-05 08:00,\"x\u{b}y\""
   with_example(() => {
     report = run_cover("2027-03-05 07:00", "2027-03-05 09:00", rows).stdout
     expect report.contains("\nA\u{fffd}b: can't take it\n  Clashes with shift \"x\u{fffd}y\"")

@@ -1,4 +1,7 @@
 // Reads a CSV file by its column names, and gathers what's wrong with it.
+//
+// Each line is read by itself. To CSV, all that lies between two stray quotes is one cell, even if
+// they're on different rows, and nothing can tell that from a long note.
 import csv
 import unicode
 
@@ -28,6 +31,7 @@ pub fn Sheet.refusal(self, reason: Str) -> Refused { Refused { problems: ["{@nam
 
 // Read by itself, the line has a cell with something in it.
 spec fn is_filled(line: Str) -> Bool {
+  opaque
   not line.is_empty() and any cell in csv.cells_of(line, ',') {
     any char in utf8_chars(cell) { not is_blank_char(char) }
   }
@@ -44,67 +48,96 @@ pub spec fn row_count(sheet: Sheet) -> Int {
 // Claims can't name a callback's calls, so they name this.
 pub fn hand_over(row: Row, handle: fn(Row) fails BadRow) { handle(row) }
 
-const separators = ascii_set(",\n")
-const runs_on = "a quote here runs on into another row, which would be lost"
+// Returns a reader that holds the line's cells.
+fn read_line(line: Str) -> csv.Reader {
+  claim if succeeds and not line.is_empty() {
+    is_filled(line) == not result.row.all(cell => cell.is_blank())
+  }
 
-// To CSV, all that lies between two stray quotes is one cell, even if they're on different rows.
-// Such a cell differs from a long note in having a whole row's commas, with a value between them.
-fn hides_a_row(cells: [Text], is_value: fn(Str) -> Bool) -> Bool {
-  cells.any(cell => {
-    cell.has('\n')
-      and cell.count(",") >= cells.size - 1
-      and cell.split_in(separators).any(part => is_value(unicode.trim(part)))
-  })
+  var reader = csv.reader_with_blank_lines(line, ',')
+  _ = reader.next()
+
+  // A CR by itself is a line break too, and one that CSV has let through is inside quotes.
+  if line.has('\r') { fail csv.ParseError { line: 1, kind: :unclosed_quote } }
+  reader
 }
 
-// Goes on past a bad row, so that one run reports them all, and fails at the end. `is_value` knows
-// some cell that every row has, such as a time. Returns how many rows there were.
-pub fn Sheet.each_row(
-  self,
-  required: [Str],
-  is_value: fn(Str) -> Bool,
-  handle: fn(Row) fails BadRow,
-) -> Int {
+fn column_names(heading: Str) -> List<Text> {
+  _ = read_line(heading)
+  var reader = csv.named_reader(heading, ',')
+  reader.rename_columns(name => name.trim().lower_ascii())
+  reader.names
+}
+
+fn has_odd_quotes(line: Str) -> Bool { line.count("\"") % 2 == 1 }
+
+// `at` counts the lines from 0.
+fn Sheet.problem(self, at: Int, message: Str) -> Text { "{@name}:{at + 1}: {message}" }
+
+fn Sheet.damage(self, at: Int, kind: csv.ErrorKind) -> Text {
+  if kind is not :unclosed_quote { return @problem(at, "{kind.message()}") }
+  @problem(at, "a quote isn't closed on this line, and a row has to be on one line")
+}
+
+fn Sheet.lacking(self, columns: [Str]) -> Refused {
+  @refusal("the first line lacks {columns.join(", ")}")
+}
+
+// Goes on past a bad row, so that one run reports them all, and fails at the end. Returns how many
+// rows there were.
+pub fn Sheet.each_row(self, required: [Str], handle: fn(Row) fails BadRow) -> Int {
   claim if succeeds {
     hand_over.calls.size == row_count(self) and hand_over never failed
-  } except [is_value, handle]
+  } except [handle]
 
   claim if succeeds { result == row_count(self) }
 
   // A row is just the cells of the line that it's said to be on.
   claim before hand_over(row, _) {
     row.cells.map(cell => cell.bytes) == csv.cells_of(@text.lines()[row.line - 1], ',')
-  } except [is_value, handle]
+  } except [handle]
 
-  var problems = List<Text>(), rows = 0
-  {
-    var reader = csv.named_reader(@text, ',')
-    if hides_a_row(reader.names, is_value) { problems.push("{@name}:{reader.line}: {runs_on}") }
-    reader.rename_columns(name => name.trim().lower_ascii())
-    missing = required.filter(column => not reader.names.any(name => name == column))
-    if not missing.is_empty() { fail @refusal("the first line lacks {missing.join(", ")}") }
+  lines = @text.lines()
+  heading = lines.find_where(line => not line.is_empty()) else fail @lacking(required)
+  names = column_names(lines[heading]) catch e {
+    fail Refused { problems: [@damage(heading, e.kind)] }
+  }
 
-    while reader.next() {
-      invariant problems.size > 0 or hand_over.calls.size == rows
-      invariant problems.size > 0 or hand_over never failed
-      invariant reader.separator_byte() == ',' and not reader.is_exact()
+  missing = required.filter(column => not names.any(name => name == column))
+  if not missing.is_empty() { fail @lacking(missing) }
 
-      if reader.row.all(cell => cell.is_blank()) { continue }
-      if hides_a_row(reader.row, is_value) {
-        problems.push("{@name}:{reader.line}: {runs_on}")
-        continue
-      }
+  var problems = List<Text>(), rows = 0, is_in_quotes = false
+  for at in heading + 1..lines.size {
+    invariant problems.size > 0 or not is_in_quotes
+    invariant problems.size > 0 or rows == lines[heading + 1..at].count(line => is_filled(line))
+    invariant problems.size > 0 or (hand_over.calls.size == rows and hand_over never failed)
 
-      rows += 1
-      hand_over(
-        Row { line: reader.line, names: reader.names, cells: reader.row },
-        handle,
-      ) catch bad {
-        problems.push("{@name}:{reader.line}: {bad.message}")
-      }
+    line = lines[at]
+    if line.is_empty() { continue }
+
+    // This is the rest of a row that's been refused for running on.
+    if is_in_quotes {
+      is_in_quotes = not has_odd_quotes(line)
+      continue
     }
-  } catch csv.ParseError(e) {
-    problems.push("{@name}:{e.line}: {e.kind.message()}")
+
+    reader = read_line(line) catch e {
+      problems.push(@damage(at, e.kind))
+      if e.kind is not :unclosed_quote { break }
+      is_in_quotes = has_odd_quotes(line)
+      continue
+    }
+
+    if reader.row.size != names.size {
+      problems.push(@damage(at, :wrong_cell_count))
+      break
+    }
+
+    if reader.row.all(cell => cell.is_blank()) { continue }
+    rows += 1
+    hand_over(Row { line: at + 1, names, cells: reader.row }, handle) catch bad {
+      problems.push(@problem(at, bad.message))
+    }
   }
 
   if not problems.is_empty() { fail Refused { problems } }

@@ -1,14 +1,12 @@
+const one_line = "a quote isn't closed on this line, and a row has to be on one line"
+
 // Lists the column `a`, and refuses a cell that says "bad".
 fn column_a(text: Str) -> List<Text> {
   var cells = List<Text>()
-  _ = Sheet { name: "f.csv", text }.each_row(
-    ["a", "b"],
-    cell => cell.to_int() is not none,
-    row => {
-      if row.cell("a") == "bad" { fail row.bad_cell("a", "is bad") }
-      cells.push(row.cell("a"))
-    },
-  )
+  _ = Sheet { name: "f.csv", text }.each_row(["a", "b"], row => {
+    if row.cell("a") == "bad" { fail row.bad_cell("a", "is bad") }
+    cells.push(row.cell("a"))
+  })
 
   cells
 }
@@ -26,9 +24,43 @@ test "missing columns are named" {
 test "each bad row is reported, up to any damage" {
   _ = column_a("a,b\nbad,1\nok,2\nbad,3\n\"open,4\n") catch refused {
     expect refused.problems
-      == [`f.csv:2: a "bad" is bad`, `f.csv:4: a "bad" is bad`, "f.csv:5: a quote isn't closed"]
+      == [`f.csv:2: a "bad" is bad`, `f.csv:4: a "bad" is bad`, "f.csv:5: {one_line}"]
     return
   }
 
   panic("it should have been refused")
+}
+
+fn problems_in(text: Str) -> List<Text> {
+  _ = column_a(text) catch refused { return refused.problems }
+  []
+}
+
+test "a row that runs on is reported once, and so are the bad rows below it" {
+  expect problems_in("a,b\n1,\"x\n\n6\"\" pipe\ny\"\nbad,2\n3,\"\r\"\nbad,4\n\"\n\"\n") == [
+    "f.csv:2: {one_line}",
+    `f.csv:6: a "bad" is bad`,
+    "f.csv:7: {one_line}",
+    `f.csv:8: a "bad" is bad`,
+    "f.csv:9: {one_line}",
+  ]
+}
+
+test "a row that runs on is called that, even if it's blank or has other faults" {
+  row = each("\"\n\",", "1,2,\"x\ny\"", "\"x\ny\"", "1,\"x\ny\"z", "1,\"x\n2,y")
+  expect problems_in("a,b\n{row}\n") == ["f.csv:2: {one_line}"]
+  expect problems_in(each("\"a\nb\"\n", "a,a,\"\n\"\n")) == ["f.csv:1: {one_line}"]
+}
+
+test "other damage is named, and ends the list" {
+  (row, damage): (Str, csv.ErrorKind) = each(
+    ("1", :wrong_cell_count),
+    ("1,2,3", :wrong_cell_count),
+    ("1,6\" pipe", :bare_quote),
+    ("1,\"x\"y", :text_after_quote),
+    ("1,2\r3,4", :bare_cr),
+  )
+
+  expect problems_in("a,b\n{row}\nbad,5\n") == ["f.csv:2: {damage.message()}"]
+  expect problems_in("\na,b, A\n") == ["f.csv:2: {csv.ErrorKind.duplicate_column.message()}"]
 }
