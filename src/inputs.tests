@@ -254,6 +254,13 @@ test "nor does any letter's other case or other encoding" {
   }
 }
 
+test "a name in ASCII has the same key by the quick way as by the full one" {
+  for code in 0..128 {
+    name = " Ana {Char(u8(code))}  CRUZ 2"
+    expect crew_key(name) == crew_key("{name}\u{200b}")
+  }
+}
+
 test "a duty that can't be placed is refused, and never guessed at" {
   log = sheet([
     "crew,kind,start,end",

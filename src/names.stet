@@ -3,7 +3,14 @@
 import unicode
 
 // Two names are one person just if they have the same key. A name with nothing to see has none.
-pub fn crew_key(name: Str) -> Text { plain_spelling(name).replace(" ", "") }
+pub fn crew_key(name: Str) -> Text {
+  // Every row needs a key, and most names have nothing to make plain but their case.
+  if name.bytes.all(byte => byte.is_letter() or byte.is_digit() or byte == ' ') {
+    return name.lower_ascii().replace(" ", "")
+  }
+
+  plain_spelling(name).replace(" ", "")
+}
 
 // A ditto mark or a dash would take a duty away from the person whom it stands for.
 pub fn can_name_someone(key: Str) -> Bool {
