@@ -788,6 +788,19 @@ test "cover heeds --crew and the crew list, and says who and what has no duties"
   })
 }
 
+test "the second heading of two joined crew lists isn't offered a duty" with scenarios {
+  rows = """
+    Ana,shift,2027-03-11 08:00,2027-03-11 21:00,
+    Ben,shift,2027-03-11 08:00,2027-03-11 21:00,
+    """
+
+  with_example(() => {
+    write_file("crew.csv", "crew,rank\nAna,Cook\nCrew,Rank\nBen,Fitter\n")
+    expect run_cover("2027-03-11 10:00", "2027-03-11 12:00", rows, more: "--crew-list crew.csv")
+      == refusal("restcheck: crew.csv:3: crew \"Crew\" is a heading, not a name\n")
+  })
+}
+
 test "it exits with 1 if nobody can cover" with scenarios {
   rows = "Ana,shift,2027-03-01 08:00,2027-03-01 12:00,"
 
