@@ -99,6 +99,9 @@ pub fn read_crew_list(sheet: Sheet) -> Crew {
   claim if succeeds and add_member never failed { result.size == add_member.calls.size }
   claim if succeeds { result.size > 0 }
 
+  // The column's heading is never taken for a person, however it's spelled.
+  claim if succeeds { not result.has(crew_key("crew")) }
+
   // The list gives nobody a duty.
   claim if succeeds {
     every _, member in result { member.duties.is_empty() }

@@ -2,7 +2,7 @@ import unicode
 import ./clocks { DrawnChange, DrawnClock }
 import ./model { DrawnDuty }
 import ./sheets { Refused }
-import ./spellings { DrawnSpelling }
+import ./spellings { DrawnSpelling, Habit }
 
 fn sheet(lines: [Str]) -> Sheet { Sheet { name: "f", text: lines.join("\n") } }
 
@@ -207,6 +207,25 @@ test "however names are typed, a crew list is refused just for those that it has
   }
 
   expect problems_of(() => { _ = read_crew_list(sheet([list])) }) == repeats
+}
+
+test "however its heading is typed, two crew lists can't be joined with it left in" (
+  habits: [Habit?; 3],
+  has_byte_order_mark: Bool,
+  is_rank_first: Bool,
+) {
+  heading = "{if has_byte_order_mark { "\u{feff}" } else { "" }}{spellings.retyped("Crew", habits)}"
+  rows: List<(Str, Str)> = [("crew", "rank"), ("Ana", "Cook"), (heading, "Rank"), ("Bo", "Cook")]
+  lines = rows.map(((name, rank)) => if is_rank_first { "{rank},{name}" } else { "{name},{rank}" })
+  expect problems_of(() => { _ = read_crew_list(sheet([lines.join("\n")])) })
+    == ["f:3: crew \"{heading}\" is a heading, not a name"]
+}
+
+test "other names are no heading, and nor is crew in another column or in a log" {
+  crew =
+    read_crew_list(sheet(["crew,rank", "Ben Crew,crew", "Crewe,Crew", "Créw,", "Rank,", "Name,"]))
+  expect crew.values().map(member => member.name) == ["Ben Crew", "Crewe", "Créw", "Rank", "Name"]
+  expect duty_counts("Ana", "crew") == [1, 1]
 }
 
 test "however names are typed, a log is accepted just if its person is on the crew list" (

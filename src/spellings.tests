@@ -25,7 +25,7 @@ const people: List<Text> = [
 
 type Person = Int where 0 <= it < people.size
 
-type Habit =
+pub type Habit =
   | capitals
   | turkish_capitals
   | greek_capitals
@@ -70,8 +70,10 @@ fn full_width(name: Str) -> Text {
 
 pub data DrawnSpelling { person: Person, habits: [Habit?; 3] }
 
-pub fn DrawnSpelling.name(self) -> Text {
-  var name = copy people[@person]
-  for habit in @habits.filter_map(habit => habit) { name = habit.retype(name) }
+pub fn DrawnSpelling.name(self) -> Text { retyped(people[@person], @habits) }
+
+pub fn retyped(usual: Str, habits: [Habit?]) -> Text {
+  var name = copy usual
+  for habit in habits.filter_map(habit => habit) { name = habit.retype(name) }
   name
 }
