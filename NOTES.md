@@ -65,9 +65,9 @@
   crew list. So is a `--crew` name that isn't on the list, or with no list, that's in no log.
 - `--crew-list` may be given once at most. With it, a duty whose name isn't on the list is a bad
   row, even if `--crew` asks for someone else.
-- A row of the crew list is bad if a log would refuse its name, or if it's the same name as an
-  earlier row, of which the first is cited. Every bad row of the list is listed, up to any damage to
-  its CSV, and then the logs aren't read. A list with nobody on it is refused.
+- A row of the crew list is bad if a log would refuse its name, if that name is `crew`, or if it's
+  the same name as an earlier row, of which the first is cited. Every bad row of the list is listed,
+  up to any damage to its CSV, and then the logs aren't read. A list with nobody on it is refused.
 - Everyone on the crew list gets a record and counts in the last line, even with no duties. `--crew`
   may name such a person, and their timeline is just its heading.
 - A log with nothing but blank rows below its first line is accepted, and named just above the

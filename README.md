@@ -141,6 +141,10 @@ A duty whose name isn't on the list then refuses the run, as do two rows of the 
 name. Everyone on it gets a record, so `Dina Park: 0 duties, no shortfalls` shows who was left out of
 the logs.
 
+If you join two lists, take the second heading out. A row whose name is `crew`, in any case or
+spacing, is refused. **That's the only heading that's caught:** any other, such as `Name`, or the
+`rank` of a list whose columns are in another order, is taken for a person.
+
 Case and spacing don't matter in a name, but accents and the order of its words do. **Without a
 list, these go unnoticed:**
 - José Cruz and Jose Cruz, or any typing slip, are two people. A 17-hour day that's split between
@@ -208,7 +212,7 @@ the duties from one step to the next, or printing: see [What's only tested](#wha
 - If any log is refused, no record is printed, and no answer on cover.
 - `--crew` keeps just those who are named, with all of their duties.
 - A crew list is only accepted if it has somebody on it, and each row that isn't blank is a different
-  person. It gives nobody a duty.
+  person, none of whom is called `crew`. It gives nobody a duty.
 - With a list, a log is only accepted if each of its rows names someone on the list. The row's duty
   is the same as it would be without one. The people who are checked are just those on the list, or
   those of them whom `--crew` names.

@@ -110,6 +110,7 @@ pub fn read_crew_list(sheet: Sheet) -> Crew {
   var crew = Crew(), lines = Map<Text, Int>()
   _ = sheet.each_row(["crew"], row => {
     invariant every _, member in crew { member.duties.is_empty() }
+    invariant not crew.has(crew_key("crew"))
 
     add_member(edit crew, edit lines, row)
   })
@@ -134,6 +135,9 @@ fn add_member(edit crew: Crew, edit lines: Map<Text, Int>, row: Row) {
   claim crew.size == (old crew).size + Int(succeeds)
 
   person = named_person(row)
+
+  // It's left in when two lists are joined, and with no duties, it could take any that was offered.
+  if person == crew_key("crew") { fail row.bad_cell("crew", "is a heading, not a name") }
   if crew.has(person) {
     fail row.bad_cell("crew", "is the same name as line {lines[person]}")
   }
