@@ -141,6 +141,45 @@ test "an empty log is named as it was given, and as often, and changes nothing e
   })
 }
 
+test "a line of spaces and tabs is an empty line, in all four kinds of file" with scenarios {
+  hotel = [
+    " ",
+    "crew,kind,start,end,note",
+    `Ana,shift,2027-03-10 08:00,2027-03-10 21:00,"Galley, 12"" pans"`,
+    " \t ",
+    `Ana,callout,2027-03-11 02:30,2027-03-11 03:00,"Alarm, deck 2"`,
+    "Ana,shift,2027-03-11 08:00,2027-03-11 21:00,Galley",
+    " ",
+  ]
+
+  stdout = """
+    Ana: 3 duties, 1 shortfall
+      Short of 6h of unbroken rest in any day
+        Fell short    2027-03-11 02:30 +01:00
+        Tipped by     callout "Alarm, deck 2" (hotel.csv:5)
+                      2027-03-11 02:30 +01:00 to 2027-03-11 03:00 +01:00
+        Worst window  2027-03-10 03:00 +01:00 to 2027-03-11 03:00 +01:00
+                      30m short: of 5h + 5h 30m of rest, 5h 30m counts
+        Rested at     2027-03-11 09:00 +01:00, if off duty from 2027-03-11 03:00 +01:00
+                      2027-03-12 03:00 +01:00, with the later duties that are logged
+
+    Ben Crew: 0 duties, no shortfalls
+
+    safety.csv has no duties.
+    1 of 2 crew fell short. Time that isn't logged counts as rest.
+
+    """
+
+  with_example(() => {
+    write_file("clock.csv", "at,utc_offset\n2027-03-01 00:00,+01:00\n \n")
+    write_file("limits.csv", "window,rest,periods\nday,10h,2\n\t\nday,6h,1\nweek,77h,\n")
+    write_file("crew.csv", "crew,rank\nAna,Cook\n  \nBen Crew,Crew\n")
+    write_file("hotel.csv", hotel.join("\n"))
+    write_file("safety.csv", "crew,kind,start,end\n \n")
+    expect run_command("{listed} hotel.csv safety.csv") == CommandResult { exit_code: 1, stdout }
+  })
+}
+
 test "a log's name can't forge a line of the report" with scenarios {
   with_example(() => {
     write_file("./a\nb.csv", "crew,kind,start,end\n")
