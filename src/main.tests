@@ -1,5 +1,6 @@
 // These tests run the real main on a simulated machine, which starts with the files in example/.
 import server/scenarios { CommandResult, run_command, start_command, write_file }
+import ./blanks { DrawnBlanks }
 import ./model { DrawnExtra }
 import ./voyages { DrawnVoyage, FewMinutes, Person }
 
@@ -32,6 +33,22 @@ test "every row reaches its person's record, and every record is printed as it i
   scenarios.run(main, autostart: false, () => {
     for (name, contents) in voyage.files() { write_file("./{name}", contents) }
     (exit_code, stdout) = voyage.expected()
+    expect run_command(voyage.arguments()) == CommandResult { exit_code, stdout }
+  })
+}
+
+test "adding blank lines to every file changes nothing but line numbers" (
+  voyage: DrawnVoyage,
+  padding: DrawnBlanks,
+) with scenarios {
+  scenarios.run(main, autostart: false, () => {
+    (exit_code, unpadded) = voyage.expected()
+    var stdout = copy unpadded
+    for (name, contents) in voyage.files() {
+      write_file("./{name}", padding.pad(contents))
+      stdout = padding.renumber(stdout, name, contents)
+    }
+
     expect run_command(voyage.arguments()) == CommandResult { exit_code, stdout }
   })
 }

@@ -1,3 +1,5 @@
+import ./blanks { DrawnBlanks }
+
 const one_line = "a quote isn't closed on this line, and a row has to be on one line"
 
 // Lists the column `a`, and refuses a cell that says "bad".
@@ -63,4 +65,40 @@ test "other damage is named, and ends the list" {
 
   expect problems_in("a,b\n{row}\nbad,5\n") == ["f.csv:2: {damage.message()}"]
   expect problems_in("\na,b, A\n") == ["f.csv:2: {csv.ErrorKind.duplicate_column.message()}"]
+}
+
+table Heading | text: Str {
+  plain       | "a,b\n"
+  marked      | "\u{feff}\"a\",b\r\n"
+  running_on  | "a,b,\"c\nd\"\n"
+  repeating   | "a,b,a\n"
+  lacking     | "a\n"
+  absent      | ""
+}
+
+table Line  | text: Str {
+  good      | "1,2"
+  bad       | "bad,2"
+  commas    | " , "
+  ditto     | "1,\""
+  too_short | "1"
+}
+
+// The cells that were read, or else the problems.
+fn outcome_of(text: Str) -> Text {
+  column_a(text).join("\n") catch refused { refused.problems.join("\n") }
+}
+
+test "blank lines change nothing but line numbers, even in a file that's refused" (
+  heading: Heading,
+  lines: [Line?; 4],
+  padding: DrawnBlanks,
+) {
+  text = heading.text + lines.filter_map(line => line).map(line => "{line.text}\n").join("")
+  expect outcome_of(padding.pad(text)) == padding.renumber(outcome_of(text), "f.csv", text)
+}
+
+test "a line with anything but spaces and tabs on it is no empty line" {
+  expect problems_in("a,b\n{each("\u{a0}", "\u{c}", "\" \"", " ,,")}\n")
+    == ["f.csv:2: {csv.ErrorKind.wrong_cell_count.message()}"]
 }
