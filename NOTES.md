@@ -26,6 +26,7 @@
 15. The report's count of duties that were left out is just how many of these people's were.
 16. No row is ever lost. If I get a report, each line below a heading that isn't blank was read as a
     row of its own.
+17. Adding blank lines to my files changes nothing but line numbers.
 
 ## Other rules
 - A shortfall is an unbroken run of short windows under one limit, so a long one is listed once.
@@ -70,10 +71,12 @@
   up to any damage to its CSV, and then the logs aren't read. A list with nobody on it is refused.
 - Everyone on the crew list gets a record and counts in the last line, even with no duties. `--crew`
   may name such a person, and their timeline is just its heading.
-- A log with nothing but blank rows below its first line is accepted, and named just above the
-  report's last line, as it was given and in the order given (so twice, if it was given twice).
+- A file's heading is its first line that has more than spaces and tabs. A byte-order mark may begin
+  the file, or the heading. Below it, a row whose cells are all blank is skipped too.
+- A log with nothing but blank lines and rows below its heading is accepted, and named just above
+  the report's last line, as it was given and in the order given (so twice, if it was given twice).
   Neither `--crew` nor a crew list affects that, and it doesn't change the exit code. A file that
-  lacks even its first line is refused.
+  lacks even its heading is refused.
 - A line break is an LF, a CR LF or a CR by itself. A row with one in a cell is refused even if it's
   otherwise blank, and a quote that's never closed is refused in the same words. Such a row is
   listed once, and the bad rows after its closing quote are listed too, unless it's the heading.

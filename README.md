@@ -83,7 +83,8 @@ begins with how many were left out, for the people who are checked:
   empty, and someone who has nothing else is checked with no duties.
 
 ## The inputs
-They're UTF-8 CSV files. The first line names the columns, in any order, and others are ignored.
+They're UTF-8 CSV files. The first line names the columns, in any order, and others are ignored. A
+line that's empty, or has only spaces and tabs, is skipped wherever it stands, but still has a number.
 
 **Every row has to be on one line.** A cell that holds a line break refuses the run, in any file and
 any column, even an ignored one or a heading. That goes for a real note of two lines too, since it
@@ -245,6 +246,8 @@ What the tests check:
 - That an accepted crew list changes nobody's shortfalls is tested by running such voyages with it
   and without it.
 - Matching names is tested on generated spellings, and on every space and cased letter in Unicode.
+- That blank lines change nothing but line numbers is tested by adding them to such voyages, and to
+  small files that are refused.
 - A small file of each kind is tried with a line break in each cell, two stray quotes in each pair of
   cells, and every pattern of ditto marks in up to three columns.
 - Other refusals and their messages are tested by example. So is a year for 2,500 crew, with a list

@@ -29,10 +29,14 @@ pub fn Row.bad_cell(self, column: Str, reason: Str) -> BadRow {
 
 pub fn Sheet.refusal(self, reason: Str) -> Refused { Refused { problems: ["{@name}: {reason}"] } }
 
+spec fn has_text(line: Str) -> Bool {
+  any byte in line.bytes { byte != ' ' and byte != '\t' }
+}
+
 // Read by itself, the line has a cell with something in it.
 spec fn is_filled(line: Str) -> Bool {
   opaque
-  not line.is_empty() and any cell in csv.cells_of(line, ',') {
+  has_text(line) and any cell in csv.cells_of(line, ',') {
     any char in utf8_chars(cell) { not is_blank_char(char) }
   }
 }
@@ -41,16 +45,18 @@ spec fn is_filled(line: Str) -> Bool {
 // quotes have swallowed is no row at all.
 pub spec fn row_count(sheet: Sheet) -> Int {
   lines = sheet.text.lines()
-  heading = lines.find_where(line => not line.is_empty()) else return 0
+  heading = lines.find_where(line => has_text(line)) else return 0
   lines[heading + 1..].count(line => is_filled(line))
 }
 
 // Claims can't name a callback's calls, so they name this.
 pub fn hand_over(row: Row, handle: fn(Row) fails BadRow) { handle(row) }
 
+fn looks_empty(line: Str) -> Bool { line.bytes.all(byte => byte is ' ' | '\t') }
+
 // Returns a reader that holds the line's cells.
 fn read_line(line: Str) -> csv.Reader {
-  claim if succeeds and not line.is_empty() {
+  claim if succeeds and has_text(line) {
     is_filled(line) == not result.row.all(cell => cell.is_blank())
   }
 
@@ -62,7 +68,9 @@ fn read_line(line: Str) -> csv.Reader {
   reader
 }
 
-fn column_names(heading: Str) -> List<Text> {
+fn column_names(line: Str) -> List<Text> {
+  // A byte-order mark is still here if a blank line was put above it.
+  heading = line.trim_prefix("\u{feff}")
   _ = read_line(heading)
   var reader = csv.named_reader(heading, ',')
   reader.rename_columns(name => name.trim().lower_ascii())
@@ -98,7 +106,7 @@ pub fn Sheet.each_row(self, required: [Str], handle: fn(Row) fails BadRow) -> In
   } except [handle]
 
   lines = @text.lines()
-  heading = lines.find_where(line => not line.is_empty()) else fail @lacking(required)
+  heading = lines.find_where(line => not looks_empty(line)) else fail @lacking(required)
   names = column_names(lines[heading]) catch e {
     fail Refused { problems: [@damage(heading, e.kind)] }
   }
@@ -113,7 +121,7 @@ pub fn Sheet.each_row(self, required: [Str], handle: fn(Row) fails BadRow) -> In
     invariant problems.size > 0 or (hand_over.calls.size == rows and hand_over never failed)
 
     line = lines[at]
-    if line.is_empty() { continue }
+    if looks_empty(line) { continue }
 
     // This is the rest of a row that's been refused for running on.
     if is_in_quotes {
