@@ -432,6 +432,24 @@ test "records are in order of their names, a word at a time" with scenarios {
   })
 }
 
+test "accents don't upset the order of the records" with scenarios {
+  logged = [
+    "Østby", "Azevedo", "Josef Berg", "José Cruz", "Álvarez", "Zoe", "Jose Diaz", "Jose Cruz",
+    "Amaro",
+  ]
+  in_order = [
+    "Álvarez", "Amaro", "Azevedo", "Jose Cruz", "José Cruz", "Jose Diaz", "Josef Berg", "Zoe",
+    "Østby",
+  ]
+
+  stdout = in_order.map(name => "{name}: 1 duty, no shortfalls\n\n").join("")
+    + "0 of 9 crew fell short. Time that isn't logged counts as rest.\n"
+  rows = logged.map(name => "{name},shift,2027-03-10 08:00,2027-03-10 12:00")
+  with_example(() => {
+    expect run_duties([rows.join("\n")]) == CommandResult { stdout }
+  })
+}
+
 test "a week that's made up isn't rested until its last day has the unbroken rest" with scenarios {
   (first_day, clock_changes, rested): (Str, Str, Str) = each(
     (ana_first_day, "", "04:00 +01:00"),
@@ -691,6 +709,39 @@ test "those who can cover come first, by who can stay latest" with scenarios {
 
   with_example(() => {
     expect run_cover("2027-03-02 18:00", "2027-03-02 22:00", rows) == CommandResult { stdout }
+  })
+}
+
+test "accents don't upset cover's ties, or the order of those who can't take it" with scenarios {
+  rows = """
+    Eva,shift,2027-03-11 08:00,2027-03-11 11:00,
+    Azevedo,shift,2027-03-11 06:00,2027-03-11 08:00,
+    Émile,shift,2027-03-11 08:00,2027-03-11 11:00,
+    Amaro,shift,2027-03-11 06:00,2027-03-11 08:00,
+    Álvarez,shift,2027-03-11 06:00,2027-03-11 08:00,
+    Zoe,shift,2027-03-11 07:00,2027-03-11 08:00,
+    """
+
+  stdout = """
+    Cover for 2027-03-11 10:00 +01:00 to 2027-03-11 12:00 +01:00 (2h)
+
+    Zoe: can take it, and stay until 2027-03-11 23:00 +01:00
+    Álvarez: can take it, and stay until 2027-03-11 22:00 +01:00
+    Amaro: can take it, and stay until 2027-03-11 22:00 +01:00
+    Azevedo: can take it, and stay until 2027-03-11 22:00 +01:00
+    Émile: can't take it
+      Clashes with shift (duties.csv:4)
+      Could do it all from 2027-03-11 11:00 +01:00
+    Eva: can't take it
+      Clashes with shift (duties.csv:2)
+      Could do it all from 2027-03-11 11:00 +01:00
+
+    4 of 6 crew can take it. Time that isn't logged counts as rest.
+
+    """
+
+  with_example(() => {
+    expect run_cover("2027-03-11 10:00", "2027-03-11 12:00", rows) == CommandResult { stdout }
   })
 }
 
