@@ -208,6 +208,9 @@ fn unknown_name(name: Str, has_list: Bool) -> Text {
 }
 
 fn keys_by_name(crew: Crew) -> List<Text> {
+  // Putting names in order never joins two people, or drops one.
+  claim is_permutation(result, crew.keys())
+
   crew.keys().sorted_by(key => plain_spelling(crew[key].name))
 }
 

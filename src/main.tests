@@ -1,5 +1,6 @@
 // These tests run the real main on a simulated machine, which starts with the files in example/.
 import server/scenarios { CommandResult, run_command, start_command, write_file }
+import ./alphabet { DrawnName }
 import ./blanks { DrawnBlanks }
 import ./model { DrawnExtra }
 import ./voyages { DrawnVoyage, FewMinutes, Person }
@@ -743,6 +744,40 @@ test "accents don't upset cover's ties, or the order of those who can't take it"
   with_example(() => {
     expect run_cover("2027-03-11 10:00", "2027-03-11 12:00", rows) == CommandResult { stdout }
   })
+}
+
+// A busy row clashes with the duty to cover, and any other is days before it.
+data NamedRow { name: DrawnName, is_busy: Bool }
+type NamedRows = List<NamedRow> where it.size > 0
+
+test "whatever their accents, both reports have each person once, in order, with their own answer" (
+  rows: NamedRows,
+) with scenarios {
+  var records = List<Text>(), able = List<Text>(), others = List<Text>()
+  for person in alphabet.in_order(rows.map(row => row.name)) {
+    own = rows.filter(row => row.name.place() == person.place())
+    records.push("{person.typed()}: {own.size.with_noun("duty", "duties")}, no shortfalls")
+    if own.any(row => row.is_busy) {
+      others.push("{person.typed()}: can't take it")
+    } else {
+      able.push("{person.typed()}: can take it, and stay until 2027-03-12 00:00 +01:00")
+    }
+  }
+
+  log = rows.map(row => {
+    day = if row.is_busy { "2027-03-11" } else { "2027-03-02" }
+    "{row.name.typed()},shift,{day} 08:00,{day} 11:00,"
+  })
+
+  with_example(() => {
+    cover = run_cover("2027-03-11 10:00", "2027-03-11 12:00", log.join("\n"))
+    expect named_lines(cover) == able + others
+    expect named_lines(run_command("{options} duties.csv")) == records
+  })
+}
+
+fn named_lines(outcome: CommandResult) -> List<Text> {
+  outcome.stdout.lines().filter(line => line.contains(": ")).map(line => copy line)
 }
 
 test "someone who's rested now may fall short on tomorrow's watch" with scenarios {
