@@ -27,6 +27,7 @@
 16. No row is ever lost. If I get a report, each line below a heading that isn't blank was read as a
     row of its own.
 17. Adding blank lines to my files changes nothing but line numbers.
+18. Putting names in order never joins two people, drops one, or changes anyone's answer.
 
 ## Other rules
 - A shortfall is an unbroken run of short windows under one limit, so a long one is listed once.
@@ -61,6 +62,9 @@
   apostrophe or a hyphen, or a letter's width. Accents count, except where capitals lose them: Νίκος
   is ΝΙΚΟΣ, and i, ı, I and İ are one letter. Two people with one name have to be told apart in the
   logs and the list, as by a crew number.
+- Names are ordered by the Unicode numbers of their characters, in lower case and without accents,
+  so a word at a time, and then with each accent after its letter. A mark that belongs to one
+  script, such as a Hindi or Thai vowel, isn't an accent for this, and keeps its place.
 - One bad row refuses the whole run, since a missing duty would pass for rest. Every bad duty row is
   listed, up to any damage to a file's CSV. If no log has a duty, the run is refused, even with a
   crew list. So is a `--crew` name that isn't on the list, or with no list, that's in no log.

@@ -24,6 +24,11 @@ That prints [example/report.txt](example/report.txt), in which one record is:
 A rested time is the first minute after falling short at which the day and the week that end then
 meet every limit at once. It speaks for that minute alone, so more duty may start a new shortfall.
 
+The records are in order of their names, whatever their case or accents: Álvarez, Amaro, Azevedo.
+Jose Cruz comes just before José Cruz. Letters that Unicode doesn't split into a letter and an
+accent, such as Ø and Ł, come after Z. Cover uses the same order for ties, and for those who can't
+take the duty.
+
 Add `--crew "Ben Larsen"` for one person, and `--timeline` to list each duty and rest period. It
 exits with 0 if nobody fell short, 1 if someone did, 2 if the input is refused, and 3 if the report
 can't be written.
@@ -220,6 +225,7 @@ the duties from one step to the next, or printing: see [What's only tested](#wha
 - A log is called empty just if all of its rows are blank. If every log is, no record is printed.
 
 **Of the summary and the exit code,** for the people who are checked:
+- Putting their names in order never joins two people, or drops one.
 - The summary counts them all, and just those of them who have a shortfall. Exit 0 means that none
   has a shortfall, and exit 1 that somebody has.
 - With a duty to cover, it counts just those who can take it. Exit 0 means that somebody can, and
@@ -245,6 +251,8 @@ What the tests check:
   name, and that ties are alphabetical.
 - That an accepted crew list changes nobody's shortfalls is tested by running such voyages with it
   and without it.
+- The order of names with accents, and that each keeps their own answer, is tested in both reports
+  on generated names.
 - Matching names is tested on generated spellings, and on every space and cased letter in Unicode.
 - That blank lines change nothing but line numbers is tested by adding them to such voyages, and to
   small files that are refused.

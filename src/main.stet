@@ -5,7 +5,7 @@ import system
 import ./cover { Candidate, can_take }
 import ./inputs { Crew }
 import ./limits { Limit }
-import ./names { crew_key, plain_spelling }
+import ./names { crew_key, sort_key }
 import ./records { Duty, Record, falls_short }
 import ./report
 import ./sheets { Refused, Sheet }
@@ -211,7 +211,7 @@ fn keys_by_name(crew: Crew) -> List<Text> {
   // Putting names in order never joins two people, or drops one.
   claim is_permutation(result, crew.keys())
 
-  crew.keys().sorted_by(key => plain_spelling(crew[key].name))
+  crew.keys().sorted_by(key => sort_key(crew[key].name))
 }
 
 spec fn short_count(voyage: Voyage) -> Int {

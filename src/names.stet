@@ -1,5 +1,5 @@
-// Which spellings are one name. Departments type a name differently, and a person who's split in
-// two would seem well rested.
+// Which spellings are one name, and how names are ordered. Departments type a name differently, and
+// a person who's split in two would seem well rested.
 import unicode
 
 // Two names are one person just if they have the same key. A name with nothing to see has none.
@@ -19,8 +19,24 @@ pub fn can_name_someone(key: Str) -> Bool {
 
 pub fn single_spaced(name: Str) -> Text { unicode.words(name).join(" ") }
 
+// Names go by their letters, and accents only settle a tie.
+pub fn sort_key(name: Str) -> (Text, Text) {
+  plain = plain_spelling(name)
+  var letters = ""
+  for char in plain.chars {
+    if not is_accent(char) { letters.push_char(char) }
+  }
+
+  (letters, plain)
+}
+
+// A mark that has a script of its own, such as a Hindi or Thai vowel, is part of its alphabet.
+fn is_accent(char: Char) -> Bool {
+  unicode.category(char) is :nonspacing_mark and unicode.script(char) is :inherited
+}
+
 // The name in lower case, without whatever depends on the keyboard that it was typed on.
-pub fn plain_spelling(name: Str) -> Text {
+fn plain_spelling(name: Str) -> Text {
   var plain = "", letter = Char(' ')
   for char in decomposed(name).chars {
     if unicode.category(char) is not :nonspacing_mark {
