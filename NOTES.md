@@ -1,10 +1,5 @@
 # Notes
 
-## Open questions for the owner
-- Should `--ignore-under` leave out a short callout? Its ticket says "a logged duty", but SPEC.md
-  and rule 3 say that a callout always breaks rest, and the ticket doesn't take that back. So only
-  shifts and drills are left out. If a badge reader logs its swipes as callouts, they still count.
-
 ## Rules that must always hold
 1. Changing the ship's clock never gives me a minute of rest, and never takes one away.
 2. A minute that two departments both log counts once.
