@@ -89,7 +89,8 @@ begins with how many were left out, for the people who are checked:
 
 ## The inputs
 They're UTF-8 CSV files. The first line names the columns, in any order, and others are ignored. A
-line that's empty, or has only spaces and tabs, is skipped wherever it stands, but still has a number.
+line that's empty, or has only spaces and tabs, is skipped wherever it stands. The other lines keep
+their numbers.
 
 **Every row has to be on one line.** A cell that holds a line break refuses the run, in any file and
 any column, even an ignored one or a heading. That goes for a real note of two lines too, since it
@@ -210,9 +211,9 @@ the duties from one step to the next, or printing: see [What's only tested](#wha
 - An accepted time is placed at the one instant when the ship's clock showed it. If it has an offset,
   that's the instant when the clock showed it with that offset. This holds for the start and end of
   every duty, and of a duty to cover, which also has to end after it starts.
-- No row is lost. In all four kinds of file, a row is just the cells of one line, and a file is only
-  accepted if as many rows were read as it has lines below its heading that aren't blank. A line
-  whose cells are all blank, such as `,,,`, counts as blank.
+- No row is lost. A file of any of the four kinds is only accepted if each line below its heading
+  that isn't blank was read, once, as a row of just that line's cells. A line whose cells are all
+  blank, such as `,,,`, counts as blank.
 - A log is only accepted if it added a duty for each of those lines. A row's duty goes to the person
   whom it names, and changes nobody else's.
 - If any log is refused, no record is printed, and no answer on cover.

@@ -100,6 +100,15 @@ pub fn Sheet.each_row(self, required: [Str], handle: fn(Row) fails BadRow) -> In
 
   claim if succeeds { result == row_count(self) }
 
+  // No line below the heading is passed over, unless it's blank.
+  claim if succeeds and @text.lines().find_where(line => has_text(line)) is some(first) {
+    every below in first + 1..@text.lines().size {
+      if is_filled(@text.lines()[below]) {
+        any hand_over(row, _) returned _ { row.line == below + 1 }
+      }
+    }
+  } except [handle]
+
   // A row is just the cells of the line that it's said to be on.
   claim before hand_over(row, _) {
     row.cells.map(cell => cell.bytes) == csv.cells_of(@text.lines()[row.line - 1], ',')
@@ -119,6 +128,11 @@ pub fn Sheet.each_row(self, required: [Str], handle: fn(Row) fails BadRow) -> In
     invariant problems.size > 0 or not is_in_quotes
     invariant problems.size > 0 or rows == lines[heading + 1..at].count(line => is_filled(line))
     invariant problems.size > 0 or (hand_over.calls.size == rows and hand_over never failed)
+    invariant problems.size > 0 or every done in heading + 1..at {
+      if is_filled(lines[done]) {
+        any hand_over(row, _) returned _ { row.line == done + 1 }
+      }
+    }
 
     line = lines[at]
     if looks_empty(line) { continue }
