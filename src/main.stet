@@ -355,7 +355,7 @@ fn run(options: Options) -> Outcome {
   }
 }
 
-fn main() -> u8 {
+pub fn main() -> u8 {
   claim every run(_) returned outcome { result == outcome.exit_code }
 
   options = cli.read<Options>("restcheck", reject_repeats: true) catch e { return cli.report(e) }

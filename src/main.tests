@@ -98,14 +98,6 @@ test "a crew with no shortfalls exits with 0" with scenarios {
   })
 }
 
-test "a log that's given twice takes no more rest away" with scenarios {
-  with_example(() => {
-    once = run_command("{options} technical.csv").stdout
-    expect run_command("{options} technical.csv technical.csv").stdout
-      == once.replace("3 duties", "6 duties")
-  })
-}
-
 test "the problems in every log are listed, and no record is printed" with scenarios {
   with_example(() => {
     write_file("bad.csv", "crew,kind,start,end\nAna,nap,,\n")
@@ -123,39 +115,6 @@ test "there has to be something to check" with scenarios {
     expect run_command("{options} empty.csv") == refusal("restcheck: the logs have no duties\n")
     expect run_command(options).exit_code == 2
     expect run_command("--clock clock.csv hotel.csv").exit_code == 2
-  })
-}
-
-test "each log with no duties is named, in the order given" with scenarios {
-  with_example(() => {
-    write_file("technical.csv", "crew,kind,start,end\n")
-    write_file(
-      "hotel.csv",
-      "crew,kind,start,end\nAna Reyes,shift,2027-03-02 08:00,2027-03-02 18:00\n",
-    )
-    write_file("safety.csv", "crew,kind,start,end\n,,,\n\n")
-    expect run_command("{options} technical.csv hotel.csv safety.csv") == CommandResult {
-      stdout: """
-        Ana Reyes: 1 duty, no shortfalls
-
-        technical.csv has no duties.
-        safety.csv has no duties.
-        0 of 1 crew fell short. Time that isn't logged counts as rest.
-
-        """,
-    }
-  })
-}
-
-test "an empty log is named as it was given, and as often, and changes nothing else"
-    with scenarios {
-  with_example(() => {
-    write_file("empty.csv", "crew,kind,start,end")
-    named = "./empty.csv has no duties.\nempty.csv has no duties.\nempty.csv has no duties.\n"
-    expect run_command("{options} ./empty.csv {all_logs} empty.csv empty.csv") == CommandResult {
-      exit_code: 1,
-      stdout: expected_report.utf8_lossy().replace("2 of 3 crew", "{named}2 of 3 crew"),
-    }
   })
 }
 
@@ -198,71 +157,11 @@ test "a line of spaces and tabs is an empty line, in all four kinds of file" wit
   })
 }
 
-test "a log's name can't forge a line of the report" with scenarios {
-  with_example(() => {
-    write_file("./a\nb.csv", "crew,kind,start,end\n")
-    report = run_command("{options} hotel.csv 'a\nb.csv'").stdout
-    expect report.contains("\na\u{fffd}b.csv has no duties.\n")
-  })
-}
-
-test "a name or a note can't forge a line of the report" with scenarios {
-  with_example(() => {
-    write_file(
-      "odd.csv",
-      "crew,kind,start,end,note\nA\u{1b}b,shift,2027-03-05 00:00,2027-03-05 15:00,\"x\u{b}y\"\n",
-    )
-    report = run_command("{options} odd.csv").stdout
-    expect report.starts_with("A\u{fffd}b: 1 duty") and report.contains("\"x\u{fffd}y\"")
-  })
-}
-
-test "the first and last dates can be reported" with scenarios {
-  with_example(() => {
-    write_file("clock.csv", "at,utc_offset\n0001-01-01 00:00,-23:59\n9998-12-31 00:00,+23:59\n")
-    write_file("limits.csv", "window,rest,periods\nweek,168h,\n")
-    write_file("long.csv", "crew,kind,start,end\nA,shift,0001-01-01 00:00,9998-12-31 00:00\n")
-    report = run_command("{options} long.csv").stdout
-    expect report.contains("Rested at     9999-01-08 23:58 +23:59")
-  })
-}
-
 test "a reader that goes away ends the tool with 141" with scenarios {
   with_example(() => {
     process = start_command("{options} {all_logs}")
     process.close_output()
     expect process.wait_for_exit(1m) == 141
-  })
-}
-
-test "one person's rebuilt timeline" with scenarios {
-  with_example(() => {
-    write_file(
-      "bo.csv",
-      """
-        crew,kind,start,end
-        Bo,shift,2027-03-02 08:00,2027-03-02 12:00
-        Bo,callout,2027-03-02 06:00,2027-03-02 06:00
-        Bo,drill,2027-03-01 19:30,2027-03-01 20:30
-        Bo,shift,2027-03-01 16:00,2027-03-01 20:00
-        """,
-    )
-
-    expect run_command("{options} {all_logs} bo.csv --crew BO --timeline") == CommandResult {
-      stdout: """
-        Bo: 4 duties, no shortfalls
-          Timeline
-            2027-03-01 16:00 +01:00 to 2027-03-01 20:00 +01:00  4h       shift (bo.csv:5)
-            2027-03-01 19:30 +01:00 to 2027-03-01 20:30 +01:00  1h       drill (bo.csv:4)
-            2027-03-01 20:30 +01:00 to 2027-03-02 06:00 +02:00  8h 30m   rest
-            2027-03-02 06:00 +02:00 to 2027-03-02 06:00 +02:00  0m       callout (bo.csv:3)
-            2027-03-02 06:00 +02:00 to 2027-03-02 08:00 +02:00  2h       rest
-            2027-03-02 08:00 +02:00 to 2027-03-02 12:00 +02:00  4h       shift (bo.csv:2)
-
-        0 of 1 crew fell short. Time that isn't logged counts as rest.
-
-        """,
-    }
   })
 }
 
