@@ -1,6 +1,9 @@
 import random
+import server/scenarios { CommandResult }
 import ./model { DrawnDuty, DrawnExtra, DrawnLimit }
 import ./records { Record }
+import ./ships { Ship }
+import ./voyages { DrawnVoyage }
 
 const ten_hours = Limit { window: :day, rest: 10 * 60 }
 const in_two_periods = Limit { window: :day, rest: 10 * 60, periods: 2 }
@@ -192,4 +195,13 @@ test "logging the hours that are offered leaves the shortfalls as they were" (se
   for offer in offered_hours(answer(logged(spans), required, extra), extra) {
     expect reported(spans + [offer], required) == reported(spans, required)
   }
+}
+
+test "everyone's answer on cover is printed as it is, and in its place" (
+  voyage: DrawnVoyage,
+  extra: DrawnExtra,
+) with scenarios {
+  (exit_code, stdout) = voyage.expected_cover(extra.span())
+  expect Ship.on(voyage).run(voyage.cover_arguments(extra.span()))
+    == CommandResult { exit_code, stdout }
 }

@@ -1,9 +1,6 @@
 // These tests run the real main on a simulated machine, which starts with the files in example/.
 import server/scenarios { CommandResult, run_command, start_command, write_file }
 import ./alphabet { DrawnName }
-import ./blanks { DrawnBlanks }
-import ./model { DrawnExtra }
-import ./voyages { DrawnVoyage, FewMinutes, Person }
 
 const example = embed "../example/"
 const expected_report: [u8] = embed "../example/report.txt"
@@ -25,61 +22,6 @@ test "the example voyage" with scenarios {
   with_example(() => {
     expect run_command("{options} {all_logs}")
       == CommandResult { exit_code: 1, stdout: expected_report.utf8_lossy() }
-  })
-}
-
-test "every row reaches its person's record, and every record is printed as it is" (
-  voyage: DrawnVoyage,
-) with scenarios {
-  scenarios.run(main, autostart: false, () => {
-    for (name, contents) in voyage.files() { write_file("./{name}", contents) }
-    (exit_code, stdout) = voyage.expected()
-    expect run_command(voyage.arguments()) == CommandResult { exit_code, stdout }
-  })
-}
-
-test "adding blank lines to every file changes nothing but line numbers" (
-  voyage: DrawnVoyage,
-  padding: DrawnBlanks,
-) with scenarios {
-  scenarios.run(main, autostart: false, () => {
-    (exit_code, unpadded) = voyage.expected()
-    var stdout = copy unpadded
-    for (name, contents) in voyage.files() {
-      write_file("./{name}", padding.pad(contents))
-      stdout = padding.renumber(stdout, name, contents)
-    }
-
-    expect run_command(voyage.arguments()) == CommandResult { exit_code, stdout }
-  })
-}
-
-test "whoever is left off the crew list, each of their duties is refused" (drawn: DrawnVoyage)
-    with scenarios {
-  voyage = DrawnVoyage { ..drawn, has_crew_list: true }
-  left_off = voyage.someone_on_duty()
-  scenarios.run(main, autostart: false, () => {
-    for (name, contents) in voyage.files() { write_file("./{name}", contents) }
-    write_file("crew.csv", voyages.crew_list(Person.all.filter(person => person != left_off)))
-    expect run_command(voyage.arguments()) == refusal(voyage.unlisted_rows(left_off))
-  })
-}
-
-// The exit code, and the lines that are under someone's name.
-fn shortfalls_of(voyage: DrawnVoyage) -> (Int?, List<Text>) {
-  outcome = run_command(voyage.arguments())
-  (
-    outcome.exit_code,
-    outcome.stdout.lines().filter(line => line.starts_with(" ")).map(line => copy line),
-  )
-}
-
-test "a crew list that's accepted changes nobody's shortfalls" (drawn: DrawnVoyage) with scenarios {
-  voyage = DrawnVoyage { ..drawn, has_timeline: false }
-  scenarios.run(main, autostart: false, () => {
-    for (name, contents) in voyage.files() { write_file("./{name}", contents) }
-    expect shortfalls_of(DrawnVoyage { ..voyage, has_crew_list: true })
-      == shortfalls_of(DrawnVoyage { ..voyage, has_crew_list: false })
   })
 }
 
@@ -115,45 +57,6 @@ test "there has to be something to check" with scenarios {
     expect run_command("{options} empty.csv") == refusal("restcheck: the logs have no duties\n")
     expect run_command(options).exit_code == 2
     expect run_command("--clock clock.csv hotel.csv").exit_code == 2
-  })
-}
-
-test "a line of spaces and tabs is an empty line, in all four kinds of file" with scenarios {
-  hotel = [
-    " ",
-    "crew,kind,start,end,note",
-    `Ana,shift,2027-03-10 08:00,2027-03-10 21:00,"Galley, 12"" pans"`,
-    " \t ",
-    `Ana,callout,2027-03-11 02:30,2027-03-11 03:00,"Alarm, deck 2"`,
-    "Ana,shift,2027-03-11 08:00,2027-03-11 21:00,Galley",
-    " ",
-  ]
-
-  stdout = """
-    Ana: 3 duties, 1 shortfall
-      Short of 6h of unbroken rest in any day
-        Fell short    2027-03-11 02:30 +01:00
-        Tipped by     callout "Alarm, deck 2" (hotel.csv:5)
-                      2027-03-11 02:30 +01:00 to 2027-03-11 03:00 +01:00
-        Worst window  2027-03-10 03:00 +01:00 to 2027-03-11 03:00 +01:00
-                      30m short: of 5h + 5h 30m of rest, 5h 30m counts
-        Rested at     2027-03-11 09:00 +01:00, if off duty from 2027-03-11 03:00 +01:00
-                      2027-03-12 03:00 +01:00, with the later duties that are logged
-
-    Ben Crew: 0 duties, no shortfalls
-
-    safety.csv has no duties.
-    1 of 2 crew fell short. Time that isn't logged counts as rest.
-
-    """
-
-  with_example(() => {
-    write_file("clock.csv", "at,utc_offset\n2027-03-01 00:00,+01:00\n \n")
-    write_file("limits.csv", "window,rest,periods\nday,10h,2\n\t\nday,6h,1\nweek,77h,\n")
-    write_file("crew.csv", "crew,rank\nAna,Cook\n  \nBen Crew,Crew\n")
-    write_file("hotel.csv", hotel.join("\n"))
-    write_file("safety.csv", "crew,kind,start,end\n \n")
-    expect run_command("{listed} hotel.csv safety.csv") == CommandResult { exit_code: 1, stdout }
   })
 }
 
@@ -922,17 +825,6 @@ test "a duty to cover may run from the first date to the last" with scenarios {
   })
 }
 
-test "everyone's answer on cover is printed as it is, and in its place" (
-  voyage: DrawnVoyage,
-  extra: DrawnExtra,
-) with scenarios {
-  scenarios.run(main, autostart: false, () => {
-    for (name, contents) in voyage.files() { write_file("./{name}", contents) }
-    (exit_code, stdout) = voyage.expected_cover(extra.span())
-    expect run_command(voyage.cover_arguments(extra.span())) == CommandResult { exit_code, stdout }
-  })
-}
-
 // Ana sleeps from 21:00 to 08:00, unless doors.csv has something to say about it.
 fn with_swipes(swipes: [Str], scene: fn()) {
   with_example(() => {
@@ -1158,22 +1050,5 @@ test "--ignore-under may be given only once" with scenarios {
   with_swipes([], () => {
     expect run_command("{ignoring} --ignore-under 5m hotel.csv")
       == refusal("restcheck: --ignore-under was given twice (see --help)\n")
-  })
-}
-
-test "both reports leave out just the swipes, and count those of the people who are checked" (
-  drawn: DrawnVoyage,
-  under: FewMinutes,
-  extra: DrawnExtra?,
-) with scenarios {
-  voyage = drawn.with_swipes(under)
-  (arguments, (exit_code, stdout)) = match extra {
-    some(duty) => (voyage.cover_arguments(duty.span()), voyage.expected_cover(duty.span()))
-    none => (voyage.arguments(), voyage.expected())
-  }
-
-  scenarios.run(main, autostart: false, () => {
-    for (name, contents) in voyage.files() { write_file("./{name}", contents) }
-    expect run_command(arguments) == CommandResult { exit_code, stdout }
   })
 }

@@ -1,5 +1,6 @@
 import server/scenarios { CommandResult }
 import ./ships { Ship, example_logs }
+import ./voyages { DrawnVoyage }
 
 test "a log that's given twice takes no more rest away" with scenarios {
   ship = Ship.example()
@@ -52,4 +53,11 @@ test "--timeline lists a person's duties and the rest between them" with scenari
 
       """,
   }
+}
+
+test "every row reaches its person's record, and every record is printed as it is" (
+  voyage: DrawnVoyage,
+) with scenarios {
+  (exit_code, stdout) = voyage.expected()
+  expect Ship.on(voyage).run(voyage.arguments()) == CommandResult { exit_code, stdout }
 }

@@ -1,4 +1,7 @@
+import server/scenarios { CommandResult }
 import ./blanks { DrawnBlanks }
+import ./ships { Ship }
+import ./voyages { DrawnVoyage }
 
 const one_line = "a quote isn't closed on this line, and a row has to be on one line"
 
@@ -101,4 +104,57 @@ test "blank lines change nothing but line numbers, even in a file that's refused
 test "a line with anything but spaces and tabs on it is no empty line" {
   expect problems_in("a,b\n{each("\u{a0}", "\u{c}", "\" \"", " ,,")}\n")
     == ["f.csv:2: {csv.ErrorKind.wrong_cell_count.message()}"]
+}
+
+test "a line of spaces and tabs is an empty line, in all four kinds of file" with scenarios {
+  hotel = [
+    " ",
+    "crew,kind,start,end,note",
+    `Ana,shift,2027-03-10 08:00,2027-03-10 21:00,"Galley, 12"" pans"`,
+    " \t ",
+    `Ana,callout,2027-03-11 02:30,2027-03-11 03:00,"Alarm, deck 2"`,
+    "Ana,shift,2027-03-11 08:00,2027-03-11 21:00,Galley",
+    " ",
+  ]
+
+  stdout = """
+    Ana: 3 duties, 1 shortfall
+      Short of 6h of unbroken rest in any day
+        Fell short    2027-03-11 02:30 +01:00
+        Tipped by     callout "Alarm, deck 2" (hotel.csv:5)
+                      2027-03-11 02:30 +01:00 to 2027-03-11 03:00 +01:00
+        Worst window  2027-03-10 03:00 +01:00 to 2027-03-11 03:00 +01:00
+                      30m short: of 5h + 5h 30m of rest, 5h 30m counts
+        Rested at     2027-03-11 09:00 +01:00, if off duty from 2027-03-11 03:00 +01:00
+                      2027-03-12 03:00 +01:00, with the later duties that are logged
+
+    Ben Crew: 0 duties, no shortfalls
+
+    safety.csv has no duties.
+    1 of 2 crew fell short. Time that isn't logged counts as rest.
+
+    """
+
+  ship = Ship.example()
+    .with_file("clock.csv", "at,utc_offset\n2027-03-01 00:00,+01:00\n \n")
+    .with_file("limits.csv", "window,rest,periods\nday,10h,2\n\t\nday,6h,1\nweek,77h,\n")
+    .with_file("crew.csv", "crew,rank\nAna,Cook\n  \nBen Crew,Crew\n")
+    .with_file("hotel.csv", hotel.join("\n"))
+    .with_file("safety.csv", "crew,kind,start,end\n \n")
+  expect ship.run("--crew-list crew.csv hotel.csv safety.csv")
+    == CommandResult { exit_code: 1, stdout }
+}
+
+test "adding blank lines to every file changes nothing but line numbers" (
+  voyage: DrawnVoyage,
+  padding: DrawnBlanks,
+) with scenarios {
+  (exit_code, unpadded) = voyage.expected()
+  var ship = Ship.on(voyage), stdout = copy unpadded
+  for (name, contents) in voyage.files() {
+    ship = ship.with_file(name, padding.pad(contents))
+    stdout = padding.renumber(stdout, name, contents)
+  }
+
+  expect ship.run(voyage.arguments()) == CommandResult { exit_code, stdout }
 }

@@ -1,6 +1,10 @@
+import server/scenarios { CommandResult }
 import ./inputs { Member }
+import ./model { DrawnExtra }
 import ./records { Kind }
+import ./ships { Ship }
 import ./timeline { Span }
+import ./voyages { DrawnVoyage, FewMinutes }
 
 fn duty(kind: Kind, start: Int, end: Int) -> Duty {
   Duty { kind, span: Span { start, end }, note: "", log: "doors.csv", line: 2 }
@@ -33,4 +37,18 @@ test "a callout stays, however short it is" {
   var crew = crew_of(callouts)
   expect leave_out(edit crew, 15).count == 0
   expect crew == crew_of(callouts)
+}
+
+test "both reports leave out just the swipes, and count those of the people who are checked" (
+  drawn: DrawnVoyage,
+  under: FewMinutes,
+  extra: DrawnExtra?,
+) with scenarios {
+  voyage = drawn.with_swipes(under)
+  (arguments, (exit_code, stdout)) = match extra {
+    some(duty) => (voyage.cover_arguments(duty.span()), voyage.expected_cover(duty.span()))
+    none => (voyage.arguments(), voyage.expected())
+  }
+
+  expect Ship.on(voyage).run(arguments) == CommandResult { exit_code, stdout }
 }

@@ -118,7 +118,7 @@ pub fn DrawnVoyage.unlisted_rows(self, person: Person) -> Text {
 }
 
 pub fn DrawnVoyage.arguments(self) -> Text {
-  var arguments = "--clock clock.csv --limits limits.csv technical.csv hotel.csv safety.csv"
+  var arguments = "technical.csv hotel.csv safety.csv"
   if @has_timeline { arguments += " --timeline" }
   if @has_crew_list { arguments += " --crew-list crew.csv" }
   if @ignore_under is some(minutes) { arguments += " --ignore-under {minutes}m" }
