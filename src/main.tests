@@ -78,28 +78,6 @@ test "a name that's in no log is refused, and not called rested" with scenarios 
   })
 }
 
-// Ana's week of long shifts, without its first and last days.
-const ana_midweek = """
-  Ana,shift,2027-03-02 08:00,2027-03-02 21:00
-  Ana,shift,2027-03-03 08:00,2027-03-03 21:00
-  Ana,shift,2027-03-04 08:00,2027-03-04 21:00
-  Ana,shift,2027-03-05 08:00,2027-03-05 21:00
-  Ana,shift,2027-03-06 08:00,2027-03-06 21:00
-  """
-
-const ana_first_day = "Ana,shift,2027-03-01 02:00,2027-03-01 15:00"
-const ana_last_day = "Ana,shift,2027-03-07 08:00,2027-03-07 22:00"
-
-// Her shortfall in that week, up to its rested times.
-const ana_short_week = """
-    Short of 77h of rest in any week
-      Fell short    2027-03-07 21:01 +01:00
-      Tipped by     shift (duties.csv:8)
-                    2027-03-07 08:00 +01:00 to 2027-03-07 22:00 +01:00
-      Worst window  2027-02-28 22:00 +01:00 to 2027-03-07 22:00 +01:00
-                    1h short: 76h of rest
-  """
-
 fn run_duties(
   rows: [Str],
   clock_changes: Str = "",
@@ -109,11 +87,6 @@ fn run_duties(
   write_file("limits.csv", "window,rest,periods\n{limit_rows}")
   write_file("duties.csv", "crew,kind,start,end\n{rows.join("\n")}\n")
   run_command("{options} duties.csv")
-}
-
-fn one_fell_short(record: Str) -> CommandResult {
-  stdout = "{record}\n\n1 of 1 crew fell short. Time that isn't logged counts as rest.\n"
-  CommandResult { exit_code: 1, stdout }
 }
 
 test "a 17-hour day is found when its two halves spell the name differently" with scenarios {
@@ -250,99 +223,6 @@ test "accents don't upset the order of the records" with scenarios {
   rows = logged.map(name => "{name},shift,2027-03-10 08:00,2027-03-10 12:00")
   with_example(() => {
     expect run_duties([rows.join("\n")]) == CommandResult { stdout }
-  })
-}
-
-test "a week that's made up isn't rested until its last day has the unbroken rest" with scenarios {
-  (first_day, clock_changes, rested): (Str, Str, Str) = each(
-    (ana_first_day, "", "04:00 +01:00"),
-    (ana_first_day, "2027-03-08 02:00,+02:00\n", "05:00 +02:00"),
-
-    // Every limit is met at 02:00, and it doesn't matter that one isn't at 03:00.
-    ("Ana,shift,2027-03-01 01:00,2027-03-01 14:00", "", "02:00 +01:00"),
-  )
-
-  with_example(() => {
-    expect run_duties([first_day, ana_midweek, ana_last_day], clock_changes) == one_fell_short("""
-      Ana: 7 duties, 1 shortfall
-      {ana_short_week}
-          Rested at     2027-03-08 {rested}, if off duty from 2027-03-07 22:00 +01:00
-      """)
-  })
-}
-
-test "a callout just before the rested time puts it off" with scenarios {
-  with_example(() => {
-    callout = "Ana,callout,2027-03-08 03:30,2027-03-08 03:45"
-    expect run_duties([ana_first_day, ana_midweek, ana_last_day, callout]) == one_fell_short("""
-      Ana: 8 duties, 3 shortfalls
-      {ana_short_week}
-          Rested at     2027-03-08 04:00 +01:00, if off duty from 2027-03-07 22:00 +01:00
-                        2027-03-08 09:45 +01:00, with the later duties that are logged
-        Short of 6h of unbroken rest in any day
-          Fell short    2027-03-08 03:30 +01:00
-          Tipped by     callout (duties.csv:9)
-                        2027-03-08 03:30 +01:00 to 2027-03-08 03:45 +01:00
-          Worst window  2027-03-07 03:45 +01:00 to 2027-03-08 03:45 +01:00
-                        30m short: of 4h 15m + 5h 30m of rest, 5h 30m counts
-          Rested at     2027-03-08 09:45 +01:00, if off duty from 2027-03-08 03:45 +01:00
-        Short of 10h of rest in any day, in at most 2 periods
-          Fell short    2027-03-08 03:31 +01:00
-          Tipped by     callout (duties.csv:9)
-                        2027-03-08 03:30 +01:00 to 2027-03-08 03:45 +01:00
-          Worst window  2027-03-07 03:45 +01:00 to 2027-03-08 03:45 +01:00
-                        15m short: 9h 45m of rest
-          Rested at     2027-03-08 09:45 +01:00, if off duty from 2027-03-08 03:45 +01:00
-      """)
-  })
-}
-
-test "a split shift isn't rested until the day's rest fits in two periods" with scenarios {
-  with_example(() => {
-    expect run_duties([
-      ana_first_day,
-      ana_midweek,
-      "Ana,shift,2027-03-07 08:00,2027-03-07 14:00",
-      "Ana,shift,2027-03-07 15:00,2027-03-07 23:00",
-    ])
-      == one_fell_short("""
-        Ana: 8 duties, 1 shortfall
-          Short of 77h of rest in any week
-            Fell short    2027-03-07 22:01 +01:00
-            Tipped by     shift (duties.csv:9)
-                          2027-03-07 15:00 +01:00 to 2027-03-07 23:00 +01:00
-            Worst window  2027-02-28 23:00 +01:00 to 2027-03-07 23:00 +01:00
-                          1h short: 76h of rest
-            Rested at     2027-03-08 08:00 +01:00, if off duty from 2027-03-07 23:00 +01:00
-        """)
-  })
-}
-
-test "the time as logged waits for the unbroken rest too" with scenarios {
-  with_example(() => {
-    rows = """
-      Ben,shift,2027-03-01 08:00,2027-03-01 20:00
-      Ben,shift,2027-03-02 02:00,2027-03-02 16:00
-      Ben,shift,2027-03-03 08:00,2027-03-03 21:00
-      Ben,shift,2027-03-04 08:00,2027-03-04 21:00
-      Ben,shift,2027-03-05 08:00,2027-03-05 21:00
-      Ben,shift,2027-03-06 08:00,2027-03-06 21:00
-      Ben,shift,2027-03-07 08:00,2027-03-07 22:00
-      Ben,shift,2027-03-08 08:00,2027-03-08 20:00
-      Ben,shift,2027-03-08 22:00,2027-03-08 23:00
-      """
-
-    expect run_duties([rows], limit_rows: "day,6h,1\nweek,77h,\n") == one_fell_short("""
-      Ben: 9 duties, 1 shortfall
-        Short of 77h of rest in any week
-          Fell short    2027-03-07 21:01 +01:00
-          Tipped by     shift (duties.csv:8)
-                        2027-03-07 08:00 +01:00 to 2027-03-07 22:00 +01:00
-          Worst window  2027-03-01 23:00 +01:00 to 2027-03-08 23:00 +01:00
-                        2h short: 75h of rest
-          Rested at     2027-03-08 09:00 +01:00, if off duty from 2027-03-07 22:00 +01:00
-                        2027-03-09 05:00 +01:00, with the later duties that are logged
-      """)
   })
 }
 

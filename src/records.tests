@@ -1,5 +1,7 @@
 import random
+import server/scenarios { CommandResult }
 import ./model { DrawnDuty, DrawnLimit }
+import ./ships { Ship }
 
 const day = 24 * 60
 const ten_hours = Limit { window: :day, rest: 10 * 60 }
@@ -168,4 +170,122 @@ test "long rosters fall short of every limit, and recover, well after their firs
   for limit in required {
     expect in_third_week.count(shortfall => shortfall.limit == limit) >= 10
   }
+}
+
+// Ana's week of long shifts, without its first and last days.
+const ana_midweek = """
+  Ana,shift,2027-03-02 08:00,2027-03-02 21:00
+  Ana,shift,2027-03-03 08:00,2027-03-03 21:00
+  Ana,shift,2027-03-04 08:00,2027-03-04 21:00
+  Ana,shift,2027-03-05 08:00,2027-03-05 21:00
+  Ana,shift,2027-03-06 08:00,2027-03-06 21:00
+  """
+
+const ana_first_day = "Ana,shift,2027-03-01 02:00,2027-03-01 15:00"
+const ana_last_day = "Ana,shift,2027-03-07 08:00,2027-03-07 22:00"
+
+// Her shortfall in that week, up to its rested times.
+const ana_short_week = """
+    Short of 77h of rest in any week
+      Fell short    2027-03-07 21:01 +01:00
+      Tipped by     shift (duties.csv:8)
+                    2027-03-07 08:00 +01:00 to 2027-03-07 22:00 +01:00
+      Worst window  2027-02-28 22:00 +01:00 to 2027-03-07 22:00 +01:00
+                    1h short: 76h of rest
+  """
+
+fn one_fell_short(record: Str) -> CommandResult {
+  stdout = "{record}\n\n1 of 1 crew fell short. Time that isn't logged counts as rest.\n"
+  CommandResult { exit_code: 1, stdout }
+}
+
+test "a week that's made up isn't rested until its last day has the unbroken rest" with scenarios {
+  (first_day, clock_changes, rested): (Str, Str, Str) = each(
+    (ana_first_day, "", "04:00 +01:00"),
+    (ana_first_day, "2027-03-08 02:00,+02:00\n", "05:00 +02:00"),
+
+    // Every limit is met at 02:00, and it doesn't matter that one isn't at 03:00.
+    ("Ana,shift,2027-03-01 01:00,2027-03-01 14:00", "", "02:00 +01:00"),
+  )
+
+  ship = Ship(clock_changes).with_log("duties.csv", [first_day, ana_midweek, ana_last_day])
+  expect ship.run("duties.csv") == one_fell_short("""
+    Ana: 7 duties, 1 shortfall
+    {ana_short_week}
+        Rested at     2027-03-08 {rested}, if off duty from 2027-03-07 22:00 +01:00
+    """)
+}
+
+test "a callout just before the rested time puts it off" with scenarios {
+  callout = "Ana,callout,2027-03-08 03:30,2027-03-08 03:45"
+  ship = Ship().with_log("duties.csv", [ana_first_day, ana_midweek, ana_last_day, callout])
+  expect ship.run("duties.csv") == one_fell_short("""
+    Ana: 8 duties, 3 shortfalls
+    {ana_short_week}
+        Rested at     2027-03-08 04:00 +01:00, if off duty from 2027-03-07 22:00 +01:00
+                      2027-03-08 09:45 +01:00, with the later duties that are logged
+      Short of 6h of unbroken rest in any day
+        Fell short    2027-03-08 03:30 +01:00
+        Tipped by     callout (duties.csv:9)
+                      2027-03-08 03:30 +01:00 to 2027-03-08 03:45 +01:00
+        Worst window  2027-03-07 03:45 +01:00 to 2027-03-08 03:45 +01:00
+                      30m short: of 4h 15m + 5h 30m of rest, 5h 30m counts
+        Rested at     2027-03-08 09:45 +01:00, if off duty from 2027-03-08 03:45 +01:00
+      Short of 10h of rest in any day, in at most 2 periods
+        Fell short    2027-03-08 03:31 +01:00
+        Tipped by     callout (duties.csv:9)
+                      2027-03-08 03:30 +01:00 to 2027-03-08 03:45 +01:00
+        Worst window  2027-03-07 03:45 +01:00 to 2027-03-08 03:45 +01:00
+                      15m short: 9h 45m of rest
+        Rested at     2027-03-08 09:45 +01:00, if off duty from 2027-03-08 03:45 +01:00
+    """)
+}
+
+test "a split shift isn't rested until the day's rest fits in two periods" with scenarios {
+  ship = Ship().with_log("duties.csv", [
+    ana_first_day,
+    ana_midweek,
+    "Ana,shift,2027-03-07 08:00,2027-03-07 14:00",
+    "Ana,shift,2027-03-07 15:00,2027-03-07 23:00",
+  ])
+
+  expect ship.run("duties.csv") == one_fell_short("""
+    Ana: 8 duties, 1 shortfall
+      Short of 77h of rest in any week
+        Fell short    2027-03-07 22:01 +01:00
+        Tipped by     shift (duties.csv:9)
+                      2027-03-07 15:00 +01:00 to 2027-03-07 23:00 +01:00
+        Worst window  2027-02-28 23:00 +01:00 to 2027-03-07 23:00 +01:00
+                      1h short: 76h of rest
+        Rested at     2027-03-08 08:00 +01:00, if off duty from 2027-03-07 23:00 +01:00
+    """)
+}
+
+test "the rested time with the later duties waits for the unbroken rest" with scenarios {
+  rows = """
+    Ben,shift,2027-03-01 08:00,2027-03-01 20:00
+    Ben,shift,2027-03-02 02:00,2027-03-02 16:00
+    Ben,shift,2027-03-03 08:00,2027-03-03 21:00
+    Ben,shift,2027-03-04 08:00,2027-03-04 21:00
+    Ben,shift,2027-03-05 08:00,2027-03-05 21:00
+    Ben,shift,2027-03-06 08:00,2027-03-06 21:00
+    Ben,shift,2027-03-07 08:00,2027-03-07 22:00
+    Ben,shift,2027-03-08 08:00,2027-03-08 20:00
+    Ben,shift,2027-03-08 22:00,2027-03-08 23:00
+    """
+
+  ship = Ship()
+    .with_file("limits.csv", "window,rest,periods\nday,6h,1\nweek,77h,\n")
+    .with_log("duties.csv", [rows])
+  expect ship.run("duties.csv") == one_fell_short("""
+    Ben: 9 duties, 1 shortfall
+      Short of 77h of rest in any week
+        Fell short    2027-03-07 21:01 +01:00
+        Tipped by     shift (duties.csv:8)
+                      2027-03-07 08:00 +01:00 to 2027-03-07 22:00 +01:00
+        Worst window  2027-03-01 23:00 +01:00 to 2027-03-08 23:00 +01:00
+                      2h short: 75h of rest
+        Rested at     2027-03-08 09:00 +01:00, if off duty from 2027-03-07 22:00 +01:00
+                      2027-03-09 05:00 +01:00, with the later duties that are logged
+    """)
 }
