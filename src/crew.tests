@@ -1,5 +1,6 @@
 import server/scenarios
-import ./ships { Ship, refusal }
+import ./refusals { refusal }
+import ./ships { Ship }
 import ./voyages { DrawnVoyage, Person }
 
 test "whoever is left off the crew list, each of their duties is refused" (drawn: DrawnVoyage)

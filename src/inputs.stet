@@ -5,7 +5,8 @@ import ./limits { Limit, Periods, Window }
 import ./names { can_name_someone, crew_key, single_spaced }
 import ./notation { LoggedTime }
 import ./records { Duty, Kind }
-import ./sheets { BadRow, Refused, Row, Sheet, bad_value }
+import ./refusals { Refused }
+import ./sheets { BadRow, Row, Sheet, bad_value }
 import ./ship_clock { ShipClock, is_in_force }
 import ./timeline { Instant, Span }
 

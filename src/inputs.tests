@@ -1,15 +1,10 @@
 import unicode
 import ./clocks { DrawnChange, DrawnClock }
 import ./model { DrawnDuty }
-import ./sheets { Refused }
+import ./refusals { one_line, problems_of }
 import ./spellings { DrawnSpelling, Habit }
 
 fn sheet(lines: [Str]) -> Sheet { Sheet { name: "f", text: lines.join("\n") } }
-
-fn problems_of(read: fn() fails Refused) -> List<Text> {
-  read() catch refused { return refused.problems }
-  []
-}
 
 test "a change is logged by the clock that it replaces" {
   clock = read_clock(sheet(["at,utc_offset", "1970-01-01 01:00,+01:00", "1970-01-02 02:00,-00:30"]))
@@ -25,12 +20,12 @@ test "a bad clock log is refused" {
     "2027-03-04 02:00 +01:00,+02:00",
   ]
 
-  expect problems_of(() => { _ = read_clock(sheet(lines)) }) == [
+  expect problems_of(() => read_clock(sheet(lines))) == [
     `f:3: at "2027-03-01 02:00" isn't after the row before it, once that change is made`,
     `f:4: utc_offset "2" isn't an offset such as +01:00 or -03:30`,
     `f:5: at "2027-03-04 02:00 +01:00" should be the clock's time, with no offset`,
   ]
-  expect problems_of(() => { _ = read_clock(sheet(lines[..1])) })
+  expect problems_of(() => read_clock(sheet(lines[..1])))
     == ["f: there's no row to say how the clock was first set"]
 }
 
@@ -41,14 +36,14 @@ test "limits are read, each once" {
 
 test "bad limits are refused" {
   lines = ["window,rest,periods", "month,10h,", "day,10,", "day,24h 1m,", "week,0m,", "day,6h,0"]
-  expect problems_of(() => { _ = read_limits(sheet(lines)) }) == [
+  expect problems_of(() => read_limits(sheet(lines))) == [
     `f:2: window "month" isn't day or week`,
     `f:3: rest "10" isn't a length such as 10h or 6h 30m`,
     `f:4: rest "24h 1m" isn't from 1m to 24h`,
     `f:5: rest "0m" isn't from 1m to 168h`,
     `f:6: periods "0" isn't empty or a number from 1 up`,
   ]
-  expect problems_of(() => { _ = read_limits(sheet(lines[..1])) }) == ["f: there are no limits"]
+  expect problems_of(() => read_limits(sheet(lines[..1]))) == ["f: there are no limits"]
 }
 
 test "a crew list is read like the other files" {
@@ -61,7 +56,7 @@ test "every bad row of a crew list is listed" {
   lines = [
     "crew,rank", "Li Na,Cook", "Lina,Nurse", ",Fitter", "-,Cook", "-,Cook", "Bo,", "LI NA,Cook",
   ]
-  expect problems_of(() => { _ = read_crew_list(sheet(lines)) }) == [
+  expect problems_of(() => read_crew_list(sheet(lines))) == [
     `f:3: crew "Lina" is the same name as line 2`,
     "f:4: crew is empty",
     `f:5: crew "-" has no letter or digit`,
@@ -71,11 +66,10 @@ test "every bad row of a crew list is listed" {
 }
 
 test "a crew list needs its column, and somebody in it" {
-  expect problems_of(() => { _ = read_crew_list(sheet(["name", "Ana"])) })
+  expect problems_of(() => read_crew_list(sheet(["name", "Ana"])))
     == ["f: the first line lacks crew"]
-  expect problems_of(() => {
-    _ = read_crew_list(sheet([each("crew", "crew,rank\n,\n\n")]))
-  }) == ["f: there's nobody on the crew list"]
+  expect problems_of(() => read_crew_list(sheet([each("crew", "crew,rank\n,\n\n")])))
+    == ["f: there's nobody on the crew list"]
 }
 
 // The clock goes forward on the 2nd, and back on the 3rd.
@@ -132,7 +126,7 @@ test "no kind of space splits a person in two" {
 test "nor does a space of no width, which is no name by itself" {
   hidden = each("\u{200b}", "\u{200c}", "\u{200d}", "\u{2060}", "\u{feff}")
   expect duty_counts("Sato Ken", "{hidden}Sa{hidden}to {hidden} Ken {hidden}") == [2]
-  expect problems_of(() => { _ = duty_counts("Sato Ken", hidden) }) == ["f:3: crew is empty"]
+  expect problems_of(() => duty_counts("Sato Ken", hidden)) == ["f:3: crew is empty"]
 }
 
 test "no language's capitals split a person in two" {
@@ -151,7 +145,7 @@ test "a mark that can't be seen doesn't split a person in two, and is no name by
   // These are direction marks, a soft hyphen and a variation selector.
   hidden = each("\u{200e}", "\u{200f}", "\u{202c}", "\u{ad}", "\u{fe00}")
   expect duty_counts("Ana Cruz", "Ana Cr{hidden}uz{hidden}") == [2]
-  expect problems_of(() => { _ = duty_counts("Ana Cruz", hidden) }) == ["f:3: crew is empty"]
+  expect problems_of(() => duty_counts("Ana Cruz", hidden)) == ["f:3: crew is empty"]
 }
 
 test "a space that's left out doesn't split a person in two" {
@@ -206,7 +200,7 @@ test "however names are typed, a crew list is refused just for those that it has
     }
   }
 
-  expect problems_of(() => { _ = read_crew_list(sheet([list])) }) == repeats
+  expect problems_of(() => read_crew_list(sheet([list]))) == repeats
 }
 
 test "however its heading is typed, two crew lists can't be joined with it left in" (
@@ -217,7 +211,7 @@ test "however its heading is typed, two crew lists can't be joined with it left 
   heading = "{if has_byte_order_mark { "\u{feff}" } else { "" }}{spellings.retyped("Crew", habits)}"
   rows: List<(Str, Str)> = [("crew", "rank"), ("Ana", "Cook"), (heading, "Rank"), ("Bo", "Cook")]
   lines = rows.map(((name, rank)) => if is_rank_first { "{rank},{name}" } else { "{name},{rank}" })
-  expect problems_of(() => { _ = read_crew_list(sheet([lines.join("\n")])) })
+  expect problems_of(() => read_crew_list(sheet([lines.join("\n")])))
     == ["f:3: crew \"{heading}\" is a heading, not a name"]
 }
 
@@ -237,7 +231,7 @@ test "however names are typed, a log is accepted just if its person is on the cr
   log = sheet(["crew,kind,start,end", "\"{row.name()}\",shift,2027-03-01 08:00,2027-03-01 09:00"])
   clock = read_clock(sheet(["at,utc_offset", "2027-03-01 00:00,+01:00"]))
   var crew = read_crew_list(sheet(["crew", "Dina Park", "\"{listed.name()}\""]))
-  problems = problems_of(() => { _ = read_duties(log, clock, edit crew, has_list: true) })
+  problems = problems_of(() => read_duties(log, clock, edit crew, has_list: true))
   is_listed = row.person == listed.person
   expect problems.is_empty() == is_listed
   expect crew.values().map(member => member.duties.size) == [0, Int(is_listed)]
@@ -294,7 +288,7 @@ test "a duty that can't be placed is refused, and never guessed at" {
     "Ana,shift,2027-03-01 08:00,2027-03-01 08:00",
   ])
 
-  expect problems_of(() => { _ = crew_from([log]) }) == [
+  expect problems_of(() => crew_from([log])) == [
     "f:2: crew is empty",
     `f:3: kind "nap" isn't shift, drill or callout`,
     `f:4: start "08:00" isn't a time such as 2027-03-01 08:00, in the years 1 to 9998`,
@@ -418,8 +412,7 @@ test "a line break in any cell refuses a file, at the line where its row begins"
     for column, cell in row {
       var cells = copy whole
       cells[at][column] = "\"{cell}{line_break}\""
-      expect problems_of(() => { _ = input.read(csv_of(cells)) })
-        == ["f:{at + 1}: a quote isn't closed on this line, and a row has to be on one line"]
+      expect problems_of(() => input.read(csv_of(cells))) == ["f:{at + 1}: {one_line}"]
     }
   }
 }
@@ -437,14 +430,14 @@ test "a note on one line may have commas, quotes and times" {
 }
 
 test "stray quotes don't join two people in a list of names alone" {
-  expect problems_of(() => { _ = read_crew_list(sheet(["crew", `"Ana`, `Bo"`, "Chidi"])) })
-    == ["f:2: a quote isn't closed on this line, and a row has to be on one line"]
+  expect problems_of(() => read_crew_list(sheet(["crew", `"Ana`, `Bo"`, "Chidi"])))
+    == ["f:2: {one_line}"]
 }
 
 test "no punctuation mark is a name by itself" {
   for mark in chars_in("P") {
     name = "\"{"{mark}".replace("\"", "\"\"")}\""
-    expect problems_of(() => { _ = duty_counts("Ana", name) }).size == 1
+    expect problems_of(() => duty_counts("Ana", name)).size == 1
   }
 }
 

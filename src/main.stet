@@ -7,8 +7,9 @@ import ./inputs { Crew }
 import ./limits { Limit }
 import ./names { crew_key, sort_key }
 import ./records { Duty, Record, falls_short }
+import ./refusals { Refused }
 import ./report
-import ./sheets { Refused, Sheet }
+import ./sheets { Sheet }
 import ./ship_clock { ShipClock }
 import ./swipes { LeftOut }
 import ./timeline { Span }

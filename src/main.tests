@@ -1,13 +1,13 @@
 // These tests run the real main on a simulated machine, which starts with the files in example/.
 import server/scenarios { CommandResult, run_command, start_command, write_file }
 import ./alphabet { DrawnName }
+import ./refusals { one_line, refusal }
 
 const example = embed "../example/"
 const expected_report: [u8] = embed "../example/report.txt"
 
 const options = "--clock clock.csv --limits limits.csv"
 const all_logs = "hotel.csv technical.csv safety.csv"
-const one_line = "a quote isn't closed on this line, and a row has to be on one line"
 
 fn with_example(scene: fn()) {
   scenarios.run(main, autostart: false, () => {
@@ -15,8 +15,6 @@ fn with_example(scene: fn()) {
     scene()
   })
 }
-
-fn refusal(stderr: Str) -> CommandResult { CommandResult { exit_code: 2, stderr } }
 
 test "the example voyage" with scenarios {
   with_example(() => {

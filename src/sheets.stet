@@ -4,11 +4,10 @@
 // they're on different rows, and nothing can tell that from a long note.
 import csv
 import unicode
+import ./refusals { Refused }
 
 pub data Sheet { name: Text, text: Text }
 
-// Each problem is a line for the user, which begins with its file's name.
-pub data Refused { problems: List<Text> }
 pub data BadRow { message: Text }
 
 pub type Row { pub readonly line: Int, names: [Text], cells: [Text] }

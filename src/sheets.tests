@@ -1,9 +1,8 @@
 import server/scenarios { CommandResult }
 import ./blanks { DrawnBlanks }
+import ./refusals { one_line, problems_of }
 import ./ships { Ship }
 import ./voyages { DrawnVoyage }
-
-const one_line = "a quote isn't closed on this line, and a row has to be on one line"
 
 // Lists the column `a`, and refuses a cell that says "bad".
 fn column_a(text: Str) -> List<Text> {
@@ -27,22 +26,13 @@ test "missing columns are named" {
 }
 
 test "each bad row is reported, up to any damage" {
-  _ = column_a("a,b\nbad,1\nok,2\nbad,3\n\"open,4\n") catch refused {
-    expect refused.problems
-      == [`f.csv:2: a "bad" is bad`, `f.csv:4: a "bad" is bad`, "f.csv:5: {one_line}"]
-    return
-  }
-
-  panic("it should have been refused")
-}
-
-fn problems_in(text: Str) -> List<Text> {
-  _ = column_a(text) catch refused { return refused.problems }
-  []
+  expect problems_of(() => column_a("a,b\nbad,1\nok,2\nbad,3\n\"open,4\n"))
+    == [`f.csv:2: a "bad" is bad`, `f.csv:4: a "bad" is bad`, "f.csv:5: {one_line}"]
 }
 
 test "a row that runs on is reported once, and so are the bad rows below it" {
-  expect problems_in("a,b\n1,\"x\n\n6\"\" pipe\ny\"\nbad,2\n3,\"\r\"\nbad,4\n\"\n\"\n") == [
+  text = "a,b\n1,\"x\n\n6\"\" pipe\ny\"\nbad,2\n3,\"\r\"\nbad,4\n\"\n\"\n"
+  expect problems_of(() => column_a(text)) == [
     "f.csv:2: {one_line}",
     `f.csv:6: a "bad" is bad`,
     "f.csv:7: {one_line}",
@@ -53,8 +43,8 @@ test "a row that runs on is reported once, and so are the bad rows below it" {
 
 test "a row that runs on is called that, even if it's blank or has other faults" {
   row = each("\"\n\",", "1,2,\"x\ny\"", "\"x\ny\"", "1,\"x\ny\"z", "1,\"x\n2,y")
-  expect problems_in("a,b\n{row}\n") == ["f.csv:2: {one_line}"]
-  expect problems_in(each("\"a\nb\"\n", "a,a,\"\n\"\n")) == ["f.csv:1: {one_line}"]
+  expect problems_of(() => column_a("a,b\n{row}\n")) == ["f.csv:2: {one_line}"]
+  expect problems_of(() => column_a(each("\"a\nb\"\n", "a,a,\"\n\"\n"))) == ["f.csv:1: {one_line}"]
 }
 
 test "other damage is named, and ends the list" {
@@ -66,8 +56,9 @@ test "other damage is named, and ends the list" {
     ("1,2\r3,4", :bare_cr),
   )
 
-  expect problems_in("a,b\n{row}\nbad,5\n") == ["f.csv:2: {damage.message()}"]
-  expect problems_in("\na,b, A\n") == ["f.csv:2: {csv.ErrorKind.duplicate_column.message()}"]
+  expect problems_of(() => column_a("a,b\n{row}\nbad,5\n")) == ["f.csv:2: {damage.message()}"]
+  expect problems_of(() => column_a("\na,b, A\n"))
+    == ["f.csv:2: {csv.ErrorKind.duplicate_column.message()}"]
 }
 
 table Heading | text: Str {
@@ -102,7 +93,7 @@ test "blank lines change nothing but line numbers, even in a file that's refused
 }
 
 test "a line with anything but spaces and tabs on it is no empty line" {
-  expect problems_in("a,b\n{each("\u{a0}", "\u{c}", "\" \"", " ,,")}\n")
+  expect problems_of(() => column_a("a,b\n{each("\u{a0}", "\u{c}", "\" \"", " ,,")}\n"))
     == ["f.csv:2: {csv.ErrorKind.wrong_cell_count.message()}"]
 }
 

@@ -54,5 +54,3 @@ pub fn Ship.aboard(self, scene: fn()) {
     scene()
   })
 }
-
-pub fn refusal(stderr: Str) -> CommandResult { CommandResult { exit_code: 2, stderr } }

@@ -3,7 +3,7 @@ import unicode
 import ./inputs { Crew, are_same_people, duties_of, duty_count }
 import ./notation
 import ./records { Duty }
-import ./sheets { Refused }
+import ./refusals { Refused }
 
 // In real minutes. A duty of just this length stays.
 pub type Cutoff = Int where 1 <= it <= 15
