@@ -1,10 +1,10 @@
 import unicode
 import ./clocks { DrawnChange, DrawnClock }
 import ./model { DrawnDuty }
-import ./refusals { one_line, problems_of }
+import ./refusals { problems_of }
 import ./spellings { DrawnSpelling, Habit }
 
-fn sheet(lines: [Str]) -> Sheet { Sheet { name: "f", text: lines.join("\n") } }
+pub fn sheet(lines: [Str]) -> Sheet { Sheet { name: "f", text: lines.join("\n") } }
 
 test "a change is logged by the clock that it replaces" {
   clock = read_clock(sheet(["at,utc_offset", "1970-01-01 01:00,+01:00", "1970-01-02 02:00,-00:30"]))
@@ -73,7 +73,7 @@ test "a crew list needs its column, and somebody in it" {
 }
 
 // The clock goes forward on the 2nd, and back on the 3rd.
-fn crew_from(logs: [Sheet]) -> Crew {
+pub fn crew_from(logs: [Sheet]) -> Crew {
   clock = read_clock(sheet([
     "at,utc_offset",
     "2027-03-01 00:00,+01:00",
@@ -316,122 +316,6 @@ test "however the clock is changed, duties keep their real times" (
     == duties.size
   expect crew.values().flat_map(member => member.duties.map(duty => duty.span))
     == duties.map(duty => duty.span())
-}
-
-type Input = clock_log | limit_table | crew_list | duty_log
-
-// Its first line and three rows, with a column of notes at the given place.
-fn Input.cells(self, note_at: Int, note: Str) -> List<List<Text>> {
-  lines = match self {
-    :clock_log => [
-      "at,utc_offset",
-      "2027-03-01 00:00,+01:00",
-      "2027-03-02T02:00,+02:00",
-      "2027-03-03 02:00,+01:00",
-    ]
-    :limit_table => ["window,rest,periods", "day,10h,2", "week,77h,", "day,6h,1"]
-    :crew_list => ["crew,rank", "Ana,Cook", "山田,", "0042,Nurse"]
-    :duty_log => [
-      "crew,kind,start,end",
-      "Ana,shift,2027-03-05T08:00,2027-03-05T12:00",
-      "Ana, drill, 2027-03-05 13:00, 2027-03-05 14:00",
-      "Bo,callout,2027-03-05 15:00 +01:00,2027-03-05 16:00 +01:00",
-    ]
-  }
-
-  var rows = List<List<Text>>()
-  for at, line in lines {
-    var cells = line.split(',').map(cell => copy cell)
-    cells.insert(min(note_at, cells.size), if at == 0 { "note" } else { note })
-    rows.push(cells)
-  }
-
-  rows
-}
-
-fn csv_of(cells: [List<Text>]) -> Sheet {
-  Sheet { name: "f", text: cells.map(row => row.join(",")).join("\n") }
-}
-
-// How many settings, limits, people or duties it gives.
-fn Input.read(self, file: Sheet) -> Int {
-  match self {
-    :clock_log => read_clock(file).settings.size
-    :limit_table => read_limits(file).size
-    :crew_list => read_crew_list(file).size
-    :duty_log => crew_from([file]).values().sum(member => member.duties.size)
-  }
-}
-
-// That, or none if it's refused.
-fn Input.rows_read(self, cells: [List<Text>]) -> Int? {
-  @read(csv_of(cells)) catch _ { none }
-}
-
-test "wherever two stray quotes fall, a file is refused or has every row read" {
-  input = each(Input.all)
-  whole = input.cells(each(0..5), "Galley")
-  width = whole[0].size
-  is_ditto = each(false, true)
-  for second in 0..whole.size * width {
-    for first in 0..second {
-      var cells = copy whole
-      edit opened = cells[first / width][first % width]
-      opened = if is_ditto { "\"" } else { "\"{opened}" }
-      edit closed = cells[second / width][second % width]
-      closed = if is_ditto { "\"" } else { "{closed}\"" }
-      expect input.rows_read(cells) is none | some(3)
-    }
-  }
-}
-
-test "with any ditto marks and slips, a file is read whole just if each row is good by itself" {
-  input = each(Input.all)
-  columns = each(1..=3)
-  mistyped: Int? = each(none, 2, 3)
-  for marks in 0..1 << (3 * columns) {
-    var cells = input.cells(0, "Galley")
-    for at, edit row in cells {
-      if at == mistyped { row = row.map(_ => copy "?") }
-      for column in 0..columns {
-        is_ditto = at > 0 and ((marks >> ((at - 1) * columns + column)) & 1) == 1
-        row.push(if is_ditto { "\"" } else { "extra {column}" })
-      }
-    }
-
-    is_good = cells[1..].all(row => input.rows_read([cells[0], row]) == 1)
-    expect input.rows_read(cells) == if is_good { 3 } else { none }
-  }
-}
-
-test "a line break in any cell refuses a file, at the line where its row begins" {
-  input = each(Input.all)
-  whole = input.cells(each(0, 4), "Galley")
-  line_break = each("\n", "\r\n", "\r", "\n\n", "\n\"\"\n")
-  for at, row in whole {
-    for column, cell in row {
-      var cells = copy whole
-      cells[at][column] = "\"{cell}{line_break}\""
-      expect problems_of(() => input.read(csv_of(cells))) == ["f:{at + 1}: {one_line}"]
-    }
-  }
-}
-
-test "a note on one line may have commas, quotes and times" {
-  note = each(
-    "Checked: pumps, valves, seals, hoses, filters, 6\"\" pipe",
-    "Alarm at 2027-03-04 01:40, reset",
-    "Logged twice: Ana,shift,2027-03-05 08:00,2027-03-05 12:00,10h",
-    "Lisbon, Cadiz, Oslo",
-  )
-
-  input = each(Input.all)
-  expect input.rows_read(input.cells(each(0..5), "\"{note}\"")) == 3
-}
-
-test "stray quotes don't join two people in a list of names alone" {
-  expect problems_of(() => read_crew_list(sheet(["crew", `"Ana`, `Bo"`, "Chidi"])))
-    == ["f:2: {one_line}"]
 }
 
 test "no punctuation mark is a name by itself" {

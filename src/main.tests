@@ -1,7 +1,7 @@
 // These tests run the real main on a simulated machine, which starts with the files in example/.
 import server/scenarios { CommandResult, run_command, start_command, write_file }
 import ./alphabet { DrawnName }
-import ./refusals { one_line, refusal }
+import ./refusals { refusal }
 
 const example = embed "../example/"
 const expected_report: [u8] = embed "../example/report.txt"
@@ -96,100 +96,6 @@ test "a 17-hour day is found when its two halves spell the name differently" wit
 
     expect outcome.exit_code == 1
     expect outcome.stdout.starts_with("Sean O'Brien: 2 duties, 1 shortfall\n")
-  })
-}
-
-test "ditto marks don't hide the rest of a 17-hour day" with scenarios {
-  with_example(() => {
-    expect run_duties([
-      "Ana,shift,2027-03-02 06:00,2027-03-02 12:00",
-      `",shift,2027-03-02 12:00,2027-03-02 18:00`,
-      `",shift,2027-03-02 18:00,2027-03-02 23:00`,
-    ]) == refusal("restcheck: duties.csv:3: {one_line}\n")
-  })
-}
-
-test "nor does one that a spreadsheet has quoted" with scenarios {
-  with_example(() => {
-    expect run_duties([
-      "Ana,shift,2027-03-02 06:00,2027-03-02 12:00",
-      `"""",shift,2027-03-02 12:00,2027-03-02 23:00`,
-    ]) == refusal("restcheck: duties.csv:3: crew \"\"\" has no letter or digit\n")
-  })
-}
-
-test "stray quotes in the notes don't hide a duty, a clock change or a limit" with scenarios {
-  (file, lines): (Str, List<Text>) = each(
-    (
-      "hotel.csv",
-      [
-        "crew,kind,start,end,note",
-        `Ana,shift,2027-03-02 06:00,2027-03-02 14:00,"Galley`,
-        `Ana,callout,2027-03-02 14:00,2027-03-02 23:00,Burst pipe 6"`,
-      ],
-    ),
-    ("clock.csv", ["at,utc_offset,port", `2027-03-01 00:00,+01:00,"`, `2027-03-02 02:00,+02:00,"`]),
-    ("limits.csv", ["window,rest,periods,source", `week,77h,,"`, `day,10h,2,"`]),
-  )
-
-  with_example(() => {
-    write_file("./{file}", lines.join("\n"))
-    expect run_command("{options} hotel.csv") == refusal("restcheck: {file}:2: {one_line}\n")
-  })
-}
-
-test "ditto marks don't hide a callout, in three columns or beside a mistyped time" with scenarios {
-  log = each(
-    """
-      crew,kind,start,end,note,dept,signed
-      Ana,shift,2027-03-10 08:00,2027-03-10 21:00,Galley,Hotel,JM
-      Ana,shift,2027-03-11 08:00,2027-03-11 21:00,",","
-      Ana,callout,2027-03-11 02:30,2027-03-11 03:00,",","
-      """,
-    """
-      crew,kind,start,end,note
-      Ana,shift,2027-03-10 08:00,2027-03-10 21:00,Galley
-      Ana,shift,2027-03-11 08:00,2027-03-11 21:00,"
-      Ana,callout,2027-03-11 2:30,2027-03-11 3:00,"
-      """,
-  )
-
-  cover = each("", "--cover-from '2027-03-11 02:30' --cover-to '2027-03-11 03:00'")
-  with_example(() => {
-    write_file("duties.csv", "{log}\n")
-    expect run_command("{options} duties.csv {cover}")
-      == refusal("restcheck: duties.csv:3: {one_line}\n")
-  })
-}
-
-test "nor do they hide a clock change, a limit or a listed person" with scenarios {
-  (file, lines): (Str, List<Text>) = each(
-    ("clock.csv", ["at,utc_offset,note", `2027-03-01 00:00,+01:00,"`, `2027-03-02 2:00,+02:00,"`]),
-    ("limits.csv", ["window,rest,periods,source", `day,10h,2,"`, `week,77 h,,"`]),
-    ("crew.csv", ["crew,rank,dept,cabin", `Ana Reyes,",","`, `Bo,",","`, "Chidi Okafor,,,"]),
-  )
-
-  with_example(() => {
-    write_file("./{file}", lines.join("\n") + "\n")
-    expect run_command("{options} --crew-list crew.csv safety.csv")
-      == refusal("restcheck: {file}:2: {one_line}\n")
-  })
-}
-
-test "a real note of two lines is refused too, since it looks the same" with scenarios {
-  with_example(() => {
-    write_file(
-      "duties.csv",
-      """
-        crew,kind,start,end,note
-        Ana,shift,2027-03-10 08:00,2027-03-10 21:00,"Galley
-        and then stores"
-        Ana,shift,2027-03-11 08:00,2027-03-11 21:00,Galley
-
-        """,
-    )
-
-    expect run_command("{options} duties.csv") == refusal("restcheck: duties.csv:2: {one_line}\n")
   })
 }
 
