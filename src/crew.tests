@@ -1,6 +1,7 @@
-import server/scenarios
+// Who is checked: the crew list, and --crew.
+import server/scenarios { CommandResult }
 import ./refusals { refusal }
-import ./ships { Ship }
+import ./ships { Ship, example_logs }
 import ./voyages { DrawnVoyage, Person }
 
 test "whoever is left off the crew list, each of their duties is refused" (drawn: DrawnVoyage)
@@ -25,4 +26,111 @@ test "a crew list that's accepted changes nobody's shortfalls" (drawn: DrawnVoya
   voyage = DrawnVoyage { ..drawn, has_timeline: false }
   expect shortfalls_of(DrawnVoyage { ..voyage, has_crew_list: true })
     == shortfalls_of(DrawnVoyage { ..voyage, has_crew_list: false })
+}
+
+test "a --crew name that's in no log is refused, and not called rested" with scenarios {
+  expect Ship.example().run("{example_logs} --crew Ana --crew Bo") == refusal("""
+    restcheck: no log has a duty for "Ana"
+    restcheck: no log has a duty for "Bo"
+
+    """)
+}
+
+// José's 17-hour day is split between two logs, which spell his name in different capitals.
+fn joses_ship() -> Ship {
+  Ship()
+    .with_file("crew.csv", "crew,rank\nJosé Cruz,Fitter\nDina Park,Nurse\nAna Reyes,Cook\n")
+    .with_log("hotel.csv", [
+      "JOSÉ CRUZ,shift,2027-03-02 06:00,2027-03-02 14:00",
+      "ana reyes,shift,2027-03-02 08:00,2027-03-02 18:00",
+    ])
+    .with_log("technical.csv", ["José Cruz,shift,2027-03-02 14:00,2027-03-02 23:00"])
+}
+
+test "everyone on the crew list gets a record, as the list spells them" with scenarios {
+  ship = joses_ship()
+  expect ship.run("--crew-list crew.csv hotel.csv technical.csv") == CommandResult {
+    exit_code: 1,
+    stdout: """
+      Ana Reyes: 1 duty, no shortfalls
+
+      Dina Park: 0 duties, no shortfalls
+
+      José Cruz: 2 duties, 1 shortfall
+        Short of 10h of rest in any day, in at most 2 periods
+          Fell short    2027-03-02 20:01 +01:00
+          Tipped by     shift (technical.csv:2)
+                        2027-03-02 14:00 +01:00 to 2027-03-02 23:00 +01:00
+          Worst window  2027-03-01 23:00 +01:00 to 2027-03-02 23:00 +01:00
+                        3h short: 7h of rest
+          Rested at     2027-03-03 09:00 +01:00, if off duty from 2027-03-02 23:00 +01:00
+
+      1 of 3 crew fell short. Time that isn't logged counts as rest.
+
+      """,
+  }
+}
+
+test "a name that isn't on the crew list is a bad row, listed with the others" with scenarios {
+  ship =
+    joses_ship().with_log("technical.csv", ["Jose Cruz,shift,2027-03-02 14:00,2027-03-02 23:00"])
+  misspelled = "restcheck: technical.csv:2: crew \"Jose Cruz\" isn't on the crew list\n"
+  expect ship.run("--crew-list crew.csv hotel.csv technical.csv") == refusal(misspelled)
+
+  bad_rows = ["Ana Reyes,nap,,", "Jose Cruz,drill,2027-03-03 10:00,2027-03-03 11:00"]
+  worse = ship.with_log("bad.csv", bad_rows)
+  expect worse.run("--crew-list crew.csv technical.csv bad.csv") == refusal(
+    misspelled + """
+      restcheck: bad.csv:2: kind "nap" isn't shift, drill or callout
+      restcheck: bad.csv:3: crew "Jose Cruz" isn't on the crew list
+
+      """
+  )
+}
+
+test "a drill for All crew is refused, even if --crew asks for someone else" with scenarios {
+  ship = joses_ship().with_log("safety.csv", [
+    "Ana Reyes,drill,2027-03-02 10:00,2027-03-02 11:00",
+    "All crew,drill,2027-03-02 19:00,2027-03-02 20:00",
+  ])
+
+  expect ship.run("--crew-list crew.csv --crew 'Ana Reyes' hotel.csv safety.csv")
+    == refusal("restcheck: safety.csv:3: crew \"All crew\" isn't on the crew list\n")
+}
+
+test "if the crew list is refused, the logs aren't read" with scenarios {
+  ship = joses_ship()
+    .with_file("crew.csv", "crew\nLi Na\nLina\n")
+    .with_log("hotel.csv", ["Li Na,shift,2027-03-02 06:00,2027-03-02 14:00"])
+  expect ship.run("--crew-list crew.csv {each("hotel.csv", "technical.csv lost.csv")}")
+    == refusal("restcheck: crew.csv:3: crew \"Lina\" is the same name as line 2\n")
+  expect ship.run("--crew-list lost.csv hotel.csv")
+    == refusal("restcheck: lost.csv: no such file or folder\n")
+}
+
+test "--crew may name someone on the list who has no duties" with scenarios {
+  ship = joses_ship().with_file("technical.csv", "crew,kind,start,end\n")
+  expect ship.run("--crew-list crew.csv --crew 'dina park' --timeline hotel.csv technical.csv")
+    == CommandResult {
+      stdout: """
+        Dina Park: 0 duties, no shortfalls
+          Timeline
+
+        technical.csv has no duties.
+        0 of 1 crew fell short. Time that isn't logged counts as rest.
+
+        """,
+    }
+}
+
+test "--crew can't name someone who isn't on the crew list" with scenarios {
+  ship = joses_ship()
+  expect ship.run("--crew-list crew.csv --crew 'Dina Park' --crew 'Jose Cruz' hotel.csv")
+    == refusal("restcheck: \"Jose Cruz\" isn't on the crew list\n")
+}
+
+test "only one crew list may be given" with scenarios {
+  ship = joses_ship()
+  expect ship.run("--crew-list crew.csv --crew-list crew.csv hotel.csv")
+    == refusal("restcheck: --crew-list was given twice (see --help)\n")
 }

@@ -1,5 +1,6 @@
 // A log with no duties may be a failed export, so it's named in the report.
 import server/scenarios { CommandResult }
+import ./refusals { refusal }
 import ./ships { Ship, example_logs, example_report }
 
 test "each log with no duties is named, in the order given" with scenarios {
@@ -36,4 +37,16 @@ test "an empty log's name can't forge a line of the report" with scenarios {
   ship = Ship.example().with_file("a\nb.csv", "crew,kind,start,end\n")
   report = ship.run("hotel.csv 'a\nb.csv'").stdout
   expect report.contains("\na\u{fffd}b.csv has no duties.\n")
+}
+
+test "a run is refused if its only log has no duties" with scenarios {
+  ship = Ship.example().with_file("empty.csv", "crew,kind,start,end\n")
+  expect ship.run("empty.csv") == refusal("restcheck: the logs have no duties\n")
+}
+
+test "a crew list doesn't make up for logs with no duties" with scenarios {
+  ship = Ship.example().with_file("hotel.csv", "crew,kind,start,end\n")
+  expect ship.run(
+    "--crew-list crew.csv {each("hotel.csv", "hotel.csv hotel.csv --crew 'Dina Park'")}"
+  ) == refusal("restcheck: the logs have no duties\n")
 }

@@ -2,6 +2,7 @@
 import server/scenarios { CommandResult, run_command, start_command, write_file }
 import ./alphabet { DrawnName }
 import ./refusals { refusal }
+import ./ships { Ship }
 
 const example = embed "../example/"
 const expected_report: [u8] = embed "../example/report.txt"
@@ -49,11 +50,10 @@ test "the problems in every log are listed, and no record is printed" with scena
   })
 }
 
-test "there has to be something to check" with scenarios {
-  with_example(() => {
-    write_file("empty.csv", "crew,kind,start,end\n")
-    expect run_command("{options} empty.csv") == refusal("restcheck: the logs have no duties\n")
-    expect run_command(options).exit_code == 2
+test "a log and the limits have to be given" with scenarios {
+  ship = Ship.example()
+  expect ship.run("").exit_code == 2
+  ship.aboard(() => {
     expect run_command("--clock clock.csv hotel.csv").exit_code == 2
   })
 }
@@ -63,16 +63,6 @@ test "a reader that goes away ends the tool with 141" with scenarios {
     process = start_command("{options} {all_logs}")
     process.close_output()
     expect process.wait_for_exit(1m) == 141
-  })
-}
-
-test "a name that's in no log is refused, and not called rested" with scenarios {
-  with_example(() => {
-    expect run_command("{options} {all_logs} --crew Ana --crew Bo") == refusal("""
-      restcheck: no log has a duty for "Ana"
-      restcheck: no log has a duty for "Bo"
-
-      """)
   })
 }
 
@@ -130,129 +120,8 @@ test "accents don't upset the order of the records" with scenarios {
   })
 }
 
-const listed = "{options} --crew-list crew.csv"
-
-// José's 17-hour day is split between two logs, which spell his name in different capitals.
-fn with_crew_list(scene: fn()) {
-  with_example(() => {
-    write_file("clock.csv", "at,utc_offset\n2027-03-01 00:00,+01:00\n")
-    write_file("crew.csv", "crew,rank\nJosé Cruz,Fitter\nDina Park,Nurse\nAna Reyes,Cook\n")
-    write_log("hotel.csv", [
-      "JOSÉ CRUZ,shift,2027-03-02 06:00,2027-03-02 14:00",
-      "ana reyes,shift,2027-03-02 08:00,2027-03-02 18:00",
-    ])
-
-    write_log("technical.csv", ["José Cruz,shift,2027-03-02 14:00,2027-03-02 23:00"])
-    scene()
-  })
-}
-
 fn write_log(name: Str, rows: [Str]) {
   write_file("./{name}", "crew,kind,start,end\n{rows.join("\n")}\n")
-}
-
-test "everyone on the crew list gets a record, as the list spells them" with scenarios {
-  with_crew_list(() => {
-    expect run_command("{listed} hotel.csv technical.csv") == CommandResult {
-      exit_code: 1,
-      stdout: """
-        Ana Reyes: 1 duty, no shortfalls
-
-        Dina Park: 0 duties, no shortfalls
-
-        José Cruz: 2 duties, 1 shortfall
-          Short of 10h of rest in any day, in at most 2 periods
-            Fell short    2027-03-02 20:01 +01:00
-            Tipped by     shift (technical.csv:2)
-                          2027-03-02 14:00 +01:00 to 2027-03-02 23:00 +01:00
-            Worst window  2027-03-01 23:00 +01:00 to 2027-03-02 23:00 +01:00
-                          3h short: 7h of rest
-            Rested at     2027-03-03 09:00 +01:00, if off duty from 2027-03-02 23:00 +01:00
-
-        1 of 3 crew fell short. Time that isn't logged counts as rest.
-
-        """,
-    }
-  })
-}
-
-test "a name that isn't on the crew list is a bad row, listed with the others" with scenarios {
-  with_crew_list(() => {
-    write_log("technical.csv", ["Jose Cruz,shift,2027-03-02 14:00,2027-03-02 23:00"])
-    misspelled = "restcheck: technical.csv:2: crew \"Jose Cruz\" isn't on the crew list\n"
-    expect run_command("{listed} hotel.csv technical.csv") == refusal(misspelled)
-
-    write_log("bad.csv", ["Ana Reyes,nap,,", "Jose Cruz,drill,2027-03-03 10:00,2027-03-03 11:00"])
-    expect run_command("{listed} technical.csv bad.csv") == refusal(
-      misspelled + """
-        restcheck: bad.csv:2: kind "nap" isn't shift, drill or callout
-        restcheck: bad.csv:3: crew "Jose Cruz" isn't on the crew list
-
-        """
-    )
-  })
-}
-
-test "a drill for All crew is refused, even if --crew asks for someone else" with scenarios {
-  with_crew_list(() => {
-    write_log("safety.csv", [
-      "Ana Reyes,drill,2027-03-02 10:00,2027-03-02 11:00",
-      "All crew,drill,2027-03-02 19:00,2027-03-02 20:00",
-    ])
-
-    expect run_command("{listed} --crew 'Ana Reyes' hotel.csv safety.csv")
-      == refusal("restcheck: safety.csv:3: crew \"All crew\" isn't on the crew list\n")
-  })
-}
-
-test "if the crew list is refused, the logs aren't read" with scenarios {
-  with_crew_list(() => {
-    write_file("crew.csv", "crew\nLi Na\nLina\n")
-    write_log("hotel.csv", ["Li Na,shift,2027-03-02 06:00,2027-03-02 14:00"])
-    expect run_command("{listed} {each("hotel.csv", "technical.csv lost.csv")}")
-      == refusal("restcheck: crew.csv:3: crew \"Lina\" is the same name as line 2\n")
-    expect run_command("{options} --crew-list lost.csv hotel.csv")
-      == refusal("restcheck: lost.csv: no such file or folder\n")
-  })
-}
-
-test "--crew may name someone on the list who has no duties" with scenarios {
-  with_crew_list(() => {
-    write_file("technical.csv", "crew,kind,start,end\n")
-    expect run_command("{listed} --crew 'dina park' --timeline hotel.csv technical.csv")
-      == CommandResult {
-        stdout: """
-          Dina Park: 0 duties, no shortfalls
-            Timeline
-
-          technical.csv has no duties.
-          0 of 1 crew fell short. Time that isn't logged counts as rest.
-
-          """,
-      }
-  })
-}
-
-test "but not someone who isn't on it" with scenarios {
-  with_crew_list(() => {
-    expect run_command("{listed} --crew 'Dina Park' --crew 'Jose Cruz' hotel.csv")
-      == refusal("restcheck: \"Jose Cruz\" isn't on the crew list\n")
-  })
-}
-
-test "a crew list doesn't make up for logs with no duties" with scenarios {
-  with_crew_list(() => {
-    write_file("hotel.csv", "crew,kind,start,end\n")
-    expect run_command("{listed} {each("hotel.csv", "hotel.csv hotel.csv --crew 'Dina Park'")}")
-      == refusal("restcheck: the logs have no duties\n")
-  })
-}
-
-test "only one crew list may be given" with scenarios {
-  with_crew_list(() => {
-    expect run_command("{listed} --crew-list crew.csv hotel.csv")
-      == refusal("restcheck: --crew-list was given twice (see --help)\n")
-  })
 }
 
 // The clock log stays at +01:00 unless `clock_changes` has more rows for it.
