@@ -2,7 +2,8 @@ import random
 import server/scenarios { CommandResult }
 import ./model { DrawnDuty, DrawnExtra, DrawnLimit }
 import ./records { Record }
-import ./ships { Ship }
+import ./refusals { refusal }
+import ./ships { Ship, example_logs }
 import ./voyages { DrawnVoyage }
 
 const ten_hours = Limit { window: :day, rest: 10 * 60 }
@@ -204,4 +205,251 @@ test "everyone's answer on cover is printed as it is, and in its place" (
   (exit_code, stdout) = voyage.expected_cover(extra.span())
   expect Ship.on(voyage).run(voyage.cover_arguments(extra.span()))
     == CommandResult { exit_code, stdout }
+}
+
+test "those who can take the duty come first, by who can stay latest" with scenarios {
+  rows = """
+    Ana Reyes,shift,2027-03-02 06:00,2027-03-02 18:00,Galley
+    Ben Larsen,shift,2027-03-02 08:00,2027-03-02 17:00,Engine room
+    Chidi Okafor,shift,2027-03-02 20:00,2027-03-03 06:00,Night desk
+    Dina Park,shift,2027-03-02 09:00,2027-03-02 13:00,
+    """
+
+  stdout = """
+    Cover for 2027-03-02 18:00 +01:00 to 2027-03-02 22:00 +01:00 (4h)
+
+    Dina Park: can take it, and stay until 2027-03-03 03:00 +01:00
+    Ben Larsen: can take it, and stay until 2027-03-02 23:00 +01:00
+    Ana Reyes: can't take it
+      Short of 10h of rest in any day, in at most 2 periods, from 2027-03-02 20:01 +01:00
+      Could work until 2027-03-02 20:00 +01:00
+      Could do it all from 2027-03-03 04:00 +01:00
+    Chidi Okafor: can't take it
+      Clashes with shift "Night desk" (duties.csv:4)
+      Could work until 2027-03-02 20:00 +01:00
+      Could do it all from 2027-03-03 06:00 +01:00
+
+    2 of 4 crew can take it. Time that isn't logged counts as rest.
+
+    """
+
+  ship = Ship().with_log("duties.csv", [rows], has_notes: true)
+  expect ship.run("--cover-from '2027-03-02 18:00' --cover-to '2027-03-02 22:00' duties.csv")
+    == CommandResult { stdout }
+}
+
+test "someone who's rested now may fall short on tomorrow's watch" with scenarios {
+  rows = """
+    Ana,shift,2027-03-02 08:00,2027-03-02 18:00,
+    Ana,shift,2027-03-03 06:00,2027-03-03 18:00,
+    Ben,shift,2027-03-02 08:00,2027-03-02 18:00,
+    Ben,shift,2027-03-03 10:00,2027-03-03 18:00,
+    """
+
+  stdout = """
+    Cover for 2027-03-02 20:00 +01:00 to 2027-03-02 23:00 +01:00 (3h)
+
+    Ben: can take it, and stay until 2027-03-03 00:00 +01:00
+    Ana: can't take it
+      Short of 10h of rest in any day, in at most 2 periods, from 2027-03-03 06:00 +01:00
+      Could work until 2027-03-02 22:00 +01:00
+      Could do it all from 2027-03-04 04:00 +01:00
+
+    1 of 2 crew can take it. Time that isn't logged counts as rest.
+
+    """
+
+  ship = Ship().with_log("duties.csv", [rows], has_notes: true)
+  expect ship.run("--cover-from '2027-03-02 20:00' --cover-to '2027-03-02 23:00' duties.csv")
+    == CommandResult { stdout }
+}
+
+test "a duty to cover has its real length, when the clock goes forward in it" with scenarios {
+  rows = """
+    Ana,shift,2027-03-02 07:00,2027-03-02 14:00,
+    Ben,shift,2027-03-02 06:00,2027-03-02 17:00,
+    """
+
+  stdout = """
+    Cover for 2027-03-02 22:00 +01:00 to 2027-03-03 06:00 +02:00 (7h)
+
+    Ana: can take it, and stay until 2027-03-03 06:00 +02:00
+    Ben: can't take it
+      Short of 6h of unbroken rest in any day, from 2027-03-03 00:01 +01:00
+      Could work until 2027-03-03 00:00 +01:00
+      Could do it all from 2027-03-03 04:00 +02:00
+
+    1 of 2 crew can take it. Time that isn't logged counts as rest.
+
+    """
+
+  ship = Ship("2027-03-03 02:00,+02:00\n").with_log("duties.csv", [rows], has_notes: true)
+  expect ship.run("--cover-from '2027-03-02 22:00' --cover-to '2027-03-03 06:00' duties.csv")
+    == CommandResult { stdout }
+}
+
+test "a shortfall that's still running is a reason not to cover, and one that's over isn't"
+    with scenarios {
+  rows = """
+    Ana,shift,2027-03-01 01:00,2027-03-01 14:00,
+    Ana,shift,2027-03-02 08:00,2027-03-02 21:00,
+    Ana,shift,2027-03-03 08:00,2027-03-03 21:00,
+    Ana,shift,2027-03-04 08:00,2027-03-04 21:00,
+    Ana,shift,2027-03-05 08:00,2027-03-05 21:00,
+    Ana,shift,2027-03-06 08:00,2027-03-06 21:00,
+    Ana,shift,2027-03-07 08:00,2027-03-07 22:00,
+    Ben,shift,2027-03-05 06:00,2027-03-05 23:00,
+    Cy,shift,2027-03-07 06:00,2027-03-07 23:00,
+    """
+
+  stdout = """
+    Cover for 2027-03-08 03:00 +01:00 to 2027-03-08 05:00 +01:00 (2h)
+
+    Ben: can take it, and stay until 2027-03-08 17:00 +01:00
+    Ana: can't take it
+      Short of 6h of unbroken rest in any day, from 2027-03-08 03:00 +01:00
+      Could do it all from 2027-03-08 08:00 +01:00
+    Cy: can't take it
+      Short of 10h of rest in any day, in at most 2 periods, from 2027-03-07 20:01 +01:00
+      Could do it all from 2027-03-08 09:00 +01:00
+
+    1 of 3 crew can take it. Time that isn't logged counts as rest.
+
+    """
+
+  ship = Ship().with_log("duties.csv", [rows], has_notes: true)
+  expect ship.run("--cover-from '2027-03-08 03:00' --cover-to '2027-03-08 05:00' duties.csv")
+    == CommandResult { stdout }
+}
+
+test "a duty to cover may touch a logged one, but not clash with it" with scenarios {
+  rows = """
+    Ana,shift,2027-03-02 08:00,2027-03-02 12:00,
+    Ana,shift,2027-03-02 14:00,2027-03-02 18:00,
+    Ben,callout,2027-03-02 13:00,2027-03-02 13:00,Alarm
+    Cy,callout,2027-03-02 12:00,2027-03-02 12:00,
+    Di,drill,2027-03-02 13:30,2027-03-02 14:30,Lifeboats
+    Di,shift,2027-03-02 11:00,2027-03-02 12:30,Deck
+    """
+
+  stdout = """
+    Cover for 2027-03-02 12:00 +01:00 to 2027-03-02 14:00 +01:00 (2h)
+
+    Cy: can take it, and stay until 2027-03-03 02:00 +01:00
+    Ana: can take it, and stay until 2027-03-02 14:00 +01:00
+    Ben: can't take it
+      Clashes with callout "Alarm" (duties.csv:4)
+      Could work until 2027-03-02 13:00 +01:00
+      Could do it all from 2027-03-02 13:00 +01:00
+    Di: can't take it
+      Clashes with shift "Deck" (duties.csv:7)
+      Could do it all from 2027-03-02 14:30 +01:00
+
+    2 of 4 crew can take it. Time that isn't logged counts as rest.
+
+    """
+
+  ship = Ship().with_log("duties.csv", [rows], has_notes: true)
+  expect ship.run("--cover-from '2027-03-02 12:00' --cover-to '2027-03-02 14:00' duties.csv")
+    == CommandResult { stdout }
+}
+
+test "cover heeds --crew and the crew list, and says who and what has no duties" with scenarios {
+  rows = """
+    Ana,shift,2027-03-01 08:00,2027-03-01 12:00,
+    Ben,shift,2027-03-02 08:00,2027-03-02 16:00,
+    Eli,shift,2027-03-02 08:00,2027-03-02 16:00,
+    """
+
+  stdout = """
+    Cover for 2027-03-03 00:00 +01:00 to 2027-03-03 01:30 +00:00 (2h 30m)
+
+    Dina (no duties logged): can take it, and stay until 2027-03-03 13:00 +00:00
+    Ben: can take it, and stay until 2027-03-03 05:00 +00:00
+    Eli: can take it, and stay until 2027-03-03 05:00 +00:00
+
+    safety.csv has no duties.
+    3 of 3 crew can take it. Time that isn't logged counts as rest.
+
+    """
+
+  ship = Ship("2027-03-03 02:00,+00:00\n")
+    .with_file("crew.csv", "crew\nEli\nDina\nBen\nAna\n")
+    .with_log("duties.csv", [rows], has_notes: true)
+    .with_file("safety.csv", "crew,kind,start,end\n")
+  when = "--cover-from '2027-03-03 00:00' --cover-to '2027-03-03 01:30 +00:00'"
+  who = "--crew-list crew.csv --crew Eli --crew Dina --crew Ben"
+  expect ship.run("{when} duties.csv {who} safety.csv") == CommandResult { stdout }
+}
+
+test "the exit code is 1 if nobody can take the duty to cover" with scenarios {
+  rows = "Ana,shift,2027-03-01 08:00,2027-03-01 12:00,"
+
+  stdout = """
+    Cover for 2027-03-03 06:00 +01:00 to 2027-03-03 21:00 +01:00 (15h)
+
+    Ana: can't take it
+      Short of 10h of rest in any day, in at most 2 periods, from 2027-03-03 20:01 +01:00
+      Could work until 2027-03-03 20:00 +01:00
+      No start in the next week would do
+
+    0 of 1 crew can take it. Time that isn't logged counts as rest.
+
+    """
+
+  ship = Ship().with_log("duties.csv", [rows], has_notes: true)
+  expect ship.run("--cover-from '2027-03-03 06:00' --cover-to '2027-03-03 21:00' duties.csv")
+    == CommandResult { exit_code: 1, stdout }
+}
+
+test "a time to cover that the clock showed twice needs its offset" with scenarios {
+  rows = "Ana,shift,2027-03-01 08:00,2027-03-01 12:00,"
+  why = "happened more than once, as the clock was put back: add +01:00 or +00:00"
+  ship = Ship("2027-03-03 02:00,+00:00\n").with_log("duties.csv", [rows], has_notes: true)
+  expect ship.run("--cover-from '2027-03-03 01:30' --cover-to '2027-03-03 05:00' duties.csv")
+    == refusal("restcheck: --cover-from \"2027-03-03 01:30\" {why}\n")
+}
+
+const cover_from = "--cover-from '2027-03-03 18:00'"
+const cover_to = "--cover-to '2027-03-03 22:00'"
+
+test "the cover options come together, once each, and without --timeline" with scenarios {
+  (given, why): (Text, Str) = each(
+    (cover_from, "--cover-from and --cover-to have to be given together"),
+    (cover_to, "--cover-from and --cover-to have to be given together"),
+    ("{cover_from} {cover_from} {cover_to}", "--cover-from was given twice"),
+    ("{cover_from} {cover_to} {cover_to}", "--cover-to was given twice"),
+    (
+      "{cover_from} {cover_to} --timeline",
+      "--timeline can't be given with --cover-from and --cover-to",
+    ),
+  )
+
+  ship = Ship.example()
+  expect ship.run("{example_logs} {given}") == refusal("restcheck: {why} (see --help)\n")
+}
+
+test "input that's refused gives no answer on cover" with scenarios {
+  given = each("hotel.csv bad.csv", "empty.csv", "hotel.csv --crew Bo")
+  ship = Ship.example().with_log("bad.csv", ["Ana,nap,,"]).with_log("empty.csv", [])
+  expect ship.run("{given} {cover_from} {cover_to}") == refusal(ship.run("{given}").stderr)
+}
+
+test "a name or a note can't forge a line about cover" with scenarios {
+  rows = "A\u{1b}b,shift,2027-03-05 00:00,2027-03-05 08:00,\"x\u{b}y\""
+  ship = Ship().with_log("duties.csv", [rows], has_notes: true)
+  report =
+    ship.run("--cover-from '2027-03-05 07:00' --cover-to '2027-03-05 09:00' duties.csv").stdout
+  expect report.contains("\nA\u{fffd}b: can't take it\n  Clashes with shift \"x\u{fffd}y\"")
+}
+
+test "a duty to cover may run from the first date to the last" with scenarios {
+  ship = Ship.example()
+    .with_file("clock.csv", "at,utc_offset\n0001-01-01 00:00,+00:00\n")
+    .with_log("last.csv", ["A,shift,9998-12-31 10:00,9998-12-31 24:00"])
+  until_last = "last.csv --cover-to '9998-12-31 24:00' --cover-from"
+  expect ship.run("{until_last} '0001-01-01 00:00'").stdout
+    .contains("Could work until 0001-01-01 14:00 +00:00\n  No start")
+  expect ship.run("{until_last} '9998-12-31 23:00'").stdout
+    .contains("Could do it all from 9999-01-01 10:00 +00:00")
 }

@@ -134,3 +134,17 @@ test "only one crew list may be given" with scenarios {
   expect ship.run("--crew-list crew.csv --crew-list crew.csv hotel.csv")
     == refusal("restcheck: --crew-list was given twice (see --help)\n")
 }
+
+test "the second heading of two joined crew lists isn't offered a duty" with scenarios {
+  rows = """
+    Ana,shift,2027-03-11 08:00,2027-03-11 21:00,
+    Ben,shift,2027-03-11 08:00,2027-03-11 21:00,
+    """
+
+  ship = Ship()
+    .with_file("crew.csv", "crew,rank\nAna,Cook\nCrew,Rank\nBen,Fitter\n")
+    .with_log("duties.csv", [rows], has_notes: true)
+  when = "--cover-from '2027-03-11 10:00' --cover-to '2027-03-11 12:00'"
+  expect ship.run("{when} duties.csv --crew-list crew.csv")
+    == refusal("restcheck: crew.csv:3: crew \"Crew\" is a heading, not a name\n")
+}
