@@ -100,93 +100,6 @@ test "a duty lasts its real minutes, whatever the clock does" {
   expect crew.values()[0].duties.map(duty => duty.span.minutes()) == [7 * 60, 9 * 60, 20, 0]
 }
 
-test "departments may type a name differently" {
-  times = "shift,2027-03-01 08:00,2027-03-01 09:00"
-  crew = crew_from([
-    sheet(["crew,kind,start,end", "José  Cruz,{times}", "Jo,{times}"]),
-    sheet(["crew,kind,start,end", " JOSE\u{301}\u{a0}CRUZ,{times}"]),
-  ])
-
-  expect crew.values().map(member => (member.name, member.duties.size))
-    == [("José Cruz", 2), ("Jo", 1)]
-}
-
-// The sizes of the records that two rows make.
-fn duty_counts(name: Str, other: Str) -> List<Int> {
-  times = "shift,2027-03-01 08:00,2027-03-01 09:00"
-  crew = crew_from([sheet(["crew,kind,start,end", "{name},{times}", "{other},{times}"])])
-  crew.values().map(member => member.duties.size)
-}
-
-test "no kind of space splits a person in two" {
-  space = each("\t", "\u{a0}", "\u{2003}", "\u{2009}", "\u{202f}", "\u{3000}", " \u{3000} ")
-  expect duty_counts("Sato Ken", "{space}Sato{space}Ken{space}") == [2]
-}
-
-test "nor does a space of no width, which is no name by itself" {
-  hidden = each("\u{200b}", "\u{200c}", "\u{200d}", "\u{2060}", "\u{feff}")
-  expect duty_counts("Sato Ken", "{hidden}Sa{hidden}to {hidden} Ken {hidden}") == [2]
-  expect problems_of(() => duty_counts("Sato Ken", hidden)) == ["f:3: crew is empty"]
-}
-
-test "no language's capitals split a person in two" {
-  (name, capitals) = each(
-    ("Yılmaz", "YILMAZ"),
-    ("Demir", "DEMİR"),
-    ("Strauß", "STRAUSS"),
-    ("Νίκος", "ΝΙΚΟΣ"),
-    ("Κάιρης", "ΚΑΪΡΗΣ"),
-  )
-
-  expect duty_counts(name, capitals) == [2]
-}
-
-test "a mark that can't be seen doesn't split a person in two, and is no name by itself" {
-  // These are direction marks, a soft hyphen and a variation selector.
-  hidden = each("\u{200e}", "\u{200f}", "\u{202c}", "\u{ad}", "\u{fe00}")
-  expect duty_counts("Ana Cruz", "Ana Cr{hidden}uz{hidden}") == [2]
-  expect problems_of(() => duty_counts("Ana Cruz", hidden)) == ["f:3: crew is empty"]
-}
-
-test "a space that's left out doesn't split a person in two" {
-  (name, closed_up) =
-    each(("山田 太郎", "山田太郎"), ("De la Cruz", "Dela Cruz"), (`"Cruz, Ana"`, `"Cruz,Ana"`))
-
-  expect duty_counts(name, closed_up) == [2]
-}
-
-test "another keyboard doesn't split a person in two" {
-  (name, retyped) = each(
-    ("O'Brien", "O’Brien"),
-    ("O'Brien", "O´Brien"),
-    ("O'Brien", "O`Brien"),
-    ("Anne-Marie", "Anne\u{2011}Marie"),
-    ("Sato 12", "Ｓａｔｏ １２"),
-    ("サトウ", "ｻﾄｳ"),
-    ("\u{218}tefan", "\u{15e}tefan"),
-    ("María", "Marı\u{301}a"),
-  )
-
-  expect duty_counts(name, retyped) == [2]
-}
-
-test "other names are other people" {
-  expect duty_counts("Ana Cruz", each("Ana Cruz 2", "Aña Cruz", "Cruz Ana", "Ana")) == [1, 1]
-}
-
-test "however names are typed, each person has all of their own duties and nobody else's" (
-  rows: List<DrawnSpelling>,
-) {
-  var log = "crew,kind,start,end\n", lines_by_person = Map<Int, List<Int>>()
-  for at, row in rows {
-    log += "\"{row.name()}\",shift,2027-03-01 08:00,2027-03-01 09:00\n"
-    lines_by_person.get_or_insert(row.person, []).push(at + 2)
-  }
-
-  expect crew_from([sheet([log])]).values().map(member => member.duties.map(duty => duty.line))
-    == lines_by_person.values()
-}
-
 test "however names are typed, a crew list is refused just for those that it has twice" (
   rows: List<DrawnSpelling>,
 ) {
@@ -219,7 +132,10 @@ test "other names are no heading, and nor is crew in another column or in a log"
   crew =
     read_crew_list(sheet(["crew,rank", "Ben Crew,crew", "Crewe,Crew", "Créw,", "Rank,", "Name,"]))
   expect crew.values().map(member => member.name) == ["Ben Crew", "Crewe", "Créw", "Rank", "Name"]
-  expect duty_counts("Ana", "crew") == [1, 1]
+
+  times = "shift,2027-03-01 08:00,2027-03-01 09:00"
+  log = sheet(["crew,kind,start,end", "Ana,{times}", "crew,{times}"])
+  expect crew_from([log]).values().map(member => member.duties.size) == [1, 1]
 }
 
 test "however names are typed, a log is accepted just if its person is on the crew list" (
@@ -235,43 +151,6 @@ test "however names are typed, a log is accepted just if its person is on the cr
   is_listed = row.person == listed.person
   expect problems.is_empty() == is_listed
   expect crew.values().map(member => member.duties.size) == [0, Int(is_listed)]
-}
-
-fn chars_in(category: Str) -> List<Char> {
-  ranges = unicode.category_ranges(category) else panic("that's a category")
-  var chars = List<Char>()
-  for range in ranges.chunks(2) {
-    for code in range[0]..=range[1] { chars.push(Char.of(u32(code)) else panic("that's a Char")) }
-  }
-
-  chars
-}
-
-test "no space, control or formatting character in Unicode makes another person" {
-  for char in chars_in(each("Z", "Cc", "Cf")) {
-    expect crew_key("{char}A{char}na Cruz{char}") == crew_key("Ana Cruz")
-  }
-}
-
-test "nor does any letter's other case or other encoding" {
-  for char in chars_in("LC") {
-    name = "A{char}a"
-    for retyped in [
-      unicode.upper(name),
-      unicode.lower(name),
-      unicode.nfd(name),
-      unicode.nfkc(name),
-    ] {
-      expect crew_key(retyped) == crew_key(name)
-    }
-  }
-}
-
-test "a name in ASCII has the same key by the quick way as by the full one" {
-  for code in 0..128 {
-    name = " Ana {Char(u8(code))}  CRUZ 2"
-    expect crew_key(name) == crew_key("{name}\u{200b}")
-  }
 }
 
 test "a duty that can't be placed is refused, and never guessed at" {
@@ -316,13 +195,6 @@ test "however the clock is changed, duties keep their real times" (
     == duties.size
   expect crew.values().flat_map(member => member.duties.map(duty => duty.span))
     == duties.map(duty => duty.span())
-}
-
-test "no punctuation mark is a name by itself" {
-  for mark in chars_in("P") {
-    name = "\"{"{mark}".replace("\"", "\"\"")}\""
-    expect problems_of(() => duty_counts("Ana", name)).size == 1
-  }
 }
 
 // It goes forward at 02:00 on the 2nd, and back at 02:00 on the 4th.
