@@ -148,3 +148,13 @@ test "the second heading of two joined crew lists isn't offered a duty" with sce
   expect ship.run("{when} duties.csv --crew-list crew.csv")
     == refusal("restcheck: crew.csv:3: crew \"Crew\" is a heading, not a name\n")
 }
+
+test "an unknown --crew name is refused in words that say whether there's a crew list"
+    with scenarios {
+  ship = Ship()
+    .with_file("crew.csv", "crew\nAna\nDina\n")
+    .with_log("duties.csv", ["Ana,shift,2027-03-01 08:00,2027-03-01 12:00"])
+  expect ship.run("--crew Bo duties.csv") == refusal("restcheck: no log has a duty for \"Bo\"\n")
+  expect ship.run("--crew-list crew.csv --crew Bo duties.csv")
+    == refusal("restcheck: \"Bo\" isn't on the crew list\n")
+}

@@ -205,3 +205,18 @@ test "a real note of two lines is refused, since it looks like stray quotes" wit
 
   expect ship.run("duties.csv") == refusal("restcheck: duties.csv:2: {one_line}\n")
 }
+
+test "a bad row below a note of two lines is listed too, at its own line" with scenarios {
+  rows = """
+    Ana,shift,2027-03-01 08:00,2027-03-01 12:00,"Galley
+    and stores"
+    Ana,nap,2027-03-01 13:00,2027-03-01 14:00,
+    """
+
+  ship = Ship().with_log("duties.csv", [rows], has_notes: true)
+  expect ship.run("duties.csv") == refusal("""
+    restcheck: duties.csv:2: {one_line}
+    restcheck: duties.csv:4: kind "nap" isn't shift, drill or callout
+
+    """)
+}

@@ -257,3 +257,30 @@ test "--ignore-under may be given only once" with scenarios {
   expect ship.run("--ignore-under 5m --ignore-under 5m hotel.csv")
     == refusal("restcheck: --ignore-under was given twice (see --help)\n")
 }
+
+test "a callout of no length is named as the duty that tipped them, even with --ignore-under"
+    with scenarios {
+  ship = Ship().with_log("duties.csv", [
+    "Ana,shift,2027-03-01 08:00,2027-03-01 21:00",
+    "Ana,callout,2027-03-02 02:30,2027-03-02 02:30",
+    "Ana,shift,2027-03-02 08:00,2027-03-02 21:00",
+  ])
+
+  stdout = """
+    Ana: 3 duties, 1 shortfall
+      Short of 6h of unbroken rest in any day
+        Fell short    2027-03-02 02:30 +01:00
+        Tipped by     callout (duties.csv:3)
+                      2027-03-02 02:30 +01:00 to 2027-03-02 02:30 +01:00
+        Worst window  2027-03-01 02:30 +01:00 to 2027-03-02 02:30 +01:00
+                      30m short: of 5h 30m + 5h 30m of rest, 5h 30m counts
+        Rested at     2027-03-02 08:30 +01:00, if off duty from 2027-03-02 02:30 +01:00
+                      2027-03-03 03:00 +01:00, with the later duties that are logged
+
+    Left out 0 duties under 5m.
+    1 of 1 crew fell short. Time that isn't logged counts as rest.
+
+    """
+
+  expect ship.run("--ignore-under 5m duties.csv") == CommandResult { exit_code: 1, stdout }
+}
