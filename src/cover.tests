@@ -3,33 +3,17 @@ import server/scenarios { CommandResult }
 import ./model { DrawnDuty, DrawnExtra, DrawnLimit }
 import ./records { Record }
 import ./refusals { refusal }
+import ./samples { hours, in_two_periods, logged_as, six_unbroken, ten_hours }
 import ./ships { Ship, example_logs }
 import ./voyages { DrawnVoyage }
 
-const ten_hours = Limit { window: :day, rest: 10 * 60 }
-const in_two_periods = Limit { window: :day, rest: 10 * 60, periods: 2 }
-const six_unbroken = Limit { window: :day, rest: 6 * 60, periods: 1 }
-
-fn hours(start: Int, end: Int) -> Span { Span { start: start * 60, end: end * 60 } }
-
-// Numbers the duties' lines from 0.
-fn logged(spans: [Span]) -> List<Duty> {
-  List.filled_by(spans.size, line => Duty {
-    kind: :callout,
-    span: spans[line],
-    note: "",
-    log: "deck",
-    line,
-  })
-}
-
 fn clashing_line(spans: [Span], extra: Span) -> Int? {
-  some(:clash(duty)) = reason(logged(spans), [ten_hours], extra) else return none
+  some(:clash(duty)) = reason(logged_as(:callout, spans), [ten_hours], extra) else return none
   duty.line
 }
 
 fn short_from(spans: [Span], required: [Limit], extra: Span) -> (Limit, Int)? {
-  some(:shortfall(breach)) = reason(logged(spans), required, extra) else return none
+  some(:shortfall(breach)) = reason(logged_as(:callout, spans), required, extra) else return none
   (breach.limit, breach.ends.start)
 }
 
@@ -99,7 +83,7 @@ test "the model can take the latest end, and not a minute more" (
   end = latest_end(Timeline.of(spans), both, extra.start)
   expect end == extra.start or model.can_take(spans, both, Span { ..extra, end })
   expect not model.can_take(spans, both, Span { ..extra, end: end + 1 })
-  expect (end >= extra.end) == (reason(logged(spans), both, extra) is none)
+  expect (end >= extra.end) == (reason(logged_as(:callout, spans), both, extra) is none)
 }
 
 test "a later start may be 168 hours on, and no more" {
@@ -147,7 +131,7 @@ fn tight_roster(seed: u64) -> Roster {
 
 test "the next start agrees with trying every minute" (seed: u64) {
   Roster { spans, required, extra } = tight_roster(seed)
-  duties = logged(spans)
+  duties = logged_as(:callout, spans)
   var expected: Int? = none
   for start in extra.start + 1..=extra.start + 168 * 60 {
     if reason(duties, required, Span { start, end: start + extra.minutes() }) is none {
@@ -185,7 +169,7 @@ fn offered_hours(given: Answer, extra: Span) -> List<Span> {
 
 // Each shortfall's limit, its extent and the rest in its worst window.
 fn reported(spans: [Span], required: [Limit]) -> List<(Limit, Span, Int)> {
-  record = Record.of("Ana", logged(spans), required)
+  record = Record.of("Ana", logged_as(:callout, spans), required)
   record.shortfalls.map(
     short => (short.limit, short.ends, short.limit.counted_rest(record.timeline, short.worst.end))
   )
@@ -193,7 +177,7 @@ fn reported(spans: [Span], required: [Limit]) -> List<(Limit, Span, Int)> {
 
 test "logging the hours that are offered leaves the shortfalls as they were" (seed: u64) {
   Roster { spans, required, extra } = tight_roster(seed)
-  for offer in offered_hours(answer(logged(spans), required, extra), extra) {
+  for offer in offered_hours(answer(logged_as(:callout, spans), required, extra), extra) {
     expect reported(spans + [offer], required) == reported(spans, required)
   }
 }

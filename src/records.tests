@@ -1,22 +1,12 @@
 import random
 import server/scenarios { CommandResult }
 import ./model { DrawnDuty, DrawnLimit }
+import ./samples { day, hours, in_two_periods, logged_as, six_unbroken, ten_hours }
 import ./ships { Ship }
 
-const day = 24 * 60
-const ten_hours = Limit { window: :day, rest: 10 * 60 }
-
-// Numbers the duties' lines from 0.
 fn record_of(spans: [Span], limits: [Limit]) -> Record {
-  var duties = List<Duty>()
-  for line, span in spans {
-    duties.push(Duty { kind: :shift, span, note: "", log: "deck", line })
-  }
-
-  Record.of("Ana", duties, limits)
+  Record.of("Ana", logged_as(:shift, spans), limits)
 }
-
-fn hours(start: Int, end: Int) -> Span { Span { start: start * 60, end: end * 60 } }
 
 test "the duty that's named is the one that went past the limit" {
   // The first reaches the limit exactly, and the last only overlaps the second.
@@ -104,8 +94,8 @@ test "a record agrees with the model" (duties: List<DrawnDuty>, a: DrawnLimit, b
 }
 
 const usual_limits: List<Limit> = [
-  Limit { window: :day, rest: 10 * 60, periods: 2 },
-  Limit { window: :day, rest: 6 * 60, periods: 1 },
+  in_two_periods,
+  six_unbroken,
   Limit { window: :week, rest: 77 * 60 },
 ]
 

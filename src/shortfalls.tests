@@ -1,11 +1,5 @@
 import ./model { DrawnDuty, DrawnLimit }
-
-const day = 24 * 60
-const ten_hours = Limit { window: :day, rest: 10 * 60 }
-const in_two_periods = Limit { window: :day, rest: 10 * 60, periods: 2 }
-const six_unbroken = Limit { window: :day, rest: 6 * 60, periods: 1 }
-
-fn hours(start: Int, end: Int) -> Span { Span { start: start * 60, end: end * 60 } }
+import ./samples { day, hours, in_two_periods, six_unbroken, ten_hours }
 
 // Repeats one day's duties for some days.
 fn daily(duties: [Span], days: Int) -> List<Span> {
