@@ -1,8 +1,90 @@
 // Who is checked: the crew list, and --crew.
+import unicode
 import server/scenarios { CommandResult }
-import ./refusals { refusal }
+import ./inputs { Member, crew_from, read_clock, read_crew_list, read_duties, sheet }
+import ./refusals { problems_of, refusal }
 import ./ships { Ship, example_logs }
+import ./spellings { DrawnSpelling, Habit }
 import ./voyages { DrawnVoyage, Person }
+
+test "a crew list is read like the other files" {
+  crew =
+    read_crew_list(sheet(["\u{feff}Rank, CREW ", "Cook, Ana  Reyes ", ",", "", `,"Park, Dina"`]))
+  expect crew.values() == [Member { name: "Ana Reyes" }, Member { name: "Park, Dina" }]
+}
+
+test "every bad row of a crew list is listed" {
+  lines = [
+    "crew,rank", "Li Na,Cook", "Lina,Nurse", ",Fitter", "-,Cook", "-,Cook", "Bo,", "LI NA,Cook",
+  ]
+  expect problems_of(() => read_crew_list(sheet(lines))) == [
+    `f:3: crew "Lina" is the same name as line 2`,
+    "f:4: crew is empty",
+    `f:5: crew "-" has no letter or digit`,
+    `f:6: crew "-" has no letter or digit`,
+    `f:8: crew "LI NA" is the same name as line 2`,
+  ]
+}
+
+test "a crew list needs its column, and somebody in it" {
+  expect problems_of(() => read_crew_list(sheet(["name", "Ana"])))
+    == ["f: the first line lacks crew"]
+  expect problems_of(() => read_crew_list(sheet([each("crew", "crew,rank\n,\n\n")])))
+    == ["f: there's nobody on the crew list"]
+}
+
+test "however names are typed, a crew list is refused just for those that it has twice" (
+  rows: List<DrawnSpelling>,
+) {
+  var list = "crew\nDina Park\n", repeats = List<Text>()
+  for at, row in rows {
+    list += "\"{row.name()}\"\n"
+    if rows[..at].find_where(earlier => earlier.person == row.person) is some(first) {
+      repeats.push(
+        "f:{at + 3}: crew \"{unicode.trim(row.name())}\" is the same name as line {first + 3}"
+      )
+    }
+  }
+
+  expect problems_of(() => read_crew_list(sheet([list]))) == repeats
+}
+
+test "however its heading is typed, two crew lists can't be joined with it left in" (
+  habits: [Habit?; 3],
+  has_byte_order_mark: Bool,
+  is_rank_first: Bool,
+) {
+  heading = "{if has_byte_order_mark { "\u{feff}" } else { "" }}{spellings.retyped("Crew", habits)}"
+  rows: List<(Str, Str)> = [("crew", "rank"), ("Ana", "Cook"), (heading, "Rank"), ("Bo", "Cook")]
+  lines = rows.map(((name, rank)) => if is_rank_first { "{rank},{name}" } else { "{name},{rank}" })
+  expect problems_of(() => read_crew_list(sheet([lines.join("\n")])))
+    == ["f:3: crew \"{heading}\" is a heading, not a name"]
+}
+
+test "other names are no heading, and nor is crew in another column or in a log" {
+  crew =
+    read_crew_list(sheet(["crew,rank", "Ben Crew,crew", "Crewe,Crew", "Créw,", "Rank,", "Name,"]))
+  expect crew.values().map(member => member.name) == ["Ben Crew", "Crewe", "Créw", "Rank", "Name"]
+
+  times = "shift,2027-03-01 08:00,2027-03-01 09:00"
+  log = sheet(["crew,kind,start,end", "Ana,{times}", "crew,{times}"])
+  expect crew_from([log]).values().map(member => member.duties.size) == [1, 1]
+}
+
+test "however names are typed, a log is accepted just if its person is on the crew list" (
+  listed: DrawnSpelling,
+  logged: DrawnSpelling,
+  is_same_person: Bool,
+) {
+  row = if is_same_person { DrawnSpelling { ..logged, person: listed.person } } else { logged }
+  log = sheet(["crew,kind,start,end", "\"{row.name()}\",shift,2027-03-01 08:00,2027-03-01 09:00"])
+  clock = read_clock(sheet(["at,utc_offset", "2027-03-01 00:00,+01:00"]))
+  var crew = read_crew_list(sheet(["crew", "Dina Park", "\"{listed.name()}\""]))
+  problems = problems_of(() => read_duties(log, clock, edit crew, has_list: true))
+  is_listed = row.person == listed.person
+  expect problems.is_empty() == is_listed
+  expect crew.values().map(member => member.duties.size) == [0, Int(is_listed)]
+}
 
 test "whoever is left off the crew list, each of their duties is refused" (drawn: DrawnVoyage)
     with scenarios {

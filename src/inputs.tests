@@ -1,8 +1,6 @@
-import unicode
 import ./clocks { DrawnChange, DrawnClock }
 import ./model { DrawnDuty }
 import ./refusals { problems_of }
-import ./spellings { DrawnSpelling, Habit }
 
 pub fn sheet(lines: [Str]) -> Sheet { Sheet { name: "f", text: lines.join("\n") } }
 
@@ -46,32 +44,6 @@ test "bad limits are refused" {
   expect problems_of(() => read_limits(sheet(lines[..1]))) == ["f: there are no limits"]
 }
 
-test "a crew list is read like the other files" {
-  crew =
-    read_crew_list(sheet(["\u{feff}Rank, CREW ", "Cook, Ana  Reyes ", ",", "", `,"Park, Dina"`]))
-  expect crew.values() == [Member { name: "Ana Reyes" }, Member { name: "Park, Dina" }]
-}
-
-test "every bad row of a crew list is listed" {
-  lines = [
-    "crew,rank", "Li Na,Cook", "Lina,Nurse", ",Fitter", "-,Cook", "-,Cook", "Bo,", "LI NA,Cook",
-  ]
-  expect problems_of(() => read_crew_list(sheet(lines))) == [
-    `f:3: crew "Lina" is the same name as line 2`,
-    "f:4: crew is empty",
-    `f:5: crew "-" has no letter or digit`,
-    `f:6: crew "-" has no letter or digit`,
-    `f:8: crew "LI NA" is the same name as line 2`,
-  ]
-}
-
-test "a crew list needs its column, and somebody in it" {
-  expect problems_of(() => read_crew_list(sheet(["name", "Ana"])))
-    == ["f: the first line lacks crew"]
-  expect problems_of(() => read_crew_list(sheet([each("crew", "crew,rank\n,\n\n")])))
-    == ["f: there's nobody on the crew list"]
-}
-
 // The clock goes forward on the 2nd, and back on the 3rd.
 pub fn crew_from(logs: [Sheet]) -> Crew {
   clock = read_clock(sheet([
@@ -98,59 +70,6 @@ test "a duty lasts its real minutes, whatever the clock does" {
   ])
 
   expect crew.values()[0].duties.map(duty => duty.span.minutes()) == [7 * 60, 9 * 60, 20, 0]
-}
-
-test "however names are typed, a crew list is refused just for those that it has twice" (
-  rows: List<DrawnSpelling>,
-) {
-  var list = "crew\nDina Park\n", repeats = List<Text>()
-  for at, row in rows {
-    list += "\"{row.name()}\"\n"
-    if rows[..at].find_where(earlier => earlier.person == row.person) is some(first) {
-      repeats.push(
-        "f:{at + 3}: crew \"{unicode.trim(row.name())}\" is the same name as line {first + 3}"
-      )
-    }
-  }
-
-  expect problems_of(() => read_crew_list(sheet([list]))) == repeats
-}
-
-test "however its heading is typed, two crew lists can't be joined with it left in" (
-  habits: [Habit?; 3],
-  has_byte_order_mark: Bool,
-  is_rank_first: Bool,
-) {
-  heading = "{if has_byte_order_mark { "\u{feff}" } else { "" }}{spellings.retyped("Crew", habits)}"
-  rows: List<(Str, Str)> = [("crew", "rank"), ("Ana", "Cook"), (heading, "Rank"), ("Bo", "Cook")]
-  lines = rows.map(((name, rank)) => if is_rank_first { "{rank},{name}" } else { "{name},{rank}" })
-  expect problems_of(() => read_crew_list(sheet([lines.join("\n")])))
-    == ["f:3: crew \"{heading}\" is a heading, not a name"]
-}
-
-test "other names are no heading, and nor is crew in another column or in a log" {
-  crew =
-    read_crew_list(sheet(["crew,rank", "Ben Crew,crew", "Crewe,Crew", "Créw,", "Rank,", "Name,"]))
-  expect crew.values().map(member => member.name) == ["Ben Crew", "Crewe", "Créw", "Rank", "Name"]
-
-  times = "shift,2027-03-01 08:00,2027-03-01 09:00"
-  log = sheet(["crew,kind,start,end", "Ana,{times}", "crew,{times}"])
-  expect crew_from([log]).values().map(member => member.duties.size) == [1, 1]
-}
-
-test "however names are typed, a log is accepted just if its person is on the crew list" (
-  listed: DrawnSpelling,
-  logged: DrawnSpelling,
-  is_same_person: Bool,
-) {
-  row = if is_same_person { DrawnSpelling { ..logged, person: listed.person } } else { logged }
-  log = sheet(["crew,kind,start,end", "\"{row.name()}\",shift,2027-03-01 08:00,2027-03-01 09:00"])
-  clock = read_clock(sheet(["at,utc_offset", "2027-03-01 00:00,+01:00"]))
-  var crew = read_crew_list(sheet(["crew", "Dina Park", "\"{listed.name()}\""]))
-  problems = problems_of(() => read_duties(log, clock, edit crew, has_list: true))
-  is_listed = row.person == listed.person
-  expect problems.is_empty() == is_listed
-  expect crew.values().map(member => member.duties.size) == [0, Int(is_listed)]
 }
 
 test "a duty that can't be placed is refused, and never guessed at" {
@@ -208,7 +127,7 @@ test "an extra duty's times are read as a log's are" {
   expect extra_duty("2027-03-04 01:40 +02:00", "2027-03-04 01:10 +01:00").minutes() == 30
 }
 
-test "and they're refused as a log's are, by the option's name" {
+test "an extra duty's times are refused as a log's are, by the option's name" {
   (bad, why): (Str, Str) = each(
     ("", "isn't a time such as 2027-03-01 08:00, in the years 1 to 9998"),
     ("9999-01-01 00:00", "isn't a time such as 2027-03-01 08:00, in the years 1 to 9998"),

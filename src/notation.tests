@@ -34,7 +34,7 @@ test "a written time reads back as the same instant" (instant: AnyYear, offset: 
   expect clock.place(logged.reading, logged.offset) == instant
 }
 
-test "lengths" {
+test "lengths are read and written in hours and minutes" {
   expect ["10h", "90m", "6h30m", "6h 30m"].map(text => parse_length(text)) == [600, 90, 390, 390]
   expect parse_length(each("", "10", "h", "-1h", "1.5h", "6h30", "999999999999999999h")) is none
   expect [0, 59, 60, 390].map(minutes => length_text(minutes)) == ["0m", "59m", "1h", "6h 30m"]
