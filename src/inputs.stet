@@ -1,6 +1,7 @@
 // Reads the inputs: the clock log, the limits, the crew list, the duty logs and any duty to cover.
 import time { Offset }
 import unicode
+import ./crews { Crew, Member, are_same_people, duties_of, duty_count }
 import ./limits { Limit, Periods, Window }
 import ./names { can_name_someone, crew_key, single_spaced }
 import ./notation { LoggedTime }
@@ -66,22 +67,6 @@ fn read_limit(row: Row) -> Limit {
 
 fn parse_periods(text: Str) -> Periods? { Periods.of(try text.to_int()) }
 
-// `name` is as the crew list spells it, or with no list, as it was first logged.
-pub data Member { name: Text, duties: List<Duty> = [] }
-
-// Everyone on the crew list, or with no list, everyone in the logs, by `crew_key`.
-pub type Crew = Map<Text, Member>
-
-pub spec fn duties_of(crew: Crew, key: Str) -> [Duty] {
-  if crew.get(key) is some(member) { member.duties } else { [] }
-}
-
-pub spec fn are_same_people(a: Crew, b: Crew) -> Bool {
-  every key: Text { a.get(key)?.name == b.get(key)?.name }
-}
-
-pub spec fn duty_count(crew: Crew) -> Int { crew.values().sum(member => member.duties.size) }
-
 // Returns the key of the person whom a row names.
 fn named_person(row: Row) -> Text {
   person = crew_key(row.cell("crew"))
@@ -97,26 +82,26 @@ pub fn read_crew_list(sheet: Sheet) -> Crew {
   claim add_member.calls.size == sheets.hand_over.calls.size
   claim add_member never failed or sheets.hand_over failed _
   claim if sheets.hand_over failed _ { fails }
-  claim if succeeds and add_member never failed { result.size == add_member.calls.size }
-  claim if succeeds { result.size > 0 }
+  claim if succeeds and add_member never failed { result.members.size == add_member.calls.size }
+  claim if succeeds { result.members.size > 0 and result.source is :crew_list }
 
   // The column's heading is never taken for a person, however it's spelled.
-  claim if succeeds { not result.has(crew_key("crew")) }
+  claim if succeeds { not result.members.has(crew_key("crew")) }
 
   // The list gives nobody a duty.
   claim if succeeds {
-    every _, member in result { member.duties.is_empty() }
+    every _, member in result.members { member.duties.is_empty() }
   }
 
-  var crew = Crew(), lines = Map<Text, Int>()
+  var crew = Crew { source: :crew_list }, lines = Map<Text, Int>()
   _ = sheet.each_row(["crew"], row => {
-    invariant every _, member in crew { member.duties.is_empty() }
-    invariant not crew.has(crew_key("crew"))
+    invariant every _, member in crew.members { member.duties.is_empty() }
+    invariant not crew.members.has(crew_key("crew"))
 
     add_member(edit crew, edit lines, row)
   })
 
-  if crew.is_empty() { fail sheet.refusal("there's nobody on the crew list") }
+  if crew.members.is_empty() { fail sheet.refusal("there's nobody on the crew list") }
   crew
 }
 
@@ -126,30 +111,32 @@ fn add_member(edit crew: Crew, edit lines: Map<Text, Int>, row: Row) {
 
   // The person is new, and nobody else is replaced.
   claim if succeeds {
-    not (old crew).has(key) and crew.has(key) and crew[key].duties.is_empty()
+    not (old crew).members.has(key)
+      and crew.members.has(key)
+      and crew.members[key].duties.is_empty()
   }
 
   claim every other: Text {
-    (succeeds and other == key) or crew.get(other) == (old crew).get(other)
+    (succeeds and other == key) or crew.members.get(other) == (old crew).members.get(other)
   }
 
-  claim crew.size == (old crew).size + Int(succeeds)
+  claim crew.members.size == (old crew).members.size + Int(succeeds)
 
   person = named_person(row)
 
   // It's left in when two lists are joined, and with no duties, it could take any that was offered.
   if person == crew_key("crew") { fail row.bad_cell("crew", "is a heading, not a name") }
-  if crew.has(person) {
+  if crew.members.has(person) {
     fail row.bad_cell("crew", "is the same name as line {lines[person]}")
   }
 
   lines[person] = row.line
-  crew[person] = Member { name: single_spaced(row.cell("crew")) }
+  crew.members[person] = Member { name: single_spaced(row.cell("crew")) }
 }
 
 // Adds one department's log to the crew's duties, and returns how many it had. If the crew came
 // from a list, a name that isn't among them is refused, and otherwise it joins them.
-pub fn read_duties(sheet: Sheet, clock: ShipClock, edit crew: Crew, has_list: Bool) -> Int {
+pub fn read_duties(sheet: Sheet, clock: ShipClock, edit crew: Crew) -> Int {
   // Each row that isn't blank is added, and a bad one refuses the log. Together these say that an
   // accepted log grows `duty_count` by `row_count`, which takes a minute to prove as one claim.
   claim if succeeds { sheets.hand_over.calls.size == sheets.row_count(sheet) }
@@ -167,17 +154,19 @@ pub fn read_duties(sheet: Sheet, clock: ShipClock, edit crew: Crew, has_list: Bo
   claim every key: Text { duties_of(old crew, key).is_prefix_of(duties_of(crew, key)) }
 
   // So with a list, those duties all went to people who were on it.
-  claim if has_list { are_same_people(crew, old crew) }
+  claim crew.source == (old crew).source
+  claim if (old crew).source is :crew_list { are_same_people(crew, old crew) }
 
   sheet.each_row(["crew", "kind", "start", "end"], row => {
     invariant every key: Text { duties_of(old crew, key).is_prefix_of(duties_of(crew, key)) }
-    invariant if has_list { are_same_people(crew, old crew) }
+    invariant crew.source == (old crew).source
+    invariant if crew.source is :crew_list { are_same_people(crew, old crew) }
 
-    add_row(edit crew, row, clock, sheet.name, has_list)
+    add_row(edit crew, row, clock, sheet.name)
   })
 }
 
-fn add_row(edit crew: Crew, row: Row, clock: ShipClock, log: Str, has_list: Bool) {
+fn add_row(edit crew: Crew, row: Row, clock: ShipClock, log: Str) {
   spec key = crew_key(row.cell("crew"))
 
   // The row's duty goes to the person whom it names, and nobody else's duties change.
@@ -185,18 +174,26 @@ fn add_row(edit crew: Crew, row: Row, clock: ShipClock, log: Str, has_list: Bool
     duties_of(crew, key) == duties_of(old crew, key) + [read_duty(row, clock, log)]
   }
 
-  claim every other: Text { other == key or crew.get(other) == (old crew).get(other) }
+  claim every other: Text {
+    other == key or crew.members.get(other) == (old crew).members.get(other)
+  }
+
   claim duty_count(crew) == duty_count(old crew) + Int(succeeds)
 
   // A list decides whether a row is accepted, and has no say in what's added.
-  claim if has_list { are_same_people(crew, old crew) }
-  claim if has_list and succeeds { (old crew).has(key) }
+  claim if (old crew).source is :crew_list { are_same_people(crew, old crew) }
+  claim if (old crew).source is :crew_list and succeeds { (old crew).members.has(key) }
 
   name = row.cell("crew")
   person = named_person(row)
-  if has_list and not crew.has(person) { fail row.bad_cell("crew", "isn't on the crew list") }
+  if crew.source is :crew_list and not crew.members.has(person) {
+    fail row.bad_cell("crew", "isn't on the crew list")
+  }
+
   duty = read_duty(row, clock, log)
-  crew.get_or_insert_by(person, () => Member { name: single_spaced(name) }).duties.push(duty)
+  crew.members
+    .get_or_insert_by(person, () => Member { name: single_spaced(name) }).duties
+    .push(duty)
 }
 
 // The clock showed the time in this cell at this instant, and either the cell's offset says so or

@@ -53,8 +53,8 @@ pub fn crew_from(logs: [Sheet]) -> Crew {
     "2027-03-03 02:00,+01:00",
   ]))
 
-  var crew = Crew()
-  for log in logs { _ = read_duties(log, clock, edit crew, has_list: false) }
+  var crew = Crew { source: :logs }
+  for log in logs { _ = read_duties(log, clock, edit crew) }
   crew
 }
 
@@ -69,7 +69,7 @@ test "a duty lasts its real minutes, whatever the clock does" {
     ]),
   ])
 
-  expect crew.values()[0].duties.map(duty => duty.span.minutes()) == [7 * 60, 9 * 60, 20, 0]
+  expect crew.members.values()[0].duties.map(duty => duty.span.minutes()) == [7 * 60, 9 * 60, 20, 0]
 }
 
 test "a duty that can't be placed is refused, and never guessed at" {
@@ -109,10 +109,9 @@ test "however the clock is changed, duties keep their real times" (
     duty_log += "Ana,callout,{clock.as_logged(duty.span().start)},{clock.as_logged(duty.span().end)}\n"
   }
 
-  var crew = Crew()
-  expect read_duties(sheet([duty_log]), read_clock(sheet([clock.log])), edit crew, has_list: false)
-    == duties.size
-  expect crew.values().flat_map(member => member.duties.map(duty => duty.span))
+  var crew = Crew { source: :logs }
+  expect read_duties(sheet([duty_log]), read_clock(sheet([clock.log])), edit crew) == duties.size
+  expect crew.members.values().flat_map(member => member.duties.map(duty => duty.span))
     == duties.map(duty => duty.span())
 }
 

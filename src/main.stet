@@ -3,9 +3,10 @@ import cli
 import io
 import system
 import ./cover { Candidate, can_take }
-import ./inputs { Crew }
+import ./crews { Crew, are_same_people, duties_of, name_of }
+import ./inputs
 import ./limits { Limit }
-import ./names { crew_key, sort_key }
+import ./names { crew_key }
 import ./records { Duty, Record, falls_short }
 import ./refusals { Refused }
 import ./report
@@ -81,17 +82,20 @@ fn read_voyage(options: Options) -> Voyage {
   claim if succeeds { read_sheet never failed and inputs.read_duties never failed }
 
   // The crew is narrowed just when --crew is given, and to its names.
-  claim before keep_only(_, names, _) { names == options.crew and names.size > 0 }
-  claim if succeeds { options.crew.is_empty() or keep_only returned _ }
+  claim before Crew.keep_only(_, names) { names == options.crew and names.size > 0 }
+  claim if succeeds { options.crew.is_empty() or Crew.keep_only returned _ }
 
   // With a list, every log is checked against it, and the crew is just those on it whom --crew
   // keeps.
-  claim before inputs.read_duties(_, _, _, has_list) { has_list == (options.crew_list is not none) }
+  claim before inputs.read_duties(_, _, checked) {
+    (checked.source is :crew_list) == (options.crew_list is not none)
+  }
+
   claim if succeeds and options.crew_list is not none {
     any inputs.read_crew_list(_) returned listed {
       every key: Text {
-        result.crew.get(key)?.name
-          == if is_wanted(key, options.crew) { listed.get(key)?.name } else { none }
+        name_of(result.crew, key)
+          == if is_wanted(key, options.crew) { name_of(listed, key) } else { none }
       }
     }
   }
@@ -139,11 +143,10 @@ fn read_voyage(options: Options) -> Voyage {
   cutoff = options.ignore_under.map(text => swipes.read_cutoff(text))
   clock = inputs.read_clock(read_sheet(options.clock))
   required = inputs.read_limits(read_sheet(options.limits))
-  has_list = options.crew_list is not none
   var crew = if options.crew_list is some(list) {
     inputs.read_crew_list(read_sheet(list))
   } else {
-    Crew()
+    Crew { source: :logs }
   }
 
   var empty_logs = List<Text>(), problems = List<Text>()
@@ -154,8 +157,8 @@ fn read_voyage(options: Options) -> Voyage {
         and inputs.read_duties never failed
     }
 
-    invariant if has_list {
-      any inputs.read_crew_list(_) returned listed { inputs.are_same_people(crew, listed) }
+    invariant if options.crew_list is not none {
+      any inputs.read_crew_list(_) returned listed { are_same_people(crew, listed) }
     }
 
     invariant if problems.is_empty() {
@@ -163,7 +166,7 @@ fn read_voyage(options: Options) -> Voyage {
         or any inputs.read_duties(sheet) returned _ { sheets.row_count(sheet) > 0 }
     }
 
-    added = inputs.read_duties(read_sheet(log), clock, edit crew, has_list) catch refused {
+    added = inputs.read_duties(read_sheet(log), clock, edit crew) catch refused {
       problems.append(refused.problems)
       continue
     }
@@ -173,7 +176,7 @@ fn read_voyage(options: Options) -> Voyage {
 
   if not problems.is_empty() { fail Refused { problems } }
   if empty_logs.size == options.logs.size { fail Refused { problems: ["the logs have no duties"] } }
-  if not options.crew.is_empty() { keep_only(edit crew, options.crew, has_list) }
+  if not options.crew.is_empty() { crew.keep_only(options.crew) }
 
   // This comes after --crew, so that it counts just the people who are checked.
   left_out = cutoff.map(under => swipes.leave_out(edit crew, under))
@@ -185,38 +188,8 @@ fn duty_to_cover(options: Options, clock: ShipClock) -> Span? {
   inputs.read_extra_duty(try options.cover_from, try options.cover_to, clock)
 }
 
-fn keep_only(edit crew: Crew, names: [Text], has_list: Bool) {
-  // Just those who are named are kept, with all of their duties.
-  claim succeeds == every name in names { (old crew).has(crew_key(name)) }
-  claim if succeeds {
-    every key: Text {
-      crew.get(key)
-        == if names.any(name => crew_key(name) == key) { (old crew).get(key) } else { none }
-    }
-  }
-
-  unknown = names.filter(name => not crew.has(crew_key(name)))
-  if not unknown.is_empty() {
-    fail Refused { problems: unknown.map(name => unknown_name(name, has_list)) }
-  }
-
-  wanted = Set.of(names.map(name => crew_key(name)))
-  crew.retain((key, _) => wanted.has(key))
-}
-
-fn unknown_name(name: Str, has_list: Bool) -> Text {
-  if has_list { "\"{name}\" isn't on the crew list" } else { "no log has a duty for \"{name}\"" }
-}
-
-fn keys_by_name(crew: Crew) -> List<Text> {
-  // Putting names in order never joins two people, or drops one.
-  claim is_permutation(result, crew.keys())
-
-  crew.keys().sorted_by(key => sort_key(crew[key].name))
-}
-
 spec fn short_count(voyage: Voyage) -> Int {
-  voyage.crew.values().count(member => falls_short(member.duties, voyage.limits))
+  voyage.crew.members.values().count(member => falls_short(member.duties, voyage.limits))
 }
 
 // Returns how many of the crew fell short.
@@ -226,19 +199,19 @@ fn write_report(voyage: Voyage, with_timeline: Bool, print: fn([u8]) fails io.Er
   claim before report.summary_text(left_out, empty_logs, crew, short) {
     left_out == voyage.left_out
       and empty_logs == voyage.empty_logs
-      and crew == voyage.crew.size
+      and crew == voyage.crew.members.size
       and short == short_count(voyage)
   }
 
   claim if succeeds { report.summary_text called }
 
   var short = 0
-  keys = keys_by_name(voyage.crew)
+  keys = voyage.crew.keys_by_name()
   for at, key in keys {
     invariant short
-      == keys[..at].count(done => falls_short(inputs.duties_of(voyage.crew, done), voyage.limits))
+      == keys[..at].count(done => falls_short(duties_of(voyage.crew, done), voyage.limits))
 
-    member = voyage.crew[key]
+    member = voyage.crew.members[key]
     record = Record.of(member.name, member.duties, voyage.limits)
     if not record.shortfalls.is_empty() { short += 1 }
     print(report.record_text(record, voyage.clock))
@@ -246,7 +219,7 @@ fn write_report(voyage: Voyage, with_timeline: Bool, print: fn([u8]) fails io.Er
     print("\n")
   }
 
-  print(report.summary_text(voyage.left_out, voyage.empty_logs, voyage.crew.size, short))
+  print(report.summary_text(voyage.left_out, voyage.empty_logs, voyage.crew.members.size, short))
   short
 }
 
@@ -264,21 +237,20 @@ spec fn can_cover(duties: [Duty], required: [Limit], extra: Span) -> Bool {
 }
 
 spec fn able_count(voyage: Voyage, extra: Span) -> Int {
-  voyage.crew.values().count(member => can_cover(member.duties, voyage.limits, extra))
+  voyage.crew.members.values().count(member => can_cover(member.duties, voyage.limits, extra))
 }
 
 fn candidates_for(voyage: Voyage, extra: Span) -> List<Candidate> {
-  claim result.size == voyage.crew.size
+  claim result.size == voyage.crew.members.size
   claim result.count(candidate => candidate.answer is :can_take(_)) == able_count(voyage, extra)
 
   var candidates = List<Candidate>()
-  keys = keys_by_name(voyage.crew)
+  keys = voyage.crew.keys_by_name()
   for at, key in keys {
-    invariant candidates.count(candidate => candidate.answer is :can_take(_)) == keys[..at].count(
-      done => can_cover(inputs.duties_of(voyage.crew, done), voyage.limits, extra)
-    )
+    invariant candidates.count(candidate => candidate.answer is :can_take(_))
+      == keys[..at].count(done => can_cover(duties_of(voyage.crew, done), voyage.limits, extra))
 
-    member = voyage.crew[key]
+    member = voyage.crew.members[key]
     answer = cover.answer(member.duties, voyage.limits, extra)
     candidates.push(Candidate {
       name: member.name,
@@ -293,7 +265,7 @@ fn candidates_for(voyage: Voyage, extra: Span) -> List<Candidate> {
 fn print_cover(voyage: Voyage, extra: Span) -> Outcome {
   // The last line counts just the people who can take it, and the exit code says if there are any.
   claim before report.cover_text(_, listed, counted, left_out, empty_logs, _) {
-    listed.size == voyage.crew.size
+    listed.size == voyage.crew.members.size
       and counted == able_count(voyage, extra)
       and left_out == voyage.left_out
       and empty_logs == voyage.empty_logs

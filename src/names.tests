@@ -13,7 +13,7 @@ test "departments may type a name differently" {
     sheet(["crew,kind,start,end", " JOSE\u{301}\u{a0}CRUZ,{times}"]),
   ])
 
-  expect crew.values().map(member => (member.name, member.duties.size))
+  expect crew.members.values().map(member => (member.name, member.duties.size))
     == [("José Cruz", 2), ("Jo", 1)]
 }
 
@@ -21,7 +21,7 @@ test "departments may type a name differently" {
 fn duty_counts(name: Str, other: Str) -> List<Int> {
   times = "shift,2027-03-01 08:00,2027-03-01 09:00"
   crew = crew_from([sheet(["crew,kind,start,end", "{name},{times}", "{other},{times}"])])
-  crew.values().map(member => member.duties.size)
+  crew.members.values().map(member => member.duties.size)
 }
 
 test "no kind of space splits a person in two" {
@@ -89,7 +89,9 @@ test "however names are typed, each person has all of their own duties and nobod
     lines_by_person.get_or_insert(row.person, []).push(at + 2)
   }
 
-  expect crew_from([sheet([log])]).values().map(member => member.duties.map(duty => duty.line))
+  expect crew_from([sheet([log])]).members
+      .values()
+      .map(member => member.duties.map(duty => duty.line))
     == lines_by_person.values()
 }
 

@@ -45,8 +45,8 @@ fn Input.read(self, file: Sheet) -> Int {
   match self {
     :clock_log => read_clock(file).settings.size
     :limit_table => read_limits(file).size
-    :crew_list => read_crew_list(file).size
-    :duty_log => crew_from([file]).values().sum(member => member.duties.size)
+    :crew_list => read_crew_list(file).members.size
+    :duty_log => crew_from([file]).members.values().sum(member => member.duties.size)
   }
 }
 

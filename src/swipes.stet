@@ -1,6 +1,6 @@
 // Leaves out stray badge swipes: the shifts and drills that are too short to have been work.
 import unicode
-import ./inputs { Crew, are_same_people, duties_of, duty_count }
+import ./crews { Crew, are_same_people, duties_of, duty_count }
 import ./notation
 import ./records { Duty }
 import ./refusals { Refused }
@@ -50,7 +50,7 @@ pub fn leave_out(edit crew: Crew, under: Cutoff) -> LeftOut {
   claim result.count == duty_count(old crew) - duty_count(crew) and result.under == under
 
   var count = 0
-  for _, edit member in crew {
+  for _, edit member in crew.members {
     logged = member.duties.size
     member.duties.retain(duty => not is_stray(duty, under))
     count += logged - member.duties.size

@@ -1,5 +1,5 @@
 import server/scenarios { CommandResult }
-import ./inputs { Member }
+import ./crews { Member }
 import ./model { DrawnExtra }
 import ./records { Kind }
 import ./ships { Ship }
@@ -12,10 +12,12 @@ fn duty(kind: Kind, start: Int, end: Int) -> Duty {
 }
 
 fn crew_of(ana: [Duty], ben: [Duty] = []) -> Crew {
-  Map.of_pairs([
+  members: Map<Text, Member> = Map.of_pairs([
     ("ana", Member { name: "Ana", duties: ana }),
     ("ben", Member { name: "Ben", duties: ben }),
   ])
+
+  Crew { source: :logs, members }
 }
 
 test "a duty of just the length stays, and one that's a minute shorter doesn't" {

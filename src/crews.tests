@@ -1,7 +1,7 @@
 // Who is checked: the crew list, and --crew.
 import unicode
 import server/scenarios { CommandResult }
-import ./inputs { Member, crew_from, read_clock, read_crew_list, read_duties, sheet }
+import ./inputs { crew_from, read_clock, read_crew_list, read_duties, sheet }
 import ./refusals { problems_of, refusal }
 import ./ships { Ship, example_logs }
 import ./spellings { DrawnSpelling, Habit }
@@ -10,7 +10,7 @@ import ./voyages { DrawnVoyage, Person }
 test "a crew list is read like the other files" {
   crew =
     read_crew_list(sheet(["\u{feff}Rank, CREW ", "Cook, Ana  Reyes ", ",", "", `,"Park, Dina"`]))
-  expect crew.values() == [Member { name: "Ana Reyes" }, Member { name: "Park, Dina" }]
+  expect crew.members.values() == [Member { name: "Ana Reyes" }, Member { name: "Park, Dina" }]
 }
 
 test "every bad row of a crew list is listed" {
@@ -64,11 +64,12 @@ test "however its heading is typed, two crew lists can't be joined with it left 
 test "other names are no heading, and nor is crew in another column or in a log" {
   crew =
     read_crew_list(sheet(["crew,rank", "Ben Crew,crew", "Crewe,Crew", "Créw,", "Rank,", "Name,"]))
-  expect crew.values().map(member => member.name) == ["Ben Crew", "Crewe", "Créw", "Rank", "Name"]
+  expect crew.members.values().map(member => member.name)
+    == ["Ben Crew", "Crewe", "Créw", "Rank", "Name"]
 
   times = "shift,2027-03-01 08:00,2027-03-01 09:00"
   log = sheet(["crew,kind,start,end", "Ana,{times}", "crew,{times}"])
-  expect crew_from([log]).values().map(member => member.duties.size) == [1, 1]
+  expect crew_from([log]).members.values().map(member => member.duties.size) == [1, 1]
 }
 
 test "however names are typed, a log is accepted just if its person is on the crew list" (
@@ -80,10 +81,10 @@ test "however names are typed, a log is accepted just if its person is on the cr
   log = sheet(["crew,kind,start,end", "\"{row.name()}\",shift,2027-03-01 08:00,2027-03-01 09:00"])
   clock = read_clock(sheet(["at,utc_offset", "2027-03-01 00:00,+01:00"]))
   var crew = read_crew_list(sheet(["crew", "Dina Park", "\"{listed.name()}\""]))
-  problems = problems_of(() => read_duties(log, clock, edit crew, has_list: true))
+  problems = problems_of(() => read_duties(log, clock, edit crew))
   is_listed = row.person == listed.person
   expect problems.is_empty() == is_listed
-  expect crew.values().map(member => member.duties.size) == [0, Int(is_listed)]
+  expect crew.members.values().map(member => member.duties.size) == [0, Int(is_listed)]
 }
 
 test "whoever is left off the crew list, each of their duties is refused" (drawn: DrawnVoyage)
