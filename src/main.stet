@@ -9,7 +9,7 @@ import ./limits { Limit }
 import ./names { crew_key }
 import ./records { Duty, Record, falls_short }
 import ./refusals { Refused }
-import ./report
+import ./report { Caveats }
 import ./sheets { Sheet }
 import ./ship_clock { ShipClock }
 import ./swipes { LeftOut }
@@ -53,15 +53,7 @@ table Outcome | exit_code: u8 {
   output_lost | 3
 }
 
-// `empty_logs` names the logs that have no duties, since a failed export would pass for rest.
-data Voyage {
-  clock: ShipClock,
-  limits: List<Limit>,
-  crew: Crew,
-  empty_logs: List<Text>,
-  left_out: LeftOut?,
-  to_cover: Span?,
-}
+data Voyage { clock: ShipClock, limits: List<Limit>, crew: Crew, caveats: Caveats, to_cover: Span? }
 
 fn read_sheet(file: cli.File) -> Sheet {
   claim if succeeds { result.name == file.text() }
@@ -103,25 +95,28 @@ fn read_voyage(options: Options) -> Voyage {
   // The logs that are called empty are just those with no rows, and they aren't all of them.
   claim if succeeds {
     every inputs.read_duties(sheet) returned _ {
-      sheets.row_count(sheet) > 0 or result.empty_logs.has(sheet.name)
+      sheets.row_count(sheet) > 0 or result.caveats.empty_logs.has(sheet.name)
     }
   }
 
   claim if succeeds {
-    every name in result.empty_logs {
+    every name in result.caveats.empty_logs {
       any inputs.read_duties(sheet) returned _ {
         sheet.name == name and sheets.row_count(sheet) == 0
       }
     }
   }
 
-  claim if succeeds { result.empty_logs.size < options.logs.size }
+  claim if succeeds { result.caveats.empty_logs.size < options.logs.size }
   claim if succeeds {
     any inputs.read_duties(sheet) returned _ { sheets.row_count(sheet) > 0 }
   }
 
   // Swipes are left out just when that's asked for, by the length that was given, and only once.
-  claim if succeeds { (result.left_out is none) == (options.ignore_under is none) }
+  claim if succeeds {
+    (result.caveats.left_out is none) == (options.ignore_under is none)
+  }
+
   claim if succeeds {
     swipes.leave_out.calls.size == Int(options.ignore_under is not none)
   }
@@ -133,7 +128,7 @@ fn read_voyage(options: Options) -> Voyage {
   // The crew that they were left out of is the one that's checked, so the count is of theirs alone.
   claim if succeeds {
     every swipes.leave_out(kept, _) returned counted {
-      identical(result.crew, kept) and result.left_out == counted
+      identical(result.crew, kept) and result.caveats.left_out == counted
     }
   }
 
@@ -181,7 +176,7 @@ fn read_voyage(options: Options) -> Voyage {
   // This comes after --crew, so that it counts just the people who are checked.
   left_out = cutoff.map(under => swipes.leave_out(edit crew, under))
   to_cover = duty_to_cover(options, clock)
-  Voyage { clock, limits: required, crew, empty_logs, left_out, to_cover }
+  Voyage { clock, limits: required, crew, caveats: Caveats { left_out, empty_logs }, to_cover }
 }
 
 fn duty_to_cover(options: Options, clock: ShipClock) -> Span? {
@@ -196,11 +191,8 @@ spec fn short_count(voyage: Voyage) -> Int {
 fn write_report(voyage: Voyage, with_timeline: Bool, print: fn([u8]) fails io.Error) -> Int {
   // It counts just the people whose duties leave them short, and so does the summary.
   claim if succeeds { result == short_count(voyage) }
-  claim before report.summary_text(left_out, empty_logs, crew, short) {
-    left_out == voyage.left_out
-      and empty_logs == voyage.empty_logs
-      and crew == voyage.crew.members.size
-      and short == short_count(voyage)
+  claim before report.summary_text(caveats, crew, short) {
+    caveats == voyage.caveats and crew == voyage.crew.members.size and short == short_count(voyage)
   }
 
   claim if succeeds { report.summary_text called }
@@ -219,7 +211,7 @@ fn write_report(voyage: Voyage, with_timeline: Bool, print: fn([u8]) fails io.Er
     print("\n")
   }
 
-  print(report.summary_text(voyage.left_out, voyage.empty_logs, voyage.crew.members.size, short))
+  print(report.summary_text(voyage.caveats, voyage.crew.members.size, short))
   short
 }
 
@@ -264,11 +256,10 @@ fn candidates_for(voyage: Voyage, extra: Span) -> List<Candidate> {
 
 fn print_cover(voyage: Voyage, extra: Span) -> Outcome {
   // The last line counts just the people who can take it, and the exit code says if there are any.
-  claim before report.cover_text(_, listed, counted, left_out, empty_logs, _) {
+  claim before report.cover_text(_, listed, counted, caveats, _) {
     listed.size == voyage.crew.members.size
       and counted == able_count(voyage, extra)
-      and left_out == voyage.left_out
-      and empty_logs == voyage.empty_logs
+      and caveats == voyage.caveats
   }
 
   claim if succeeds { result.exit_code == Int(able_count(voyage, extra) == 0) }
@@ -276,7 +267,7 @@ fn print_cover(voyage: Voyage, extra: Span) -> Outcome {
   candidates = candidates_for(voyage, extra)
   able = candidates.count(candidate => candidate.answer is :can_take(_))
   ranked = cover.ranked(candidates)
-  text = report.cover_text(extra, ranked, able, voyage.left_out, voyage.empty_logs, voyage.clock)
+  text = report.cover_text(extra, ranked, able, voyage.caveats, voyage.clock)
   io.with_stdout(print => print(text))
   if able > 0 { :covered } else { :uncovered }
 }

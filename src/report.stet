@@ -8,6 +8,12 @@ import ./ship_clock { ShipClock }
 import ./swipes { LeftOut }
 import ./timeline { Span }
 
+// What either report says above its last line, since each of these could pass for rest.
+pub data Caveats {
+  left_out: LeftOut?,      // is none unless --ignore-under is given
+  empty_logs: List<Text>,  // the logs that have no duties, which may be failed exports
+}
+
 pub fn record_text(record: Record, clock: ShipClock) -> Text {
   duties = record.duties.size.with_noun("duty", "duties")
   var text = "{printf.replace_control_chars(record.name)}: {duties}, "
@@ -32,8 +38,8 @@ pub fn timeline_text(record: Record, clock: ShipClock) -> Text {
   text
 }
 
-pub fn summary_text(left_out: LeftOut?, empty_logs: [Text], crew: Int, short: Int) -> Text {
-  last_lines(left_out, empty_logs, "{short.with_commas()} of {crew.with_commas()} crew fell short")
+pub fn summary_text(caveats: Caveats, crew: Int, short: Int) -> Text {
+  last_lines(caveats, "{short.with_commas()} of {crew.with_commas()} crew fell short")
 }
 
 // `able` is how many of the candidates can take it.
@@ -41,14 +47,13 @@ pub fn cover_text(
   extra: Span,
   candidates: [Candidate],
   able: Int,
-  left_out: LeftOut?,
-  empty_logs: [Text],
+  caveats: Caveats,
   clock: ShipClock,
 ) -> Text {
   var text = "Cover for {span_text(extra, clock)} ({length_text(extra.minutes())})\n\n"
   for candidate in candidates { text += candidate_text(candidate, clock) }
   tally = "{able.with_commas()} of {candidates.size.with_commas()} crew can take it"
-  text + "\n" + last_lines(left_out, empty_logs, tally)
+  text + "\n" + last_lines(caveats, tally)
 }
 
 fn candidate_text(candidate: Candidate, clock: ShipClock) -> Text {
@@ -74,13 +79,13 @@ fn turned_down_text(turned_down: TurnedDown, clock: ShipClock) -> Text {
   }
 }
 
-fn last_lines(left_out: LeftOut?, empty_logs: [Text], tally: Str) -> Text {
+fn last_lines(caveats: Caveats, tally: Str) -> Text {
   var text = ""
-  if left_out is some(LeftOut { under, count }) {
+  if caveats.left_out is some(LeftOut { under, count }) {
     text += "Left out {count.with_noun("duty", "duties")} under {length_text(under)}.\n"
   }
 
-  for log in empty_logs {
+  for log in caveats.empty_logs {
     text += "{printf.replace_control_chars(log)} has no duties.\n"
   }
 
