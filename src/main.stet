@@ -10,7 +10,7 @@ import ./names { crew_key }
 import ./records { Duty, Record, falls_short }
 import ./refusals { Refused }
 import ./report { Caveats }
-import ./sheets { Sheet }
+import ./sheets { Sheet, row_count }
 import ./ship_clock { ShipClock }
 import ./swipes { LeftOut }
 import ./timeline { Span }
@@ -63,53 +63,33 @@ fn read_sheet(file: cli.File) -> Sheet {
   Sheet { name: file.text(), text }
 }
 
-spec fn is_wanted(key: Str, names: [Text]) -> Bool {
-  names.is_empty() or any name in names { crew_key(name) == key }
+// The crew is just those on the list whom `names` asks for, which is all of them if it's empty.
+spec fn is_chosen_from(crew: Crew, listed: Crew, names: [Text]) -> Bool {
+  every key: Text {
+    is_wanted = names.is_empty() or any name in names { crew_key(name) == key }
+    name_of(crew, key) == if is_wanted { name_of(listed, key) } else { none }
+  }
 }
 
-// A missing duty would pass for rest, so one bad row refuses the whole run.
 fn read_voyage(options: Options) -> Voyage {
-  // Every log is read, and none of them was refused.
-  claim if succeeds { inputs.read_duties.calls.size == options.logs.size }
-  claim if succeeds { read_sheet never failed and inputs.read_duties never failed }
+  // The logs are read together, and the empty ones are those that `read_logs` found.
+  claim if succeeds { were_all_read(options.logs) }
+  claim before read_logs(logs, _, _) { identical(logs, options.logs[..]) }
+  claim if succeeds {
+    read_logs.calls.size == 1 and read_logs returned result.caveats.empty_logs
+  }
 
   // The crew is narrowed just when --crew is given, and to its names.
   claim before Crew.keep_only(_, names) { names == options.crew and names.size > 0 }
   claim if succeeds { options.crew.is_empty() or Crew.keep_only returned _ }
 
-  // With a list, every log is checked against it, and the crew is just those on it whom --crew
-  // keeps.
+  // With a list, every log is checked against it, and nobody else is in the crew.
   claim before inputs.read_duties(_, _, checked) {
     (checked.source is :crew_list) == (options.crew_list is not none)
   }
 
   claim if succeeds and options.crew_list is not none {
-    any inputs.read_crew_list(_) returned listed {
-      every key: Text {
-        name_of(result.crew, key)
-          == if is_wanted(key, options.crew) { name_of(listed, key) } else { none }
-      }
-    }
-  }
-
-  // The logs that are called empty are just those with no rows, and they aren't all of them.
-  claim if succeeds {
-    every inputs.read_duties(sheet) returned _ {
-      sheets.row_count(sheet) > 0 or result.caveats.empty_logs.has(sheet.name)
-    }
-  }
-
-  claim if succeeds {
-    every name in result.caveats.empty_logs {
-      any inputs.read_duties(sheet) returned _ {
-        sheet.name == name and sheets.row_count(sheet) == 0
-      }
-    }
-  }
-
-  claim if succeeds { result.caveats.empty_logs.size < options.logs.size }
-  claim if succeeds {
-    any inputs.read_duties(sheet) returned _ { sheets.row_count(sheet) > 0 }
+    any inputs.read_crew_list(_) returned list { is_chosen_from(result.crew, list, options.crew) }
   }
 
   // Swipes are left out just when that's asked for, by the length that was given, and only once.
@@ -138,28 +118,49 @@ fn read_voyage(options: Options) -> Voyage {
   cutoff = options.ignore_under.map(text => swipes.read_cutoff(text))
   clock = inputs.read_clock(read_sheet(options.clock))
   required = inputs.read_limits(read_sheet(options.limits))
-  var crew = if options.crew_list is some(list) {
-    inputs.read_crew_list(read_sheet(list))
-  } else {
-    Crew { source: :logs }
+  var crew = starting_crew(options.crew_list)
+  empty_logs = read_logs(options.logs, clock, edit crew)
+  if not options.crew.is_empty() { crew.keep_only(options.crew) }
+
+  // This comes after --crew, so that it counts just the people who are checked.
+  left_out = cutoff.map(under => swipes.leave_out(edit crew, under))
+  to_cover = duty_to_cover(options, clock)
+  Voyage { clock, limits: required, crew, caveats: Caveats { left_out, empty_logs }, to_cover }
+}
+
+// Returns everyone on the crew list, or with no list, nobody yet.
+fn starting_crew(crew_list: cli.File?) -> Crew {
+  file = crew_list else return Crew { source: :logs }
+  inputs.read_crew_list(read_sheet(file))
+}
+
+// Adds the logs' duties to the crew, and returns the names of the logs that had none. A missing
+// duty would pass for rest, so one bad row refuses them all.
+fn read_logs(logs: [cli.File], clock: ShipClock, edit crew: Crew) -> List<Text> {
+  claim if succeeds { were_all_read(logs) }
+
+  // The logs that are called empty are just those with no rows, and they aren't all of them.
+  claim if succeeds {
+    every inputs.read_duties(sheet) returned _ { row_count(sheet) > 0 or result.has(sheet.name) }
   }
 
+  claim if succeeds {
+    every name in result {
+      any inputs.read_duties(sheet) returned _ { sheet.name == name and row_count(sheet) == 0 }
+    }
+  }
+
+  claim if succeeds { result.size < logs.size and some_log_had_rows() }
+
+  // Nobody joins a crew that came from a list.
+  claim if (old crew).source is :crew_list { are_same_people(crew, old crew) }
+
   var empty_logs = List<Text>(), problems = List<Text>()
-  for at, log in options.logs {
-    invariant if problems.is_empty() {
-      inputs.read_duties.calls.size == at
-        and read_sheet never failed
-        and inputs.read_duties never failed
-    }
-
-    invariant if options.crew_list is not none {
-      any inputs.read_crew_list(_) returned listed { are_same_people(crew, listed) }
-    }
-
-    invariant if problems.is_empty() {
-      empty_logs.size == at
-        or any inputs.read_duties(sheet) returned _ { sheets.row_count(sheet) > 0 }
-    }
+  for at, log in logs {
+    invariant if problems.is_empty() { were_all_read(logs[..at]) }
+    invariant if problems.is_empty() { empty_logs.size == at or some_log_had_rows() }
+    invariant crew.source == (old crew).source
+    invariant if crew.source is :crew_list { are_same_people(crew, old crew) }
 
     added = inputs.read_duties(read_sheet(log), clock, edit crew) catch refused {
       problems.append(refused.problems)
@@ -170,13 +171,19 @@ fn read_voyage(options: Options) -> Voyage {
   }
 
   if not problems.is_empty() { fail Refused { problems } }
-  if empty_logs.size == options.logs.size { fail Refused { problems: ["the logs have no duties"] } }
-  if not options.crew.is_empty() { crew.keep_only(options.crew) }
+  if empty_logs.size == logs.size { fail Refused { problems: ["the logs have no duties"] } }
+  empty_logs
+}
 
-  // This comes after --crew, so that it counts just the people who are checked.
-  left_out = cutoff.map(under => swipes.leave_out(edit crew, under))
-  to_cover = duty_to_cover(options, clock)
-  Voyage { clock, limits: required, crew, caveats: Caveats { left_out, empty_logs }, to_cover }
+// Every one of these logs has been read, and no file has been refused.
+spec fn were_all_read(logs: [cli.File]) -> Bool {
+  inputs.read_duties.calls.size == logs.size
+    and read_sheet never failed
+    and inputs.read_duties never failed
+}
+
+spec fn some_log_had_rows() -> Bool {
+  any inputs.read_duties(sheet) returned _ { row_count(sheet) > 0 }
 }
 
 fn duty_to_cover(options: Options, clock: ShipClock) -> Span? {
