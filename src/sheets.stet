@@ -53,6 +53,29 @@ pub fn hand_over(row: Row, handle: fn(Row) fails BadRow) { handle(row) }
 
 fn looks_empty(line: Str) -> Bool { line.bytes.all(byte => byte is ' ' | '\t') }
 
+// Why a line can't be read as a row. It runs on if a quoted cell has a line break, or isn't closed.
+type Damage = runs_on | bad_csv(csv.ErrorKind)
+
+fn Damage.message(self) -> Text {
+  match self {
+    :runs_on => "a quote isn't closed on this line, and a row has to be on one line"
+    :bad_csv(kind) => "{kind.message()}"
+  }
+}
+
+// Returns where to read on from, after the damage at `lines[at]`. A row that runs on is skipped as
+// far as its closing quote, and any other damage ends the reading.
+fn Damage.resume_at(self, lines: [Str], at: Int) -> Int {
+  if self is :bad_csv(_) { return lines.size }
+  var quotes = 0
+  for last in at..lines.size {
+    quotes += lines[last].count("\"")
+    if quotes % 2 == 0 { return last + 1 }
+  }
+
+  lines.size
+}
+
 // Returns a reader that holds the line's cells.
 fn read_line(line: Str) -> csv.Reader {
   claim if succeeds and has_text(line) {
@@ -60,34 +83,55 @@ fn read_line(line: Str) -> csv.Reader {
   }
 
   var reader = csv.reader_with_blank_lines(line, ',')
-  _ = reader.next()
+  _ = reader.next() catch e {
+    fail if e.kind is :unclosed_quote { Damage.runs_on } else { Damage.bad_csv(e.kind) }
+  }
 
   // A CR by itself is a line break too, and one that CSV has let through is inside quotes.
-  if line.has('\r') { fail csv.ParseError { line: 1, kind: :unclosed_quote } }
+  if line.has('\r') { fail Damage.runs_on }
   reader
 }
 
+fn read_row(line: Str, columns: Int) -> csv.Reader {
+  reader = read_line(line)
+  if reader.row.size != columns { fail Damage.bad_csv(:wrong_cell_count) }
+  reader
+}
+
+// The heading is read twice, since each reading refuses something that the other lets through:
+// `read_line` a name that runs on, and CSV's named reader a name that's repeated.
 fn column_names(line: Str) -> List<Text> {
   // A byte-order mark is still here if a blank line was put above it.
   heading = line.trim_prefix("\u{feff}")
   _ = read_line(heading)
+  distinct_names(heading) catch e { fail Damage.bad_csv(e.kind) }
+}
+
+fn distinct_names(heading: Str) -> List<Text> {
   var reader = csv.named_reader(heading, ',')
   reader.rename_columns(name => name.trim().lower_ascii())
   reader.names
 }
 
-fn has_odd_quotes(line: Str) -> Bool { line.count("\"") % 2 == 1 }
-
 // `at` counts the lines from 0.
 fn Sheet.problem(self, at: Int, message: Str) -> Text { "{@name}:{at + 1}: {message}" }
 
-fn Sheet.damage(self, at: Int, kind: csv.ErrorKind) -> Text {
-  if kind is not :unclosed_quote { return @problem(at, "{kind.message()}") }
-  @problem(at, "a quote isn't closed on this line, and a row has to be on one line")
-}
-
 fn Sheet.lacking(self, columns: [Str]) -> Refused {
   @refusal("the first line lacks {columns.join(", ")}")
+}
+
+// Returns which of the sheet's lines is its heading, and the names of its columns.
+fn Sheet.read_heading(self, lines: [Str], required: [Str]) -> (Int, List<Text>) {
+  claim if succeeds { lines.find_where(line => has_text(line)) == result.0 }
+
+  at = lines.find_where(line => not looks_empty(line)) else fail @lacking(required)
+  names = column_names(lines[at]) catch damage {
+    fail Refused { problems: [@problem(at, damage.message())] }
+  }
+
+  missing = required.filter(column => not names.any(name => name == column))
+  if not missing.is_empty() { fail @lacking(missing) }
+  (at, names)
 }
 
 // Goes on past a bad row, so that one run reports them all, and fails at the end. Returns how many
@@ -114,17 +158,10 @@ pub fn Sheet.each_row(self, required: [Str], handle: fn(Row) fails BadRow) -> In
   } except [handle]
 
   lines = @text.lines()
-  heading = lines.find_where(line => not looks_empty(line)) else fail @lacking(required)
-  names = column_names(lines[heading]) catch e {
-    fail Refused { problems: [@damage(heading, e.kind)] }
-  }
-
-  missing = required.filter(column => not names.any(name => name == column))
-  if not missing.is_empty() { fail @lacking(missing) }
-
-  var problems = List<Text>(), rows = 0, is_in_quotes = false
+  (heading, names) = @read_heading(lines, required)
+  var problems = List<Text>(), rows = 0, resume_at = 0
   for at in heading + 1..lines.size {
-    invariant problems.size > 0 or not is_in_quotes
+    invariant problems.size > 0 or resume_at == 0
     invariant problems.size > 0 or rows == lines[heading + 1..at].count(line => is_filled(line))
     invariant problems.size > 0 or (hand_over.calls.size == rows and hand_over never failed)
     invariant problems.size > 0 or every done in heading + 1..at {
@@ -133,25 +170,11 @@ pub fn Sheet.each_row(self, required: [Str], handle: fn(Row) fails BadRow) -> In
       }
     }
 
-    line = lines[at]
-    if looks_empty(line) { continue }
-
-    // This is the rest of a row that's been refused for running on.
-    if is_in_quotes {
-      is_in_quotes = not has_odd_quotes(line)
+    if at < resume_at or looks_empty(lines[at]) { continue }
+    reader = read_row(lines[at], names.size) catch damage {
+      problems.push(@problem(at, damage.message()))
+      resume_at = damage.resume_at(lines, at)
       continue
-    }
-
-    reader = read_line(line) catch e {
-      problems.push(@damage(at, e.kind))
-      if e.kind is not :unclosed_quote { break }
-      is_in_quotes = has_odd_quotes(line)
-      continue
-    }
-
-    if reader.row.size != names.size {
-      problems.push(@damage(at, :wrong_cell_count))
-      break
     }
 
     if reader.row.all(cell => cell.is_blank()) { continue }
