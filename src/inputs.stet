@@ -6,22 +6,24 @@ import ./limits { Limit, Periods, Window }
 import ./names { can_name_someone, crew_key, single_spaced }
 import ./notation { LoggedTime }
 import ./records { Duty, Kind }
-import ./refusals { Refused }
-import ./sheets { BadRow, Row, Sheet, bad_value }
+import ./refusals { Refused, bad_option }
+import ./sheets { BadRow, Row, Sheet }
 import ./ship_clock { ShipClock, is_in_force }
 import ./timeline { Instant, Span }
 
-// `name` is the column or the option that the text came from.
-fn logged_time(name: Str, text: Str) -> LoggedTime {
+// What's wrong with a time, whether it came from a cell or from an option.
+data BadTime { reason: Text }
+
+fn logged_time(text: Str) -> LoggedTime {
   notation.parse_time(text)
-    else fail bad_value(name, text, "isn't a time such as 2027-03-01 08:00, in the years 1 to 9998")
+    else fail BadTime { reason: "isn't a time such as 2027-03-01 08:00, in the years 1 to 9998" }
 }
 
 // The first row sets the clock, and each later one changes it.
 pub fn read_clock(sheet: Sheet) -> ShipClock {
   var clock: ShipClock? = none
   _ = sheet.each_row(["at", "utc_offset"], row => {
-    at = logged_time("at", row.cell("at"))
+    at = logged_time(row.cell("at")) catch bad { fail row.bad_cell("at", bad.reason) }
     if at.offset is not none {
       fail row.bad_cell("at", "should be the clock's time, with no offset")
     }
@@ -222,8 +224,8 @@ fn read_duty(row: Row, clock: ShipClock, log: Str) -> Duty {
 
   kind = Kind.from_name(row.cell("kind").lower_ascii())
     else fail row.bad_cell("kind", "isn't shift, drill or callout")
-  start = placed_time("start", row.cell("start"), clock)
-  end = placed_time("end", row.cell("end"), clock)
+  start = cell_time(row, "start", clock)
+  end = cell_time(row, "end", clock)
   if end < start { fail row.bad_cell("end", "is before the start") }
 
   // A shift from 08:00 to 08:00 is likelier to be a day's work with the wrong date than no work.
@@ -245,28 +247,33 @@ pub fn read_extra_duty(from: Str, to: Str, clock: ShipClock) -> Span {
   start = option_time("--cover-from", from, clock)
   end = option_time("--cover-to", to, clock)
   if end <= start {
-    fail Refused { problems: ["--cover-to \"{to}\" isn't after --cover-from"] }
+    fail bad_option("--cover-to", to, "isn't after --cover-from")
   }
 
   Span { start, end }
 }
 
-fn option_time(option: Str, text: Str, clock: ShipClock) -> Instant {
-  placed_time(option, unicode.trim(text), clock) catch bad {
-    fail Refused { problems: [bad.message] }
-  }
+fn cell_time(row: Row, column: Str, clock: ShipClock) -> Instant {
+  placed_time(row.cell(column), clock) catch bad { fail row.bad_cell(column, bad.reason) }
 }
 
-fn placed_time(name: Str, text: Str, clock: ShipClock) -> Instant {
-  logged = logged_time(name, text)
+fn option_time(option: Str, value: Str, clock: ShipClock) -> Instant {
+  text = unicode.trim(value)
+  placed_time(text, clock) catch bad { fail bad_option(option, text, bad.reason) }
+}
+
+fn placed_time(text: Str, clock: ShipClock) -> Instant {
+  logged = logged_time(text)
   clock.place(logged.reading, logged.offset) catch unplaced {
-    fail bad_value(name, text, match unplaced {
+    reason = match unplaced {
       :too_early => "is before the clock log begins"
       :skipped => "never happened, as the clock was put forward over it"
       :repeated(offsets) =>
         "happened more than once, as the clock was put back: add {any_of(offsets)}"
       :wrong_offset(offsets) => "has the wrong offset: the ship's was {any_of(offsets)}"
-    })
+    }
+
+    fail BadTime { reason }
   }
 }
 

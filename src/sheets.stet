@@ -4,7 +4,7 @@
 // they're on different rows, and nothing can tell that from a long note.
 import csv
 import unicode
-import ./refusals { Refused }
+import ./refusals { Refused, bad_value }
 
 pub data Sheet { name: Text, text: Text }
 
@@ -18,12 +18,8 @@ pub fn Row.cell(self, column: Str) -> Str {
   unicode.trim(@cells[at])
 }
 
-pub fn bad_value(name: Str, value: Str, reason: Str) -> BadRow {
-  BadRow { message: "{name} \"{value}\" {reason}" }
-}
-
 pub fn Row.bad_cell(self, column: Str, reason: Str) -> BadRow {
-  bad_value(column, @cell(column), reason)
+  BadRow { message: bad_value(column, @cell(column), reason) }
 }
 
 pub fn Sheet.refusal(self, reason: Str) -> Refused { Refused { problems: ["{@name}: {reason}"] } }
