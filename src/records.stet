@@ -105,19 +105,7 @@ pub fn Record.of(name: Str, duties: [Duty], limits: [Limit]) -> Record {
   claim result.name == name, is_permutation(result.duties, duties)
   claim is_same_duty(result.timeline.stretches, logged)
 
-  // Under a limit on total rest, a window is in a shortfall just if the logged duties leave it
-  // short.
-  claim every limit in limits {
-    if limit.periods is none {
-      every end: Int {
-        is_short(limit, logged, end) == any shortfall in result.shortfalls {
-          shortfall.limit == limit and shortfall.holds(end)
-        }
-      }
-    }
-  }
-
-  // Under any limit, a short window is in a shortfall unless both of its edges cut a rest.
+  // A short window is in a shortfall unless it's excused, as none is under a limit on total rest.
   claim every limit in limits {
     every end: Int {
       if is_short(limit, logged, end) and not is_excused(limit, logged, end) {
@@ -176,7 +164,7 @@ pub fn Record.of(name: Str, duties: [Duty], limits: [Limit]) -> Record {
     is_worst(shortfall.worst, shortfall.limit, shortfall.ends, logged)
   }
 
-  // Under any limit, a shortfall holds only short windows.
+  // A shortfall holds only short windows.
   claim every shortfall in result.shortfalls {
     is_short_throughout(shortfall.limit, logged, shortfall.ends)
   }

@@ -54,14 +54,7 @@ pub spec fn is_first_rested(limits: [Limit], spans: [Span], from: Int, time: Int
 // Total rest can't fall while someone is resting. The longest periods can, but only because the
 // window's own edges cut them, so that doesn't start a shortfall (see NOTES.md).
 pub fn find(timeline: Timeline, limit: Limit) -> List<Span> {
-  // Under a limit on total rest, they hold every short window, and no other.
-  claim if limit.periods is none {
-    every end: Int {
-      covers(result, end) == is_short(limit, timeline.stretches, end)
-    }
-  }
-
-  // Under any limit, they hold every short window that isn't excused.
+  // They hold every short window that isn't excused, and a limit on total rest excuses none.
   claim every end: Int {
     if is_short(limit, timeline.stretches, end) and not is_excused(limit, timeline.stretches, end) {
       covers(result, end)
@@ -72,10 +65,10 @@ pub fn find(timeline: Timeline, limit: Limit) -> List<Span> {
   claim every shortfall in result { not is_short(limit, timeline.stretches, shortfall.end) }
   claim are_apart(result)
 
-  // Under any limit, every window that they hold is short.
+  // Every window that they hold is short.
   claim every shortfall in result { is_short_throughout(limit, timeline.stretches, shortfall) }
 
-  // Under any limit, there's a duty to name for each.
+  // There's a duty to name for each.
   claim every shortfall in result { touches(timeline.stretches, shortfall.start) }
 
   var found = List<Span>()
