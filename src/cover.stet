@@ -9,7 +9,7 @@ import ./shortfalls {
 }
 import ./timeline {
   Instant, Span, Timeline, best_rest, covers, ends_sooner, is_unbroken, unbroken_ends_sooner,
-  more_duty_holds_less, passes_duty, touches, unbroken_minutes,
+  more_duty_holds_less, duty_adds_nothing, touches, unbroken_minutes,
 }
 
 // How long after the given start another may be offered.

@@ -149,13 +149,16 @@ pub fn Timeline.rest_in(self, window: Span) -> List<Span> {
     if stretch.start >= window.end { break }
     if from < stretch.start { periods.push(Span { start: from, end: stretch.start }) }
 
-    proof passes_duty(
-      @stretches,
-      window.start,
-      max(from, stretch.start),
-      min(stretch.end, window.end),
-    )
-    proof all_free(@stretches, window.start, from, max(from, stretch.start))
+    spec on_duty = max(from, stretch.start)
+    spec off_duty = min(stretch.end, window.end)
+    prove every most: Int {
+      best_rest(@stretches, window.start, off_duty, most)
+        == best_rest(@stretches, window.start, on_duty, most)
+    } by {
+      duty_adds_nothing(@stretches, window.start, on_duty, off_duty, most)
+    }
+
+    proof all_free(@stretches, window.start, from, on_duty)
     from = min(stretch.end, window.end)
   }
 

@@ -150,7 +150,7 @@ proof fn nobody_takes_a_week(limits: [Limit], logged: [Span], extra: Span) {
   claim not can_take(limits, logged, extra)
 
   from = extra.end - limits[0].window.minutes
-  passes_duty(logged + [extra], from, from, extra.end)
+  duty_adds_nothing(logged + [extra], from, from, extra.end, most_periods(limits[0]))
   is_turned_down(limits, Obstacle { limit: limits[0], off_duty: extra.end }, logged, extra)
 }
 

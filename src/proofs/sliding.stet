@@ -61,14 +61,6 @@ proof fn counts_from_then_on(
   }
 }
 
-proof fn duty_adds_nothing(spans: [Span], from: Int, start: Int, end: Int, most: Int) {
-  require start <= end, every minute in start..end { covers(spans, minute) }
-  claim best_rest(spans, from, end, most) == best_rest(spans, from, start, most)
-  decreases end - start
-
-  if start < end { duty_adds_nothing(spans, from, start, end - 1, most) }
-}
-
 proof fn rest_before(logged: [Span], extra: Span, from: Int, most: Int) {
   claim best_rest(logged + [extra], from, extra.end, most)
     == best_rest(logged, from, extra.start, most)

@@ -29,15 +29,12 @@ proof fn adds_rest(spans: [Span], rests: [Span], start: Int, rest: Span) {
   is_unbroken(spans, start, rest.start, rest.end)
 }
 
-pub proof fn passes_duty(spans: [Span], start: Int, from: Int, to: Int) {
-  require start <= from <= to, every minute in from..to { covers(spans, minute) }
-  claim every most: Int {
-    best_rest(spans, start, to, most) == best_rest(spans, start, from, most)
-  }
+pub proof fn duty_adds_nothing(spans: [Span], from: Int, start: Int, end: Int, most: Int) {
+  require start <= end, every minute in start..end { covers(spans, minute) }
+  claim best_rest(spans, from, end, most) == best_rest(spans, from, start, most)
+  decreases end - start
 
-  decreases to - from
-
-  if from < to { passes_duty(spans, start, from, to - 1) }
+  if start < end { duty_adds_nothing(spans, from, start, end - 1, most) }
 }
 
 pub proof fn unbroken_ends_sooner(spans: [Span], from: Int, sooner: Int, to: Int) {
