@@ -4,12 +4,12 @@ part proofs/cover, proofs/sliding
 import ./limits { Limit, Window, as_periods, more_duty_less_rest, most_periods, window_rest }
 import ./records { Breach, Duty, is_same_duty, same_duty_same_shortfalls }
 import ./shortfalls {
-  begins_shortfall, duty_breaks_rest, more_periods_hold_more, starts_later, unbroken_is_cut,
-  found_are_shortfalls, is_in_shortfall, is_short, is_short_since, short_on_duty,
+  begins_shortfall, found_are_shortfalls, is_in_shortfall, is_short, is_short_since, short_on_duty,
 }
 import ./timeline {
-  Instant, Span, Timeline, best_rest, covers, ends_sooner, is_unbroken, unbroken_ends_sooner,
-  more_duty_holds_less, duty_adds_nothing, touches, unbroken_minutes,
+  Instant, Span, Timeline, best_rest, covers, duty_adds_nothing, duty_breaks_rest, ends_sooner,
+  is_unbroken, more_duty_holds_less, more_periods_hold_more, starts_later, touches,
+  unbroken_ends_sooner, unbroken_is_cut, unbroken_minutes,
 }
 
 // How long after the given start another may be offered.

@@ -6,8 +6,8 @@ part proofs/shortfalls
 
 import ./limits { Limit, Window, window_rest }
 import ./timeline {
-  Instant, Span, Timeline, are_apart, best_rest, covers, ends_sooner, free_minutes, touches,
-  unbroken_minutes,
+  Instant, Span, Timeline, are_apart, best_rest, covers, duty_breaks_rest, ends_sooner,
+  free_minutes, more_periods_hold_more, starts_later, touches, unbroken_is_cut, unbroken_minutes,
 }
 
 pub spec fn is_short(limit: Limit, stretches: [Span], end: Int) -> Bool {

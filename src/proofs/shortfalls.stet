@@ -11,35 +11,6 @@ spec fn is_complete_to(limit: Limit, stretches: [Span], found: [Span], checked_t
     }
 }
 
-pub proof fn more_periods_hold_more(spans: [Span], from: Int, to: Int, most: Int) {
-  claim best_rest(spans, from, to, most - 1) <= best_rest(spans, from, to, most)
-  decreases to - from
-
-  if from < to {
-    before = to - max(unbroken_minutes(spans, from, to), 1)
-    more_periods_hold_more(spans, from, before, most)
-    more_periods_hold_more(spans, from, before, most - 1)
-  }
-}
-
-pub proof fn unbroken_is_cut(spans: [Span], from: Int, later: Int, to: Int) {
-  require from <= later <= to
-  claim unbroken_minutes(spans, later, to) == min(unbroken_minutes(spans, from, to), to - later)
-}
-
-pub proof fn starts_later(spans: [Span], from: Int, later: Int, to: Int, most: Int) {
-  require from <= later
-  claim best_rest(spans, later, to, most) <= best_rest(spans, from, to, most)
-  decreases to - later
-
-  if later < to {
-    unbroken_is_cut(spans, from, later, to)
-    before = to - max(unbroken_minutes(spans, later, to), 1)
-    starts_later(spans, from, later, before, most)
-    starts_later(spans, from, later, before, most - 1)
-  }
-}
-
 proof fn ends_later(spans: [Span], from: Int, to: Int, later: Int, most: Int) {
   require from <= to <= later
   claim best_rest(spans, from, later, most)
@@ -184,14 +155,6 @@ proof fn rested_in_the_end(limits: [Limit], stretches: [Span], time: Int) {
   claim every limit in limits { not is_short(limit, stretches, time) } by {
     all_rest_is_enough(limit, stretches, time)
   }
-}
-
-pub proof fn duty_breaks_rest(spans: [Span], from: Int, duty: Int, to: Int) {
-  require duty < to, touches(spans, duty)
-  claim unbroken_minutes(spans, from, to) <= to - duty
-  decreases to - duty
-
-  if duty < to - 1 { duty_breaks_rest(spans, from, duty, to - 1) }
 }
 
 // What's added before a duty is a separate rest, so it uses up one of the periods.

@@ -88,3 +88,40 @@ pub proof fn more_duty_holds_less(less: [Span], more: [Span], from: Int, to: Int
     if unbroken_minutes(less, from, to) > 0 { ends_sooner(less, from, before, to, most) }
   }
 }
+
+pub proof fn more_periods_hold_more(spans: [Span], from: Int, to: Int, most: Int) {
+  claim best_rest(spans, from, to, most - 1) <= best_rest(spans, from, to, most)
+  decreases to - from
+
+  if from < to {
+    before = to - max(unbroken_minutes(spans, from, to), 1)
+    more_periods_hold_more(spans, from, before, most)
+    more_periods_hold_more(spans, from, before, most - 1)
+  }
+}
+
+pub proof fn unbroken_is_cut(spans: [Span], from: Int, later: Int, to: Int) {
+  require from <= later <= to
+  claim unbroken_minutes(spans, later, to) == min(unbroken_minutes(spans, from, to), to - later)
+}
+
+pub proof fn starts_later(spans: [Span], from: Int, later: Int, to: Int, most: Int) {
+  require from <= later
+  claim best_rest(spans, later, to, most) <= best_rest(spans, from, to, most)
+  decreases to - later
+
+  if later < to {
+    unbroken_is_cut(spans, from, later, to)
+    before = to - max(unbroken_minutes(spans, later, to), 1)
+    starts_later(spans, from, later, before, most)
+    starts_later(spans, from, later, before, most - 1)
+  }
+}
+
+pub proof fn duty_breaks_rest(spans: [Span], from: Int, duty: Int, to: Int) {
+  require duty < to, touches(spans, duty)
+  claim unbroken_minutes(spans, from, to) <= to - duty
+  decreases to - duty
+
+  if duty < to - 1 { duty_breaks_rest(spans, from, duty, to - 1) }
+}
