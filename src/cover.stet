@@ -118,14 +118,14 @@ pub fn ranked(candidates: [Candidate]) -> List<Candidate> {
 }
 
 pub fn answer(duties: [Duty], limits: [Limit], extra: Span) -> Answer {
-  spec spans = duties.map(duty => duty.span)
+  spec logged = duties.map(duty => duty.span)
 
   require extra.start < extra.end, not limits.is_empty()
 
   claim terminates
 
   // I'm turned down just if I can't take it, and for the right reason.
-  claim (result is :can_take(_)) == can_take(limits, spans, extra)
+  claim (result is :can_take(_)) == can_take(limits, logged, extra)
   claim if result is :turned_down(turned_down) {
     is_the_reason(turned_down.reason, duties, limits, extra)
   }
@@ -133,20 +133,20 @@ pub fn answer(duties: [Duty], limits: [Limit], extra: Span) -> Answer {
   // The times that I'm offered are exact to the minute.
   claim match result {
     :can_take(stay_until) =>
-      stay_until >= extra.end and is_latest_end(stay_until, limits, spans, extra.start)
+      stay_until >= extra.end and is_latest_end(stay_until, limits, logged, extra.start)
     :turned_down(turned_down) => turned_down.work_until != extra.start
-      and is_latest_end(turned_down.work_until else extra.start, limits, spans, extra.start)
-      and is_next_start(turned_down.next_start, limits, spans, extra)
+      and is_latest_end(turned_down.work_until else extra.start, limits, logged, extra.start)
+      and is_next_start(turned_down.next_start, limits, logged, extra)
   }
 
-  logged = Timeline.of(duties.map(duty => duty.span))
-  proof same_duty_same_answers(limits, logged.stretches, spans)
-  until = latest_end(logged, limits, extra.start)
+  timeline = Timeline.of(duties.map(duty => duty.span))
+  proof same_duty_same_answers(limits, timeline.stretches, logged)
+  until = latest_end(timeline, limits, extra.start)
   why = reason(duties, limits, extra) else return :can_take(until)
   :turned_down(TurnedDown {
     reason: why,
     work_until: if until > extra.start { until } else { none },
-    next_start: next_start(logged, limits, extra),
+    next_start: next_start(timeline, limits, extra),
   })
 }
 
@@ -244,46 +244,46 @@ fn first_breach_of(logged: [Span], limit: Limit, extra: Span) -> Breach? {
 }
 
 // The latest end of a duty that they could take from `start`, or `start` if there's none.
-fn latest_end(logged: Timeline, limits: [Limit], start: Instant) -> Instant {
+fn latest_end(timeline: Timeline, limits: [Limit], start: Instant) -> Instant {
   require not limits.is_empty()
-  claim is_latest_end(result, limits, logged.stretches, start)
+  claim is_latest_end(result, limits, timeline.stretches, start)
 
   // Whoever can take a duty can take the first part of it, and nobody can take a whole week.
   var taken = Span { start, end: start }
   var too_long = Span { start, end: start + Window.week.minutes }
-  proof nobody_takes_a_week(limits, logged.stretches, too_long)
+  proof nobody_takes_a_week(limits, timeline.stretches, too_long)
   while too_long.end - taken.end > 1 {
     invariant taken.start == start, too_long.start == start, taken.end < too_long.end
 
     // The answer stays between the two.
-    invariant taken.end == start or can_take(limits, logged.stretches, taken),
-      not can_take(limits, logged.stretches, too_long)
+    invariant taken.end == start or can_take(limits, timeline.stretches, taken),
+      not can_take(limits, timeline.stretches, too_long)
 
     trial = Span { start, end: taken.end + (too_long.end - taken.end) / 2 }
-    if fits(logged, limits, trial) { taken = trial } else { too_long = trial }
+    if fits(timeline, limits, trial) { taken = trial } else { too_long = trial }
   }
 
-  proof is_the_edge(limits, logged.stretches, taken, too_long)
+  proof is_the_edge(limits, timeline.stretches, taken, too_long)
   taken.end
 }
 
 // The first later minute at which they could start a duty as long as the extra one.
-fn next_start(logged: Timeline, limits: [Limit], extra: Span) -> Instant? {
+fn next_start(timeline: Timeline, limits: [Limit], extra: Span) -> Instant? {
   proved require extra.start < extra.end
-  claim is_next_start(result, limits, logged.stretches, extra)
+  claim is_next_start(result, limits, timeline.stretches, extra)
 
   var delay = 1
   while delay <= longest_delay {
     invariant delay >= 1,
-      none_would_do(limits, logged.stretches, extra, extra.start + 1, extra.start + delay)
+      none_would_do(limits, timeline.stretches, extra, extra.start + 1, extra.start + delay)
 
     trial = extra.delayed(delay)
-    if clashing_stretch(logged, trial) is some(stretch) {
+    if clashing_stretch(timeline, trial) is some(stretch) {
       delay += stretch.end - trial.start
     } else {
-      obstacle = find_obstacle(logged, limits, trial) else return trial.start
-      last = obstacle.last_blocked(logged, trial, longest_delay - delay)
-      proof blocks_all_between(limits, obstacle, logged.stretches, trial, last)
+      obstacle = find_obstacle(timeline, limits, trial) else return trial.start
+      last = obstacle.last_blocked(timeline, trial, longest_delay - delay)
+      proof blocks_all_between(limits, obstacle, timeline.stretches, trial, last)
       delay += last.start + 1 - trial.start
     }
   }
@@ -292,35 +292,35 @@ fn next_start(logged: Timeline, limits: [Limit], extra: Span) -> Instant? {
 }
 
 // Decides as `reason` does, but from just a few windows, since the searches ask it often.
-fn fits(logged: Timeline, limits: [Limit], extra: Span) -> Bool {
+fn fits(timeline: Timeline, limits: [Limit], extra: Span) -> Bool {
   proved require extra.start < extra.end
-  claim result == can_take(limits, logged.stretches, extra)
+  claim result == can_take(limits, timeline.stretches, extra)
 
-  clashing_stretch(logged, extra) is none and find_obstacle(logged, limits, extra) is none
+  clashing_stretch(timeline, extra) is none and find_obstacle(timeline, limits, extra) is none
 }
 
-fn clashing_stretch(logged: Timeline, extra: Span) -> Span? {
-  claim (result is none) == is_clear(logged.stretches, extra.start, extra.end)
+fn clashing_stretch(timeline: Timeline, extra: Span) -> Span? {
+  claim (result is none) == is_clear(timeline.stretches, extra.start, extra.end)
   claim if result is some(stretch) {
-    logged.stretches.has(stretch) and stretch.clashes_with(extra)
+    timeline.stretches.has(stretch) and stretch.clashes_with(extra)
   }
 
-  logged.stretches_touching(extra).last_where(stretch => stretch.clashes_with(extra))
+  timeline.stretches_touching(extra).last_where(stretch => stretch.clashes_with(extra))
 }
 
 // A limit that an extra duty may leave unmet by the time that they come off some run of duty.
 data Obstacle { limit: Limit, off_duty: Instant }
 
-fn find_obstacle(logged: Timeline, limits: [Limit], extra: Span) -> Obstacle? {
-  proved require extra.start < extra.end, is_clear(logged.stretches, extra.start, extra.end)
-  claim (result is none) == can_take(limits, logged.stretches, extra)
+fn find_obstacle(timeline: Timeline, limits: [Limit], extra: Span) -> Obstacle? {
+  proved require extra.start < extra.end, is_clear(timeline.stretches, extra.start, extra.end)
+  claim (result is none) == can_take(limits, timeline.stretches, extra)
   claim if result is some(obstacle) {
-    limits.has(obstacle.limit) and is_in_the_way(obstacle, logged.stretches, extra)
+    limits.has(obstacle.limit) and is_in_the_way(obstacle, timeline.stretches, extra)
   }
 
   for limit in limits {
-    obstacle = obstacle_under(logged, limit, extra) else continue
-    proof is_turned_down(limits, obstacle, logged.stretches, extra)
+    obstacle = obstacle_under(timeline, limit, extra) else continue
+    proof is_turned_down(limits, obstacle, timeline.stretches, extra)
     return obstacle
   }
 
@@ -328,34 +328,34 @@ fn find_obstacle(logged: Timeline, limits: [Limit], extra: Span) -> Obstacle? {
 }
 
 // A shortfall begins on duty and isn't made up there, so it shows as that run of duty ends.
-fn obstacle_under(logged: Timeline, limit: Limit, extra: Span) -> Obstacle? {
-  proved require extra.start < extra.end, is_clear(logged.stretches, extra.start, extra.end)
-  claim if result is none { keeps_to(limit, logged.stretches, extra) }
+fn obstacle_under(timeline: Timeline, limit: Limit, extra: Span) -> Obstacle? {
+  proved require extra.start < extra.end, is_clear(timeline.stretches, extra.start, extra.end)
+  claim if result is none { keeps_to(limit, timeline.stretches, extra) }
   claim if result is some(obstacle) {
-    obstacle.limit == limit and is_in_the_way(obstacle, logged.stretches, extra)
+    obstacle.limit == limit and is_in_the_way(obstacle, timeline.stretches, extra)
   }
 
   own = Obstacle { limit, off_duty: extra.end }
-  if own.blocks(logged, extra) { return own }
+  if own.blocks(timeline, extra) { return own }
 
   reach = Span { start: extra.end, end: limit.windows_holding(extra).end - 1 }
-  for stretch in logged.stretches_touching(reach) {
+  for stretch in timeline.stretches_touching(reach) {
     later = Obstacle { limit, off_duty: stretch.end }
-    if later.blocks(logged, extra) { return later }
+    if later.blocks(timeline, extra) { return later }
   }
 
-  proof run_ends_are_enough(limit, logged.stretches, extra)
+  proof run_ends_are_enough(limit, timeline.stretches, extra)
   none
 }
 
 // Of the windows that hold the extra duty's last minute, the nearest to `off_duty` is short.
-fn Obstacle.blocks(self, logged: Timeline, extra: Span) -> Bool {
-  claim result == is_short_near(@limit, logged.stretches, extra, @off_duty)
+fn Obstacle.blocks(self, timeline: Timeline, extra: Span) -> Bool {
+  claim result == is_short_near(@limit, timeline.stretches, extra, @off_duty)
 
   end = @off_duty.clamp(extra.end, @limit.windows_holding(extra).end - 1)
-  nearby = logged.stretches_touching(@limit.window_ending(end))
+  nearby = timeline.stretches_touching(@limit.window_ending(end))
   with_extra = Timeline.of(nearby + [extra])
-  proof nearby_is_enough(@limit, logged.stretches, nearby, with_extra.stretches, extra, end)
+  proof nearby_is_enough(@limit, timeline.stretches, nearby, with_extra.stretches, extra, end)
   not @limit.is_met(with_extra, end)
 }
 
@@ -364,17 +364,17 @@ fn Obstacle.blocks(self, logged: Timeline, extra: Span) -> Bool {
 //
 // As a duty slides through one rest period, the counted rest in the obstacle's window may fall and
 // then rise, but never the other way around. So the starts that it blocks have no gap among them.
-fn Obstacle.last_blocked(self, logged: Timeline, extra: Span, most: Int) -> Span {
-  proved require is_clear(logged.stretches, extra.start, extra.end)
-  proved require is_short_near(@limit, logged.stretches, extra, @off_duty)
-  claim slides_to(logged.stretches, extra, result)
-  claim is_short_near(@limit, logged.stretches, result, @off_duty)
+fn Obstacle.last_blocked(self, timeline: Timeline, extra: Span, most: Int) -> Span {
+  proved require is_clear(timeline.stretches, extra.start, extra.end)
+  proved require is_short_near(@limit, timeline.stretches, extra, @off_duty)
+  claim slides_to(timeline.stretches, extra, result)
+  claim is_short_near(@limit, timeline.stretches, result, @off_duty)
 
   var blocked = extra, too_late = extra.start + most + 1
   while too_late - blocked.start > 1 {
     trial = blocked.delayed((too_late - blocked.start) / 2)
     swept = Span { start: extra.start, end: trial.end }
-    if clashing_stretch(logged, swept) is none and @blocks(logged, trial) {
+    if clashing_stretch(timeline, swept) is none and @blocks(timeline, trial) {
       blocked = trial
     } else {
       too_late = trial.start

@@ -25,8 +25,8 @@ pub fn record_text(record: Record, clock: ShipClock) -> Text {
 // Lists the duties, and the rest from the first to the last, each with its real length.
 pub fn timeline_text(record: Record, clock: ShipClock) -> Text {
   var entries = record.duties.map(duty => (duty.span, duty_text(duty)))
-  if record.timeline.extent() is some(logged) {
-    for rest in record.timeline.rest_in(logged) { entries.push((rest, "rest")) }
+  if record.timeline.extent() is some(extent) {
+    for rest in record.timeline.rest_in(extent) { entries.push((rest, "rest")) }
   }
 
   entries.sort_by(((span, _)) => span.start)

@@ -51,9 +51,9 @@ pub fn leave_out(edit crew: Crew, under: Cutoff) -> LeftOut {
 
   var count = 0
   for _, edit member in crew.members {
-    logged = member.duties.size
+    before = member.duties.size
     member.duties.retain(duty => not is_stray(duty, under))
-    count += logged - member.duties.size
+    count += before - member.duties.size
   }
 
   LeftOut { under, count }
