@@ -1,19 +1,19 @@
 import random
 import server/scenarios { CommandResult }
-import ./model { DrawnDuty, DrawnExtra, DrawnLimit }
+import ./model { DrawnDuty, DrawnCover, DrawnLimit }
 import ./records { Record }
 import ./refusals { refusal }
 import ./samples { hours, in_two_periods, logged_as, six_unbroken, ten_hours }
 import ./ships { Ship, example_logs }
 import ./voyages { DrawnVoyage }
 
-fn clashing_line(spans: [Span], extra: Span) -> Int? {
-  some(:clash(duty)) = reason(logged_as(:callout, spans), [ten_hours], extra) else return none
+fn clashing_line(spans: [Span], to_cover: Span) -> Int? {
+  some(:clash(duty)) = reason(logged_as(:callout, spans), [ten_hours], to_cover) else return none
   duty.line
 }
 
-fn short_from(spans: [Span], required: [Limit], extra: Span) -> (Limit, Int)? {
-  some(:shortfall(breach)) = reason(logged_as(:callout, spans), required, extra) else return none
+fn short_from(spans: [Span], required: [Limit], to_cover: Span) -> (Limit, Int)? {
+  some(:shortfall(breach)) = reason(logged_as(:callout, spans), required, to_cover) else return none
   (breach.limit, breach.ends.start)
 }
 
@@ -52,13 +52,13 @@ test "a window that's excused doesn't turn anyone down" {
 
 test "the reason agrees with the model" (
   duties: List<DrawnDuty>,
-  drawn: DrawnExtra,
+  drawn: DrawnCover,
   a: DrawnLimit,
   b: DrawnLimit,
 ) {
-  (extra, both) = (drawn.span(), [a.limit(), b.limit()])
-  spans = duties.map(duty => duty.span()).filter(span => not model.clashes(span, extra))
-  expect short_from(spans, both, extra) == model.shortfall_with(spans, both, extra)
+  (to_cover, both) = (drawn.span(), [a.limit(), b.limit()])
+  spans = duties.map(duty => duty.span()).filter(span => not model.clashes(span, to_cover))
+  expect short_from(spans, both, to_cover) == model.shortfall_with(spans, both, to_cover)
 }
 
 test "the latest end is set by a limit, by a later watch, or by the next duty" {
@@ -75,15 +75,15 @@ test "the laxest limit allows a minute under a week, and the harshest nothing" {
 
 test "the model can take the latest end, and not a minute more" (
   duties: List<DrawnDuty>,
-  drawn: DrawnExtra,
+  drawn: DrawnCover,
   a: DrawnLimit,
   b: DrawnLimit,
 ) {
-  (spans, extra, both) = (duties.map(duty => duty.span()), drawn.span(), [a.limit(), b.limit()])
-  end = latest_end(Timeline.of(spans), both, extra.start)
-  expect end == extra.start or model.can_take(spans, both, Span { ..extra, end })
-  expect not model.can_take(spans, both, Span { ..extra, end: end + 1 })
-  expect (end >= extra.end) == (reason(logged_as(:callout, spans), both, extra) is none)
+  (spans, to_cover, both) = (duties.map(duty => duty.span()), drawn.span(), [a.limit(), b.limit()])
+  end = latest_end(Timeline.of(spans), both, to_cover.start)
+  expect end == to_cover.start or model.can_take(spans, both, Span { ..to_cover, end })
+  expect not model.can_take(spans, both, Span { ..to_cover, end: end + 1 })
+  expect (end >= to_cover.end) == (reason(logged_as(:callout, spans), both, to_cover) is none)
 }
 
 test "a later start may be 168 hours on, and no more" {
@@ -100,7 +100,7 @@ test "a start is found when it's the only minute of a rest that would do" {
   expect next_start(Timeline.of(spans), [six_unbroken], hours(6, 7)) == 37 * 60
 }
 
-data Roster { spans: List<Span>, required: List<Limit>, extra: Span }
+data Roster { spans: List<Span>, required: List<Limit>, to_cover: Span }
 
 // Up to twelve days of duty, and limits that it's close to, so that a few starts would do.
 fn tight_roster(seed: u64) -> Roster {
@@ -125,44 +125,44 @@ fn tight_roster(seed: u64) -> Roster {
 
   rng.shuffle(edit required)
   required.truncate(1 + rng.below(3))
-  extra = Span { start: 0, end: (1 + rng.below(8 * 60)).round_up(unit) }
-  Roster { spans, required, extra: extra.delayed(rng.below(4 * 24 * 60).round_up(unit)) }
+  to_cover = Span { start: 0, end: (1 + rng.below(8 * 60)).round_up(unit) }
+  Roster { spans, required, to_cover: to_cover.delayed(rng.below(4 * 24 * 60).round_up(unit)) }
 }
 
 test "the next start agrees with trying every minute" (seed: u64) {
-  Roster { spans, required, extra } = tight_roster(seed)
+  Roster { spans, required, to_cover } = tight_roster(seed)
   duties = logged_as(:callout, spans)
   var expected: Int? = none
-  for start in extra.start + 1..=extra.start + 168 * 60 {
-    if reason(duties, required, Span { start, end: start + extra.minutes() }) is none {
+  for start in to_cover.start + 1..=to_cover.start + 168 * 60 {
+    if reason(duties, required, Span { start, end: start + to_cover.minutes() }) is none {
       expected = start
       break
     }
   }
 
-  expect next_start(Timeline.of(spans), required, extra) == expected
+  expect next_start(Timeline.of(spans), required, to_cover) == expected
 }
 
 test "tight rosters have next starts in mid-rest, as a duty ends, and not at all" {
   var mid_rest = 0, after_duty = 0, no_start = 0
   for seed in 0..100 {
-    Roster { spans, required, extra } = tight_roster(u64(seed))
-    match next_start(Timeline.of(spans), required, extra) {
+    Roster { spans, required, to_cover } = tight_roster(u64(seed))
+    match next_start(Timeline.of(spans), required, to_cover) {
       none => no_start += 1
       some(start) if spans.any(span => span.end == start) => after_duty += 1
-      some(start) => mid_rest += Int(start > extra.start + 1)
+      some(start) => mid_rest += Int(start > to_cover.start + 1)
     }
   }
 
   expect mid_rest >= 20 and after_duty >= 10 and no_start >= 5
 }
 
-fn offered_hours(given: Answer, extra: Span) -> List<Span> {
+fn offered_hours(given: Answer, to_cover: Span) -> List<Span> {
   match given {
-    :can_take(end) => [extra, Span { ..extra, end }]
+    :can_take(end) => [to_cover, Span { ..to_cover, end }]
     :turned_down(turned_down) => [
-      turned_down.work_until.map(end => Span { ..extra, end }),
-      turned_down.next_start.map(start => Span { start, end: start + extra.minutes() }),
+      turned_down.work_until.map(end => Span { ..to_cover, end }),
+      turned_down.next_start.map(start => Span { start, end: start + to_cover.minutes() }),
     ].filter_map(offer => offer)
   }
 }
@@ -176,18 +176,18 @@ fn reported(spans: [Span], required: [Limit]) -> List<(Limit, Span, Int)> {
 }
 
 test "logging the hours that are offered leaves the shortfalls as they were" (seed: u64) {
-  Roster { spans, required, extra } = tight_roster(seed)
-  for offer in offered_hours(answer(logged_as(:callout, spans), required, extra), extra) {
+  Roster { spans, required, to_cover } = tight_roster(seed)
+  for offer in offered_hours(answer(logged_as(:callout, spans), required, to_cover), to_cover) {
     expect reported(spans + [offer], required) == reported(spans, required)
   }
 }
 
 test "everyone's answer on cover is printed as it is, and in its place" (
   voyage: DrawnVoyage,
-  extra: DrawnExtra,
+  to_cover: DrawnCover,
 ) with scenarios {
-  (exit_code, stdout) = voyage.expected_cover(extra.span())
-  expect Ship.on(voyage).run(voyage.cover_arguments(extra.span()))
+  (exit_code, stdout) = voyage.expected_cover(to_cover.span())
+  expect Ship.on(voyage).run(voyage.cover_arguments(to_cover.span()))
     == CommandResult { exit_code, stdout }
 }
 

@@ -237,7 +237,7 @@ fn read_duty(row: Row, clock: ShipClock, log: Str) -> Duty {
 }
 
 // Reads the values of --cover-from and --cover-to.
-pub fn read_extra_duty(from: Str, to: Str, clock: ShipClock) -> Span {
+pub fn read_duty_to_cover(from: Str, to: Str, clock: ShipClock) -> Span {
   claim if succeeds {
     was_shown(unicode.trim(from), clock, result.start)
       and was_shown(unicode.trim(to), clock, result.end)

@@ -116,17 +116,17 @@ test "however the clock is changed, duties keep their real times" (
 }
 
 // It goes forward at 02:00 on the 2nd, and back at 02:00 on the 4th.
-fn extra_duty(from: Str, to: Str) -> Span {
+fn duty_to_cover(from: Str, to: Str) -> Span {
   text = "at,utc_offset\n2027-03-01 00:00,+01:00\n2027-03-02 02:00,+02:00\n2027-03-04 02:00,+01:00"
-  read_extra_duty(from, to, read_clock(Sheet { name: "clock.csv", text }))
+  read_duty_to_cover(from, to, read_clock(Sheet { name: "clock.csv", text }))
 }
 
-test "an extra duty's times are read as a log's are" {
-  expect extra_duty(" 2027-03-01 24:00\u{a0}", "2027-03-02T04:00").minutes() == 3 * 60
-  expect extra_duty("2027-03-04 01:40 +02:00", "2027-03-04 01:10 +01:00").minutes() == 30
+test "the times of a duty to cover are read as a log's are" {
+  expect duty_to_cover(" 2027-03-01 24:00\u{a0}", "2027-03-02T04:00").minutes() == 3 * 60
+  expect duty_to_cover("2027-03-04 01:40 +02:00", "2027-03-04 01:10 +01:00").minutes() == 30
 }
 
-test "an extra duty's times are refused as a log's are, by the option's name" {
+test "the times of a duty to cover are refused as a log's are, by the option's name" {
   (bad, why): (Str, Str) = each(
     ("", "isn't a time such as 2027-03-01 08:00, in the years 1 to 9998"),
     ("9999-01-01 00:00", "isn't a time such as 2027-03-01 08:00, in the years 1 to 9998"),
@@ -139,16 +139,16 @@ test "an extra duty's times are refused as a log's are, by the option's name" {
     ("2027-03-03 08:00 +01:00", "has the wrong offset: the ship's was +02:00"),
   )
 
-  expect extra_duty(bad, "2027-03-05 00:00") fails Refused {
+  expect duty_to_cover(bad, "2027-03-05 00:00") fails Refused {
     problems: ["--cover-from \"{bad}\" {why}"],
   }
 
-  expect extra_duty("2027-03-01 00:00", bad) fails Refused {
+  expect duty_to_cover("2027-03-01 00:00", bad) fails Refused {
     problems: ["--cover-to \"{bad}\" {why}"],
   }
 }
 
-test "an extra duty has to end after it starts, in real time" {
+test "a duty to cover has to end after it starts, in real time" {
   (from, to): (Str, Str) = each(
     ("2027-03-03 08:00", "2027-03-03 08:00"),
     ("2027-03-03 08:00", "2027-03-03 07:59"),
@@ -156,7 +156,7 @@ test "an extra duty has to end after it starts, in real time" {
     ("2027-03-04 01:10 +01:00", "2027-03-04 01:40 +02:00"),
   )
 
-  expect extra_duty(from, to) fails Refused {
+  expect duty_to_cover(from, to) fails Refused {
     problems: ["--cover-to \"{to}\" isn't after --cover-from"],
   }
 }

@@ -124,7 +124,11 @@ fn read_voyage(options: Options) -> Voyage {
 
   // This comes after --crew, so that it counts just the people who are checked.
   left_out = cutoff.map(under => swipes.leave_out(edit crew, under))
-  to_cover = duty_to_cover(options, clock)
+  to_cover = match (options.cover_from, options.cover_to) {
+    (some(from), some(to)) => some(inputs.read_duty_to_cover(from, to, clock))
+    else => none
+  }
+
   Voyage { clock, limits: required, crew, caveats: Caveats { left_out, empty_logs }, to_cover }
 }
 
@@ -186,10 +190,6 @@ spec fn some_log_had_rows() -> Bool {
   any inputs.read_duties(sheet) returned _ { row_count(sheet) > 0 }
 }
 
-fn duty_to_cover(options: Options, clock: ShipClock) -> Span? {
-  inputs.read_extra_duty(try options.cover_from, try options.cover_to, clock)
-}
-
 spec fn short_count(voyage: Voyage) -> Int {
   voyage.crew.members.values().count(member => falls_short(member.duties, voyage.limits))
 }
@@ -230,27 +230,27 @@ fn print_records(voyage: Voyage, with_timeline: Bool) -> Outcome {
   if short == 0 { :all_rested } else { :fell_short }
 }
 
-spec fn can_cover(duties: [Duty], required: [Limit], extra: Span) -> Bool {
+spec fn can_cover(duties: [Duty], required: [Limit], to_cover: Span) -> Bool {
   opaque
-  can_take(required, duties.map(duty => duty.span), extra)
+  can_take(required, duties.map(duty => duty.span), to_cover)
 }
 
-spec fn able_count(voyage: Voyage, extra: Span) -> Int {
-  voyage.crew.members.values().count(member => can_cover(member.duties, voyage.limits, extra))
+spec fn able_count(voyage: Voyage, to_cover: Span) -> Int {
+  voyage.crew.members.values().count(member => can_cover(member.duties, voyage.limits, to_cover))
 }
 
-fn candidates_for(voyage: Voyage, extra: Span) -> List<Candidate> {
+fn candidates_for(voyage: Voyage, to_cover: Span) -> List<Candidate> {
   claim result.size == voyage.crew.members.size
-  claim result.count(candidate => candidate.answer is :can_take(_)) == able_count(voyage, extra)
+  claim result.count(candidate => candidate.answer is :can_take(_)) == able_count(voyage, to_cover)
 
   var candidates = List<Candidate>()
   keys = voyage.crew.keys_by_name()
   for at, key in keys {
     invariant candidates.count(candidate => candidate.answer is :can_take(_))
-      == keys[..at].count(done => can_cover(duties_of(voyage.crew, done), voyage.limits, extra))
+      == keys[..at].count(done => can_cover(duties_of(voyage.crew, done), voyage.limits, to_cover))
 
     member = voyage.crew.members[key]
-    answer = cover.answer(member.duties, voyage.limits, extra)
+    answer = cover.answer(member.duties, voyage.limits, to_cover)
     candidates.push(Candidate {
       name: member.name,
       has_duties: not member.duties.is_empty(),
@@ -261,28 +261,28 @@ fn candidates_for(voyage: Voyage, extra: Span) -> List<Candidate> {
   candidates
 }
 
-fn print_cover(voyage: Voyage, extra: Span) -> Outcome {
+fn print_cover(voyage: Voyage, to_cover: Span) -> Outcome {
   // The last line counts just the people who can take it, and the exit code says if there are any.
   claim before report.cover_text(_, listed, counted, caveats, _) {
     listed.size == voyage.crew.members.size
-      and counted == able_count(voyage, extra)
+      and counted == able_count(voyage, to_cover)
       and caveats == voyage.caveats
   }
 
-  claim if succeeds { result.exit_code == Int(able_count(voyage, extra) == 0) }
+  claim if succeeds { result.exit_code == Int(able_count(voyage, to_cover) == 0) }
 
-  candidates = candidates_for(voyage, extra)
+  candidates = candidates_for(voyage, to_cover)
   able = candidates.count(candidate => candidate.answer is :can_take(_))
   ranked = cover.ranked(candidates)
-  text = report.cover_text(extra, ranked, able, voyage.caveats, voyage.clock)
+  text = report.cover_text(to_cover, ranked, able, voyage.caveats, voyage.clock)
   io.with_stdout(print => print(text))
   if able > 0 { :covered } else { :uncovered }
 }
 
 // Nobody can take the duty to cover, or if there's none, somebody fell short.
 spec fn is_bad_news(voyage: Voyage) -> Bool {
-  if voyage.to_cover is some(extra) {
-    able_count(voyage, extra) == 0
+  if voyage.to_cover is some(to_cover) {
+    able_count(voyage, to_cover) == 0
   } else {
     short_count(voyage) > 0
   }
@@ -292,7 +292,7 @@ fn print_report(voyage: Voyage, with_timeline: Bool) -> Outcome {
   claim if succeeds { result.exit_code == Int(is_bad_news(voyage)) }
 
   match voyage.to_cover {
-    some(extra) => print_cover(voyage, extra)
+    some(to_cover) => print_cover(voyage, to_cover)
     none => print_records(voyage, with_timeline)
   }
 }

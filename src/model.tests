@@ -29,7 +29,7 @@ pub fn DrawnDuty.swipe(self) -> DrawnDuty {
 }
 
 // A duty to cover is refused unless it ends after it starts.
-pub type DrawnExtra = DrawnDuty where it.span().minutes() > 0
+pub type DrawnCover = DrawnDuty where it.span().minutes() > 0
 
 table Strictness | percent: Int {
   lax            | 25
@@ -100,18 +100,18 @@ pub fn first_rested(duties: [Span], required: [Limit], from: Int) -> Int {
   time
 }
 
-pub fn clashes(duty: Span, extra: Span) -> Bool {
-  duty.start < extra.end and duty.end > extra.start
+pub fn clashes(duty: Span, to_cover: Span) -> Bool {
+  duty.start < to_cover.end and duty.end > to_cover.start
 }
 
-// With an extra duty, the limit and the start of the first shortfall that has a window with a
+// With a duty to cover, the limit and the start of the first shortfall that has a window with a
 // minute of that duty in it.
-pub fn shortfall_with(duties: [Span], required: [Limit], extra: Span) -> (Limit, Int)? {
+pub fn shortfall_with(duties: [Span], required: [Limit], to_cover: Span) -> (Limit, Int)? {
   var first: (Limit, Int)? = none
   for limit in required {
-    for ends in shortfalls(duties + [extra], limit) {
+    for ends in shortfalls(duties + [to_cover], limit) {
       for end in ends.start..ends.end {
-        held = min(end, extra.end) - max(end - limit.window.minutes, extra.start)
+        held = min(end, to_cover.end) - max(end - limit.window.minutes, to_cover.start)
         if held <= 0 or (first is some((_, from)) and from <= ends.start) { continue }
         first = (limit, ends.start)
       }
@@ -121,6 +121,7 @@ pub fn shortfall_with(duties: [Span], required: [Limit], extra: Span) -> (Limit,
   first
 }
 
-pub fn can_take(duties: [Span], required: [Limit], extra: Span) -> Bool {
-  not duties.any(duty => clashes(duty, extra)) and shortfall_with(duties, required, extra) is none
+pub fn can_take(duties: [Span], required: [Limit], to_cover: Span) -> Bool {
+  not duties.any(duty => clashes(duty, to_cover))
+    and shortfall_with(duties, required, to_cover) is none
 }

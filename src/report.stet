@@ -44,13 +44,13 @@ pub fn summary_text(caveats: Caveats, crew: Int, short: Int) -> Text {
 
 // `able` is how many of the candidates can take it.
 pub fn cover_text(
-  extra: Span,
+  to_cover: Span,
   candidates: [Candidate],
   able: Int,
   caveats: Caveats,
   clock: ShipClock,
 ) -> Text {
-  var text = "Cover for {span_text(extra, clock)} ({length_text(extra.minutes())})\n\n"
+  var text = "Cover for {span_text(to_cover, clock)} ({length_text(to_cover.minutes())})\n\n"
   for candidate in candidates { text += candidate_text(candidate, clock) }
   tally = "{able.with_commas()} of {candidates.size.with_commas()} crew can take it"
   text + "\n" + last_lines(caveats, tally)

@@ -1,6 +1,6 @@
 import server/scenarios { CommandResult }
 import ./crews { Member }
-import ./model { DrawnExtra }
+import ./model { DrawnCover }
 import ./records { Kind }
 import ./ships { Ship }
 import ./timeline { Span }
@@ -45,10 +45,10 @@ test "a callout stays, however short it is" {
 test "both reports leave out just the swipes, and count those of the people who are checked" (
   drawn: DrawnVoyage,
   under: FewMinutes,
-  extra: DrawnExtra?,
+  to_cover: DrawnCover?,
 ) with scenarios {
   voyage = drawn.with_swipes(under)
-  (arguments, (exit_code, stdout)) = match extra {
+  (arguments, (exit_code, stdout)) = match to_cover {
     some(duty) => (voyage.cover_arguments(duty.span()), voyage.expected_cover(duty.span()))
     none => (voyage.arguments(), voyage.expected())
   }
@@ -207,8 +207,8 @@ test "cover leaves out the swipes, but not a duty to cover that's as short" with
   ship = anas_ship(doors: [rows])
     .with_log("hotel.csv", ana_two_days + ["Ben,shift,2027-03-01 08:00,2027-03-01 16:00"])
     .with_file("safety.csv", "crew,kind,start,end\n")
-  extra = "--cover-from '2027-03-02 02:29' --cover-to '2027-03-02 02:32'"
-  expect ship.run("--ignore-under 5m {extra} hotel.csv doors.csv safety.csv")
+  when = "--cover-from '2027-03-02 02:29' --cover-to '2027-03-02 02:32'"
+  expect ship.run("--ignore-under 5m {when} hotel.csv doors.csv safety.csv")
     == CommandResult { stdout }
 }
 

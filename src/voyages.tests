@@ -188,20 +188,20 @@ fn DrawnVoyage.empty_log_lines(self) -> List<Text> {
     .map(department => "{department.log} has no duties.")
 }
 
-pub fn DrawnVoyage.cover_arguments(self, extra: Span) -> Text {
+pub fn DrawnVoyage.cover_arguments(self, to_cover: Span) -> Text {
   clock = DrawnClock(@changes)
   DrawnVoyage { ..self, has_timeline: false }.arguments()
-    + " --cover-from '{clock.as_logged(extra.start)}' --cover-to '{clock.as_logged(extra.end)}'"
+    + " --cover-from '{clock.as_logged(to_cover.start)}' --cover-to '{clock.as_logged(to_cover.end)}'"
 }
 
 // Returns the exit code and the report.
-pub fn DrawnVoyage.expected_cover(self, extra: Span) -> (u8, Text) {
+pub fn DrawnVoyage.expected_cover(self, to_cover: Span) -> (u8, Text) {
   clock = DrawnClock(@changes)
   crew = @reported().map(person => @record(person))
   var able = List<(Int, Text)>(), others = List<Text>()
   for record in crew {
     who = if record.duties.is_empty() { "{record.name} (no duties logged)" } else { record.name }
-    match cover.answer(record.duties, @limits(), extra) {
+    match cover.answer(record.duties, @limits(), to_cover) {
       :can_take(until) => able.insert(
         able.count(((other, _)) => other >= until),
         (until, "{who}: can take it, and stay until {clock.as_reported(until)}"),
@@ -211,7 +211,7 @@ pub fn DrawnVoyage.expected_cover(self, extra: Span) -> (u8, Text) {
   }
 
   var lines: List<Text> = [
-    "Cover for {times(extra, clock)} ({length(extra.end - extra.start)})",
+    "Cover for {times(to_cover, clock)} ({length(to_cover.end - to_cover.start)})",
     "",
   ]
   lines += able.map(((_, line)) => line) + others

@@ -21,45 +21,47 @@ proof fn more_duty_keeps_shortfall(limit: Limit, less: [Span], more: [Span], end
 }
 
 // A duty makes no difference to a window that holds none of it, even one that it meets.
-proof fn misses_window(limit: Limit, logged: [Span], extra: Span, end: Int) {
-  require end <= extra.start or extra.end + limit.window.minutes <= end
-  claim window_rest(limit, logged + [extra], end) == window_rest(limit, logged, end)
+proof fn misses_window(limit: Limit, logged: [Span], to_cover: Span, end: Int) {
+  require end <= to_cover.start or to_cover.end + limit.window.minutes <= end
+  claim window_rest(limit, logged + [to_cover], end) == window_rest(limit, logged, end)
 
-  more_duty_less_rest(limit, logged, logged + [extra], end)
-  more_duty_less_rest(limit, logged + [extra], logged, end)
+  more_duty_less_rest(limit, logged, logged + [to_cover], end)
+  more_duty_less_rest(limit, logged + [to_cover], logged, end)
 }
 
-proof fn is_old_run(limit: Limit, logged: [Span], extra: Span, began: Int, end: Int) {
-  require extra.start < extra.end, keeps_to(limit, logged, extra)
-  require touches(logged + [extra], began), is_short_since(limit, logged + [extra], began, end)
+proof fn is_old_run(limit: Limit, logged: [Span], to_cover: Span, began: Int, end: Int) {
+  require to_cover.start < to_cover.end, keeps_to(limit, logged, to_cover)
+  require touches(logged + [to_cover], began),
+    is_short_since(limit, logged + [to_cover], began, end)
   claim is_in_shortfall(limit, logged, end)
 
   prove every time in began..=end { is_short(limit, logged, time) } by {
-    misses_window(limit, logged, extra, time)
+    misses_window(limit, logged, to_cover, time)
   }
 
-  // Had it begun as the extra duty did, it would have lasted into it.
-  if extra.start <= began <= extra.end {
-    short_on_duty(limit, logged + [extra], began, extra.end)
-    begins_shortfall(limit, logged + [extra], began, extra.end)
+  // Had it begun as the duty to cover did, it would have lasted into it.
+  if to_cover.start <= began <= to_cover.end {
+    short_on_duty(limit, logged + [to_cover], began, to_cover.end)
+    begins_shortfall(limit, logged + [to_cover], began, to_cover.end)
   }
 
   begins_shortfall(limit, logged, began, end)
 }
 
-proof fn is_old_shortfall(limit: Limit, logged: [Span], extra: Span, end: Int) {
-  require extra.start < extra.end, keeps_to(limit, logged, extra)
-  require is_in_shortfall(limit, logged + [extra], end)
+proof fn is_old_shortfall(limit: Limit, logged: [Span], to_cover: Span, end: Int) {
+  require to_cover.start < to_cover.end, keeps_to(limit, logged, to_cover)
+  require is_in_shortfall(limit, logged + [to_cover], end)
   claim is_in_shortfall(limit, logged, end)
-  claim window_rest(limit, logged + [extra], end) == window_rest(limit, logged, end)
+  claim window_rest(limit, logged + [to_cover], end) == window_rest(limit, logged, end)
 
-  misses_window(limit, logged, extra, end)
+  misses_window(limit, logged, to_cover, end)
   prove every began: Int {
-    if touches(logged + [extra], began) and is_short_since(limit, logged + [extra], began, end) {
+    if touches(logged + [to_cover], began)
+        and is_short_since(limit, logged + [to_cover], began, end) {
       is_in_shortfall(limit, logged, end)
     }
   } by {
-    is_old_run(limit, logged, extra, began, end)
+    is_old_run(limit, logged, to_cover, began, end)
   }
 }
 
@@ -89,10 +91,12 @@ proof fn takes_first_part(limits: [Limit], a: [Span], b: [Span], whole: Span, fi
 
 proof fn same_duty_same_answers(limits: [Limit], a: [Span], b: [Span]) {
   require is_same_duty(a, b)
-  claim every extra: Span {
-    if extra.start < extra.end { can_take(limits, a, extra) == can_take(limits, b, extra) }
+  claim every to_cover: Span {
+    if to_cover.start < to_cover.end {
+      can_take(limits, a, to_cover) == can_take(limits, b, to_cover)
+    }
   } by {
-    if can_take(limits, a, extra) { takes_first_part(limits, a, b, extra, extra) }
+    if can_take(limits, a, to_cover) { takes_first_part(limits, a, b, to_cover, to_cover) }
   }
 }
 
@@ -116,42 +120,43 @@ proof fn is_the_edge(limits: [Limit], logged: [Span], taken: Span, too_long: Spa
   }
 }
 
-// Of the windows that hold the extra duty's last minute, the one that ends nearest to `time`.
-spec fn nearest_end(limit: Limit, extra: Span, time: Int) -> Int {
-  min(max(time, extra.end), extra.end + limit.window.minutes - 1)
+// Of the windows that hold the last minute of the duty to cover, the one that ends nearest to
+// `time`.
+spec fn nearest_end(limit: Limit, to_cover: Span, time: Int) -> Int {
+  min(max(time, to_cover.end), to_cover.end + limit.window.minutes - 1)
 }
 
-spec fn is_short_near(limit: Limit, logged: [Span], extra: Span, time: Int) -> Bool {
+spec fn is_short_near(limit: Limit, logged: [Span], to_cover: Span, time: Int) -> Bool {
   opaque
-  is_short(limit, logged + [extra], nearest_end(limit, extra, time))
+  is_short(limit, logged + [to_cover], nearest_end(limit, to_cover, time))
 }
 
-// The obstacle's window is short, and ends either with the extra duty or in a later one.
-spec fn is_in_the_way(obstacle: Obstacle, logged: [Span], extra: Span) -> Bool {
-  is_short_near(obstacle.limit, logged, extra, obstacle.off_duty)
-    and (obstacle.off_duty <= extra.end or any span in logged {
+// The obstacle's window is short, and ends either with the duty to cover or in a later one.
+spec fn is_in_the_way(obstacle: Obstacle, logged: [Span], to_cover: Span) -> Bool {
+  is_short_near(obstacle.limit, logged, to_cover, obstacle.off_duty)
+    and (obstacle.off_duty <= to_cover.end or any span in logged {
       span.end == obstacle.off_duty
-        and extra.end <= span.start < extra.end + obstacle.limit.window.minutes
+        and to_cover.end <= span.start < to_cover.end + obstacle.limit.window.minutes
     })
 }
 
-proof fn is_turned_down(limits: [Limit], obstacle: Obstacle, logged: [Span], extra: Span) {
-  require extra.start < extra.end,
+proof fn is_turned_down(limits: [Limit], obstacle: Obstacle, logged: [Span], to_cover: Span) {
+  require to_cover.start < to_cover.end,
     limits.has(obstacle.limit),
-    is_in_the_way(obstacle, logged, extra)
-  claim not can_take(limits, logged, extra)
+    is_in_the_way(obstacle, logged, to_cover)
+  claim not can_take(limits, logged, to_cover)
 
-  end = nearest_end(obstacle.limit, extra, obstacle.off_duty)
-  begins_shortfall(obstacle.limit, logged + [extra], end, end)
+  end = nearest_end(obstacle.limit, to_cover, obstacle.off_duty)
+  begins_shortfall(obstacle.limit, logged + [to_cover], end, end)
 }
 
-proof fn nobody_takes_a_week(limits: [Limit], logged: [Span], extra: Span) {
-  require limits.size > 0, extra.end - extra.start == Window.week.minutes
-  claim not can_take(limits, logged, extra)
+proof fn nobody_takes_a_week(limits: [Limit], logged: [Span], to_cover: Span) {
+  require limits.size > 0, to_cover.end - to_cover.start == Window.week.minutes
+  claim not can_take(limits, logged, to_cover)
 
-  from = extra.end - limits[0].window.minutes
-  duty_adds_nothing(logged + [extra], from, from, extra.end, most_periods(limits[0]))
-  is_turned_down(limits, Obstacle { limit: limits[0], off_duty: extra.end }, logged, extra)
+  from = to_cover.end - limits[0].window.minutes
+  duty_adds_nothing(logged + [to_cover], from, from, to_cover.end, most_periods(limits[0]))
+  is_turned_down(limits, Obstacle { limit: limits[0], off_duty: to_cover.end }, logged, to_cover)
 }
 
 proof fn nearby_is_enough(
@@ -159,42 +164,42 @@ proof fn nearby_is_enough(
   logged: [Span],
   nearby: [Span],
   joined: [Span],
-  extra: Span,
+  to_cover: Span,
   end: Int,
 ) {
-  require is_same_duty(joined, nearby + [extra]), every span in nearby { logged.has(span) }
+  require is_same_duty(joined, nearby + [to_cover]), every span in nearby { logged.has(span) }
   require every span in logged {
     if end - limit.window.minutes <= span.end and span.start <= end { nearby.has(span) }
   }
 
-  claim window_rest(limit, joined, end) == window_rest(limit, logged + [extra], end)
+  claim window_rest(limit, joined, end) == window_rest(limit, logged + [to_cover], end)
 
-  more_duty_less_rest(limit, joined, logged + [extra], end)
-  more_duty_less_rest(limit, logged + [extra], joined, end)
+  more_duty_less_rest(limit, joined, logged + [to_cover], end)
+  more_duty_less_rest(limit, logged + [to_cover], joined, end)
 }
 
-// A shortfall that reaches the extra duty's windows is still there as the run that it began in
-// ends.
-proof fn run_ends_are_enough(limit: Limit, logged: [Span], extra: Span) {
-  spec beyond = extra.end + limit.window.minutes
+// A shortfall that reaches the windows of the duty to cover is still there as the run that it began
+// in ends.
+proof fn run_ends_are_enough(limit: Limit, logged: [Span], to_cover: Span) {
+  spec beyond = to_cover.end + limit.window.minutes
 
-  require extra.start < extra.end, not is_short_near(limit, logged, extra, extra.end)
+  require to_cover.start < to_cover.end, not is_short_near(limit, logged, to_cover, to_cover.end)
   require every span in logged {
-    if extra.end <= span.end and span.start < beyond {
-      not is_short_near(limit, logged, extra, span.end)
+    if to_cover.end <= span.end and span.start < beyond {
+      not is_short_near(limit, logged, to_cover, span.end)
     }
   }
 
-  claim keeps_to(limit, logged, extra)
+  claim keeps_to(limit, logged, to_cover)
 
-  prove every time in extra.start + 1..beyond {
-    if touches(logged + [extra], time) { not is_short(limit, logged + [extra], time) }
+  prove every time in to_cover.start + 1..beyond {
+    if touches(logged + [to_cover], time) { not is_short(limit, logged + [to_cover], time) }
   } by {
-    if time <= extra.end {
-      short_on_duty(limit, logged + [extra], time, extra.end)
+    if time <= to_cover.end {
+      short_on_duty(limit, logged + [to_cover], time, to_cover.end)
     } else {
       if logged.first_where(span => span.start <= time <= span.end) is some(span) {
-        short_on_duty(limit, logged + [extra], time, nearest_end(limit, extra, span.end))
+        short_on_duty(limit, logged + [to_cover], time, nearest_end(limit, to_cover, span.end))
       }
     }
   }

@@ -2,10 +2,10 @@
 // never higher on the way than at both ends.
 part of cover
 
-// They can't take a duty as long as `extra` that starts in `from..to`.
-spec fn none_would_do(limits: [Limit], logged: [Span], extra: Span, from: Int, to: Int) -> Bool {
+// They can't take a duty as long as `to_cover` that starts in `from..to`.
+spec fn none_would_do(limits: [Limit], logged: [Span], to_cover: Span, from: Int, to: Int) -> Bool {
   every other: Span {
-    if other.end - other.start == extra.end - extra.start and from <= other.start < to {
+    if other.end - other.start == to_cover.end - to_cover.start and from <= other.start < to {
       not can_take(limits, logged, other)
     }
   }
@@ -61,33 +61,33 @@ proof fn counts_from_then_on(
   }
 }
 
-proof fn rest_before(logged: [Span], extra: Span, from: Int, most: Int) {
-  claim best_rest(logged + [extra], from, extra.end, most)
-    == best_rest(logged, from, extra.start, most)
+proof fn rest_before(logged: [Span], to_cover: Span, from: Int, most: Int) {
+  claim best_rest(logged + [to_cover], from, to_cover.end, most)
+    == best_rest(logged, from, to_cover.start, most)
 
-  duty_adds_nothing(logged + [extra], from, extra.start, extra.end, most)
-  more_duty_holds_less(logged, logged + [extra], from, extra.start, most)
-  more_duty_holds_less(logged + [extra], logged, from, extra.start, most)
+  duty_adds_nothing(logged + [to_cover], from, to_cover.start, to_cover.end, most)
+  more_duty_holds_less(logged, logged + [to_cover], from, to_cover.start, most)
+  more_duty_holds_less(logged + [to_cover], logged, from, to_cover.start, most)
 }
 
-proof fn rest_around(logged: [Span], extra: Span, from: Int, to: Int, most: Int) {
-  require from <= extra.end <= to, is_clear(logged, extra.end, to), most > 0
-  claim best_rest(logged + [extra], from, to, most) == max(
-    best_rest(logged, from, extra.start, most),
-    best_rest(logged, from, extra.start, most - 1) + to - extra.end,
+proof fn rest_around(logged: [Span], to_cover: Span, from: Int, to: Int, most: Int) {
+  require from <= to_cover.end <= to, is_clear(logged, to_cover.end, to), most > 0
+  claim best_rest(logged + [to_cover], from, to, most) == max(
+    best_rest(logged, from, to_cover.start, most),
+    best_rest(logged, from, to_cover.start, most - 1) + to - to_cover.end,
   )
 
-  rest_before(logged, extra, from, most)
-  more_periods_hold_more(logged, from, extra.start, most)
-  if extra.end < to { is_unbroken(logged + [extra], from, extra.end, to) }
+  rest_before(logged, to_cover, from, most)
+  more_periods_hold_more(logged, from, to_cover.start, most)
+  if to_cover.end < to { is_unbroken(logged + [to_cover], from, to_cover.end, to) }
 }
 
-proof fn same_last_rest(logged: [Span], extra: Span, from: Int, duty: Int, to: Int) {
-  require extra.end <= duty < to, touches(logged, duty)
-  claim unbroken_minutes(logged + [extra], from, to) == unbroken_minutes(logged, from, to)
+proof fn same_last_rest(logged: [Span], to_cover: Span, from: Int, duty: Int, to: Int) {
+  require to_cover.end <= duty < to, touches(logged, duty)
+  claim unbroken_minutes(logged + [to_cover], from, to) == unbroken_minutes(logged, from, to)
   decreases to - duty
 
-  if duty < to - 1 { same_last_rest(logged, extra, from, duty, to - 1) }
+  if duty < to - 1 { same_last_rest(logged, to_cover, from, duty, to - 1) }
 }
 
 // This is for a window that stays where it is.
