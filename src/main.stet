@@ -230,24 +230,22 @@ fn print_records(voyage: Voyage, with_timeline: Bool) -> Outcome {
   if short == 0 { :all_rested } else { :fell_short }
 }
 
-spec fn can_cover(duties: [Duty], required: [Limit], to_cover: Span) -> Bool {
-  opaque
-  can_take(required, duties.map(duty => duty.span), to_cover)
-}
-
-spec fn able_count(voyage: Voyage, to_cover: Span) -> Int {
-  voyage.crew.members.values().count(member => can_cover(member.duties, voyage.limits, to_cover))
+spec fn can_take_count(voyage: Voyage, to_cover: Span) -> Int {
+  voyage.crew.members.values()
+    .count(member => can_take(voyage.limits, member.duties.map(duty => duty.span), to_cover))
 }
 
 fn candidates_for(voyage: Voyage, to_cover: Span) -> List<Candidate> {
   claim result.size == voyage.crew.members.size
-  claim result.count(candidate => candidate.answer is :can_take(_)) == able_count(voyage, to_cover)
+  claim result.count(candidate => candidate.answer is :can_take(_))
+    == can_take_count(voyage, to_cover)
 
   var candidates = List<Candidate>()
   keys = voyage.crew.keys_by_name()
   for at, key in keys {
-    invariant candidates.count(candidate => candidate.answer is :can_take(_))
-      == keys[..at].count(done => can_cover(duties_of(voyage.crew, done), voyage.limits, to_cover))
+    invariant candidates.count(candidate => candidate.answer is :can_take(_)) == keys[..at].count(
+      done => can_take(voyage.limits, duties_of(voyage.crew, done).map(duty => duty.span), to_cover)
+    )
 
     member = voyage.crew.members[key]
     answer = cover.answer(member.duties, voyage.limits, to_cover)
@@ -265,24 +263,26 @@ fn print_cover(voyage: Voyage, to_cover: Span) -> Outcome {
   // The last line counts just the people who can take it, and the exit code says if there are any.
   claim before report.cover_text(_, listed, counted, caveats, _) {
     listed.size == voyage.crew.members.size
-      and counted == able_count(voyage, to_cover)
+      and counted == can_take_count(voyage, to_cover)
       and caveats == voyage.caveats
   }
 
-  claim if succeeds { result.exit_code == Int(able_count(voyage, to_cover) == 0) }
+  claim if succeeds {
+    result.exit_code == Int(can_take_count(voyage, to_cover) == 0)
+  }
 
   candidates = candidates_for(voyage, to_cover)
-  able = candidates.count(candidate => candidate.answer is :can_take(_))
+  how_many_can_take = candidates.count(candidate => candidate.answer is :can_take(_))
   ranked = cover.ranked(candidates)
-  text = report.cover_text(to_cover, ranked, able, voyage.caveats, voyage.clock)
+  text = report.cover_text(to_cover, ranked, how_many_can_take, voyage.caveats, voyage.clock)
   io.with_stdout(print => print(text))
-  if able > 0 { :covered } else { :uncovered }
+  if how_many_can_take > 0 { :covered } else { :uncovered }
 }
 
 // Nobody can take the duty to cover, or if there's none, somebody fell short.
 spec fn is_bad_news(voyage: Voyage) -> Bool {
   if voyage.to_cover is some(to_cover) {
-    able_count(voyage, to_cover) == 0
+    can_take_count(voyage, to_cover) == 0
   } else {
     short_count(voyage) > 0
   }

@@ -241,14 +241,14 @@ type NamedRows = List<NamedRow> where it.size > 0
 test "whatever their accents, both reports have each person once, in order, with their own answer" (
   rows: NamedRows,
 ) with scenarios {
-  var records = List<Text>(), able = List<Text>(), others = List<Text>()
+  var records = List<Text>(), can_take = List<Text>(), others = List<Text>()
   for person in alphabet.in_order(rows.map(row => row.name)) {
     own = rows.filter(row => row.name.place() == person.place())
     records.push("{person.typed()}: {own.size.with_noun("duty", "duties")}, no shortfalls")
     if own.any(row => row.is_busy) {
       others.push("{person.typed()}: can't take it")
     } else {
-      able.push("{person.typed()}: can take it, and stay until 2027-03-12 00:00 +01:00")
+      can_take.push("{person.typed()}: can take it, and stay until 2027-03-12 00:00 +01:00")
     }
   }
 
@@ -259,7 +259,7 @@ test "whatever their accents, both reports have each person once, in order, with
 
   ship = Ship().with_log("duties.csv", [log.join("\n")], has_notes: true)
   cover = ship.run("--cover-from '2027-03-11 10:00' --cover-to '2027-03-11 12:00' duties.csv")
-  expect named_lines(cover) == able + others
+  expect named_lines(cover) == can_take + others
   expect named_lines(ship.run("duties.csv")) == records
 }
 

@@ -42,17 +42,16 @@ pub fn summary_text(caveats: Caveats, crew: Int, short: Int) -> Text {
   last_lines(caveats, "{short.with_commas()} of {crew.with_commas()} crew fell short")
 }
 
-// `able` is how many of the candidates can take it.
 pub fn cover_text(
   to_cover: Span,
   candidates: [Candidate],
-  able: Int,
+  how_many_can_take: Int,
   caveats: Caveats,
   clock: ShipClock,
 ) -> Text {
   var text = "Cover for {span_text(to_cover, clock)} ({length_text(to_cover.minutes())})\n\n"
   for candidate in candidates { text += candidate_text(candidate, clock) }
-  tally = "{able.with_commas()} of {candidates.size.with_commas()} crew can take it"
+  tally = "{how_many_can_take.with_commas()} of {candidates.size.with_commas()} crew can take it"
   text + "\n" + last_lines(caveats, tally)
 }
 

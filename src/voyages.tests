@@ -198,12 +198,12 @@ pub fn DrawnVoyage.cover_arguments(self, to_cover: Span) -> Text {
 pub fn DrawnVoyage.expected_cover(self, to_cover: Span) -> (u8, Text) {
   clock = DrawnClock(@changes)
   crew = @reported().map(person => @record(person))
-  var able = List<(Int, Text)>(), others = List<Text>()
+  var can_take = List<(Int, Text)>(), others = List<Text>()
   for record in crew {
     who = if record.duties.is_empty() { "{record.name} (no duties logged)" } else { record.name }
     match cover.answer(record.duties, @limits(), to_cover) {
-      :can_take(until) => able.insert(
-        able.count(((other, _)) => other >= until),
+      :can_take(until) => can_take.insert(
+        can_take.count(((other, _)) => other >= until),
         (until, "{who}: can take it, and stay until {clock.as_reported(until)}"),
       )
       :turned_down(turned_down) => others += turned_down_lines(who, turned_down, clock)
@@ -214,13 +214,13 @@ pub fn DrawnVoyage.expected_cover(self, to_cover: Span) -> (u8, Text) {
     "Cover for {times(to_cover, clock)} ({length(to_cover.end - to_cover.start)})",
     "",
   ]
-  lines += able.map(((_, line)) => line) + others
+  lines += can_take.map(((_, line)) => line) + others
   lines.push("")
   lines += @left_out_lines() + @empty_log_lines()
   lines.push(
-    "{able.size} of {crew.size} crew can take it. Time that isn't logged counts as rest.\n"
+    "{can_take.size} of {crew.size} crew can take it. Time that isn't logged counts as rest.\n"
   )
-  (if able.is_empty() { 1 } else { 0 }, lines.join("\n"))
+  (if can_take.is_empty() { 1 } else { 0 }, lines.join("\n"))
 }
 
 fn turned_down_lines(who: Str, turned_down: TurnedDown, clock: DrawnClock) -> List<Text> {
