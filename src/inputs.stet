@@ -6,24 +6,22 @@ import ./limits { Limit, Periods, Window }
 import ./names { can_name_someone, crew_key, single_spaced }
 import ./notation { LoggedTime }
 import ./records { Duty, Kind }
-import ./refusals { Refused, bad_option }
-import ./sheets { BadRow, Row, Sheet }
+import ./refusals { BadValue, Refused, bad_value }
+import ./sheets { Row, Sheet }
 import ./ship_clock { ShipClock, is_in_force }
 import ./timeline { Instant, Span }
 
-// What's wrong with a time, whether it came from a cell or from an option.
-data BadTime { reason: Text }
-
-fn logged_time(text: Str) -> LoggedTime {
+// `name` is the column or the option that the text came from.
+fn logged_time(name: Str, text: Str) -> LoggedTime {
   notation.parse_time(text)
-    else fail BadTime { reason: "isn't a time such as 2027-03-01 08:00, in the years 1 to 9998" }
+    else fail bad_value(name, text, "isn't a time such as 2027-03-01 08:00, in the years 1 to 9998")
 }
 
 // The first row sets the clock, and each later one changes it.
 pub fn read_clock(sheet: Sheet) -> ShipClock {
   var clock: ShipClock? = none
   _ = sheet.each_row(["at", "utc_offset"], row => {
-    at = logged_time(row.cell("at")) catch bad { fail row.bad_cell("at", bad.reason) }
+    at = logged_time("at", row.cell("at"))
     if at.offset is not none {
       fail row.bad_cell("at", "should be the clock's time, with no offset")
     }
@@ -72,7 +70,7 @@ fn parse_periods(text: Str) -> Periods? { Periods.of(try text.to_int()) }
 // Returns the key of the person whom a row names.
 fn named_person(row: Row) -> Text {
   person = crew_key(row.cell("crew"))
-  if person.is_empty() { fail BadRow { message: "crew is empty" } }
+  if person.is_empty() { fail BadValue { message: "crew is empty" } }
   if not can_name_someone(person) { fail row.bad_cell("crew", "has no letter or digit") }
   person
 }
@@ -224,8 +222,8 @@ fn read_duty(row: Row, clock: ShipClock, log: Str) -> Duty {
 
   kind = Kind.from_name(row.cell("kind").lower_ascii())
     else fail row.bad_cell("kind", "isn't shift, drill or callout")
-  start = cell_time(row, "start", clock)
-  end = cell_time(row, "end", clock)
+  start = placed_time("start", row.cell("start"), clock)
+  end = placed_time("end", row.cell("end"), clock)
   if end < start { fail row.bad_cell("end", "is before the start") }
 
   // A shift from 08:00 to 08:00 is likelier to be a day's work with the wrong date than no work.
@@ -247,33 +245,26 @@ pub fn read_duty_to_cover(from: Str, to: Str, clock: ShipClock) -> Span {
   start = option_time("--cover-from", from, clock)
   end = option_time("--cover-to", to, clock)
   if end <= start {
-    fail bad_option("--cover-to", to, "isn't after --cover-from")
+    fail bad_value("--cover-to", to, "isn't after --cover-from").refusal()
   }
 
   Span { start, end }
 }
 
-fn cell_time(row: Row, column: Str, clock: ShipClock) -> Instant {
-  placed_time(row.cell(column), clock) catch bad { fail row.bad_cell(column, bad.reason) }
+fn option_time(option: Str, text: Str, clock: ShipClock) -> Instant {
+  placed_time(option, unicode.trim(text), clock) catch bad { fail bad.refusal() }
 }
 
-fn option_time(option: Str, value: Str, clock: ShipClock) -> Instant {
-  text = unicode.trim(value)
-  placed_time(text, clock) catch bad { fail bad_option(option, text, bad.reason) }
-}
-
-fn placed_time(text: Str, clock: ShipClock) -> Instant {
-  logged = logged_time(text)
+fn placed_time(name: Str, text: Str, clock: ShipClock) -> Instant {
+  logged = logged_time(name, text)
   clock.place(logged.reading, logged.offset) catch unplaced {
-    reason = match unplaced {
+    fail bad_value(name, text, match unplaced {
       :too_early => "is before the clock log begins"
       :skipped => "never happened, as the clock was put forward over it"
       :repeated(offsets) =>
         "happened more than once, as the clock was put back: add {any_of(offsets)}"
       :wrong_offset(offsets) => "has the wrong offset: the ship's was {any_of(offsets)}"
-    }
-
-    fail BadTime { reason }
+    })
   }
 }
 

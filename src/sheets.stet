@@ -4,11 +4,9 @@
 // they're on different rows, and nothing can tell that from a long note.
 import csv
 import unicode
-import ./refusals { Refused, bad_value }
+import ./refusals { BadValue, Refused, bad_value }
 
 pub data Sheet { name: Text, text: Text }
-
-pub data BadRow { message: Text }
 
 pub type Row { pub readonly line: Int, names: [Text], cells: [Text] }
 
@@ -18,8 +16,8 @@ pub fn Row.cell(self, column: Str) -> Str {
   unicode.trim(@cells[at])
 }
 
-pub fn Row.bad_cell(self, column: Str, reason: Str) -> BadRow {
-  BadRow { message: bad_value(column, @cell(column), reason) }
+pub fn Row.bad_cell(self, column: Str, reason: Str) -> BadValue {
+  bad_value(column, @cell(column), reason)
 }
 
 pub fn Sheet.refusal(self, reason: Str) -> Refused { Refused { problems: ["{@name}: {reason}"] } }
@@ -45,7 +43,7 @@ pub spec fn row_count(sheet: Sheet) -> Int {
 }
 
 // Claims can't name a callback's calls, so they name this.
-pub fn hand_over(row: Row, handle: fn(Row) fails BadRow) { handle(row) }
+pub fn hand_over(row: Row, handle: fn(Row) fails BadValue) { handle(row) }
 
 fn looks_empty(line: Str) -> Bool { line.bytes.all(byte => byte is ' ' | '\t') }
 
@@ -132,7 +130,7 @@ fn Sheet.read_heading(self, lines: [Str], required: [Str]) -> (Int, List<Text>) 
 
 // Goes on past a bad row, so that one run reports them all, and fails at the end. Returns how many
 // rows there were.
-pub fn Sheet.each_row(self, required: [Str], handle: fn(Row) fails BadRow) -> Int {
+pub fn Sheet.each_row(self, required: [Str], handle: fn(Row) fails BadValue) -> Int {
   claim if succeeds {
     hand_over.calls.size == row_count(self) and hand_over never failed
   } except [handle]

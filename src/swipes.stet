@@ -3,7 +3,7 @@ import unicode
 import ./crews { Crew, are_same_people, duties_of, duty_count }
 import ./notation
 import ./records { Duty }
-import ./refusals { bad_option }
+import ./refusals { bad_value }
 
 // In real minutes. A duty of just this length stays.
 pub type Cutoff = Int where 1 <= it <= 15
@@ -15,7 +15,7 @@ pub fn read_cutoff(text: Str) -> Cutoff {
   claim if succeeds { notation.parse_length(unicode.trim(text)) == result }
 
   parse_cutoff(unicode.trim(text))
-    else fail bad_option("--ignore-under", text, "isn't a length from 1m to 15m")
+    else fail bad_value("--ignore-under", text, "isn't a length from 1m to 15m").refusal()
 }
 
 fn parse_cutoff(text: Str) -> Cutoff? { Cutoff.of(try notation.parse_length(text)) }
