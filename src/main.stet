@@ -299,7 +299,8 @@ fn print_report(voyage: Voyage, with_timeline: Bool) -> Outcome {
 
 fn complain(message: Str) { Log.line("restcheck: {system.unquoted_line(message)}") }
 
-fn run(options: Options) -> Outcome {
+// Inlined into main, it needn't free every duty just before the program exits.
+inline fn run(options: Options) -> Outcome {
   // No record is printed from input that was refused.
   claim before print_records(voyage, _) {
     any read_voyage(_) returned read { identical(read, voyage) }

@@ -50,13 +50,6 @@ fn looks_empty(line: Str) -> Bool { line.bytes.all(byte => byte is ' ' | '\t') }
 // Why a line can't be read as a row. It runs on if a quoted cell has a line break, or isn't closed.
 type Damage = runs_on | bad_csv(csv.ErrorKind)
 
-fn Damage.message(self) -> Text {
-  match self {
-    :runs_on => "a quote isn't closed on this line, and a row has to be on one line"
-    :bad_csv(kind) => "{kind.message()}"
-  }
-}
-
 // Returns where to read on from, after the damage at `lines[at]`. A row that runs on is skipped as
 // far as its closing quote, and any other damage ends the reading.
 fn Damage.resume_at(self, lines: [Str], at: Int) -> Int {
@@ -110,6 +103,13 @@ fn distinct_names(heading: Str) -> List<Text> {
 // `at` counts the lines from 0.
 fn Sheet.problem(self, at: Int, message: Str) -> Text { "{@name}:{at + 1}: {message}" }
 
+fn Sheet.damaged(self, at: Int, damage: Damage) -> Text {
+  match damage {
+    :runs_on => @problem(at, "a quote isn't closed on this line, and a row has to be on one line")
+    :bad_csv(kind) => @problem(at, "{kind.message()}")
+  }
+}
+
 fn Sheet.lacking(self, columns: [Str]) -> Refused {
   @refusal("the first line lacks {columns.join(", ")}")
 }
@@ -119,9 +119,7 @@ fn Sheet.read_heading(self, lines: [Str], required: [Str]) -> (Int, List<Text>) 
   claim if succeeds { lines.find_where(line => has_text(line)) == result.0 }
 
   at = lines.find_where(line => not looks_empty(line)) else fail @lacking(required)
-  names = column_names(lines[at]) catch damage {
-    fail Refused { problems: [@problem(at, damage.message())] }
-  }
+  names = column_names(lines[at]) catch damage { fail Refused { problems: [@damaged(at, damage)] } }
 
   missing = required.filter(column => not names.any(name => name == column))
   if not missing.is_empty() { fail @lacking(missing) }
@@ -166,7 +164,7 @@ pub fn Sheet.each_row(self, required: [Str], handle: fn(Row) fails BadValue) -> 
 
     if at < resume_at or looks_empty(lines[at]) { continue }
     reader = read_row(lines[at], names.size) catch damage {
-      problems.push(@problem(at, damage.message()))
+      problems.push(@damaged(at, damage))
       resume_at = damage.resume_at(lines, at)
       continue
     }
