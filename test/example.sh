@@ -26,6 +26,10 @@ expect_exit 0 --crew-list crew.csv hotel.csv technical.csv safety.csv \
   --cover-from '2027-03-03 06:00' --cover-to '2027-03-03 10:00' > out
 diff cover.txt out
 
+expect_exit 1 --ignore-under 5m hotel.csv technical.csv safety.csv doors.csv > out
+grep -q '^Left out 2 duties under 5m.$' out
+grep -v '^Left out' out | diff report.txt -
+
 expect_exit 2 hotel.csv missing.csv > out
 [ ! -s out ]
 grep -q 'missing.csv: no such file' err
