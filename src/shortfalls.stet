@@ -52,7 +52,7 @@ pub spec fn is_first_rested(limits: [Limit], spans: [Span], from: Int, time: Int
 // until the next window that meets the limit.
 //
 // Total rest can't fall while someone is resting. The longest periods can, but only because the
-// window's own edges cut them, so that doesn't start a shortfall (see NOTES.md).
+// window's own edges cut them, so that doesn't start a shortfall (see `is_excused`).
 pub fn find(timeline: Timeline, limit: Limit) -> List<Span> {
   // They hold every short window that isn't excused, and a limit on total rest excuses none.
   claim every end: Int {
