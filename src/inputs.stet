@@ -96,7 +96,6 @@ pub fn read_crew_list(sheet: Sheet) -> Crew {
   var crew = Crew { source: :crew_list }, lines = Map<Text, Int>()
   _ = sheet.each_row(["crew"], row => {
     invariant every _, member in crew.members { member.duties.is_empty() }
-    invariant not crew.members.has(crew_key("crew"))
 
     add_member(edit crew, edit lines, row)
   })

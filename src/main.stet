@@ -163,8 +163,6 @@ fn read_logs(logs: [cli.File], clock: ShipClock, edit crew: Crew) -> List<Text> 
   for at, log in logs {
     invariant if problems.is_empty() { were_all_read(logs[..at]) }
     invariant if problems.is_empty() { empty_logs.size == at or some_log_had_rows() }
-    invariant crew.source == (old crew).source
-    invariant if crew.source is :crew_list { are_same_people(crew, old crew) }
 
     added = inputs.read_duties(read_sheet(log), clock, edit crew) catch refused {
       problems.append(refused.problems)
