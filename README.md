@@ -220,9 +220,9 @@ the reason that's described above. The times that they're offered are exact to t
 any one offer gives them no new shortfall, and makes none longer or deeper.
 
 **No row is lost, and no time is misplaced.** A file is only accepted if each line below its heading
-that isn't blank was read as a row of its own. Each row of a log adds one duty to the person whom it
-names, at the instants when the ship's clock showed its times. If any log is refused, or all of them
-are empty, no report is printed. A log is called empty just if it has no rows.
+was read as a row of its own, unless its cells are all blank. Each row of a log adds one duty to the
+person whom it names, at the instants when the ship's clock showed its times. If any log is refused,
+or all of them are empty, no report is printed. A log is called empty just if it has no rows.
 
 **The right people and duties are checked.** With a crew list, the crew are just those on it, and
 `--crew` keeps just those whom it names. `--ignore-under` leaves out just the shifts and drills that
